@@ -1,0 +1,86 @@
+part of quota
+
+proof fn demands_add_up(parts: [Branch], demands: [Demand], paper: Paper, top: i128) {
+  require demands.size == parts.size
+  require every i, part in parts {
+    demands[i].ideal == top * part.weight.units and demands[i].supply == exact_supply(part, paper)
+  }
+
+  claim demands.sum(demand => demand.ideal) == top * parts.sum(part => part.weight.units)
+  claim demands.sum(demand => demand.supply) == parts.sum(part => exact_supply(part, paper))
+  claim parts.sum(part => part.weight.units) >= parts.size
+
+  if parts.size > 0 { demands_add_up(parts[1..], demands[1..], paper, top) }
+}
+
+// If a part with questions left is a whole question short, then no part is over its ideal, and so
+// the parts are a whole question short together.
+proof fn short_only_if_spent(counts: [Size], demands: [Demand], unit: i128, at: Int) {
+  require unit > 0 and counts.size == demands.size and 0 <= at < counts.size
+  require every i in 0..counts.size { counts[i] <= demands[i].supply and demands[i].ideal >= 0 }
+  require is_closest(counts, demands, unit)
+  claim if counts[at] < demands[at].supply and (counts[at] + 1) * unit <= demands[at].ideal {
+    (counts.sum() + 1) * unit <= demands.sum(demand => demand.ideal)
+      and counts.sum() < demands.sum(demand => demand.supply)
+  }
+
+  if counts[at] < demands[at].supply and (counts[at] + 1) * unit <= demands[at].ideal {
+    all_under(counts[..at], demands[..at], unit)
+    all_under(counts[at + 1..], demands[at + 1..], unit)
+    split_at(counts, demands, at)
+  }
+}
+
+// If a part is a whole question over and none has run out, then no part is under its ideal, and so
+// the parts are a whole question over together.
+proof fn over_only_to_cover(counts: [Size], demands: [Demand], unit: i128, at: Int) {
+  require unit > 0 and counts.size == demands.size and 0 <= at < counts.size
+  require every i in 0..counts.size { counts[i] <= demands[i].supply and demands[i].ideal >= 0 }
+  require is_closest(counts, demands, unit)
+
+  spec none_ran_out = every i in 0..counts.size {
+    counts[i] < demands[i].supply or counts[i] * unit >= demands[i].ideal
+  }
+
+  claim if none_ran_out and (counts[at] - 1) * unit >= demands[at].ideal {
+    (counts.sum() - 1) * unit >= demands.sum(demand => demand.ideal)
+  }
+
+  if none_ran_out and (counts[at] - 1) * unit >= demands[at].ideal {
+    all_over(counts[..at], demands[..at], unit)
+    all_over(counts[at + 1..], demands[at + 1..], unit)
+    split_at(counts, demands, at)
+  }
+}
+
+proof fn all_under(counts: [Size], demands: [Demand], unit: i128) {
+  require counts.size == demands.size
+  require every i in 0..counts.size {
+    counts[i] * unit <= demands[i].ideal and counts[i] <= demands[i].supply
+  }
+
+  claim counts.sum() * unit <= demands.sum(demand => demand.ideal)
+  claim counts.sum() <= demands.sum(demand => demand.supply)
+
+  if counts.size > 0 { all_under(counts[1..], demands[1..], unit) }
+}
+
+proof fn all_over(counts: [Size], demands: [Demand], unit: i128) {
+  require counts.size == demands.size
+  require every i in 0..counts.size { counts[i] * unit >= demands[i].ideal }
+  claim counts.sum() * unit >= demands.sum(demand => demand.ideal)
+
+  if counts.size > 0 { all_over(counts[1..], demands[1..], unit) }
+}
+
+proof fn split_at(counts: [Size], demands: [Demand], at: Int) {
+  require counts.size == demands.size and 0 <= at < counts.size
+
+  spec before = demands[..at]
+  spec after = demands[at + 1..]
+  claim counts.sum() == counts[..at].sum() + counts[at] + counts[at + 1..].sum()
+  claim demands.sum(it => it.ideal)
+    == before.sum(it => it.ideal) + demands[at].ideal + after.sum(it => it.ideal)
+  claim demands.sum(it => it.supply)
+    == before.sum(it => it.supply) + demands[at].supply + after.sum(it => it.supply)
+}
