@@ -1,0 +1,114 @@
+// A plan says how many easy, medium and hard questions each branch has in each version. The claims
+// on its type hold for every branch in it, however the plan was made.
+import ./apportion { Demand, apportion }
+import ./deal { a_run_is_dealt_evenly, deal, dealt, is_even_share }
+import ./mix { Mix, add_up }
+import ./paper { Paper }
+import ./quota { Quota }
+
+pub type Plan {
+  pub readonly quota: Quota,
+  pub readonly versions: List<Mix>,
+  pub readonly parts: List<Plan>,
+}
+  claim @versions.size == @quota.paper.versions and @parts.size == @quota.parts.size
+  claim every i, part in @parts { identical(part.quota, @quota.parts[i]) }
+  // The counts add up, in each version and at each difficulty.
+  claim @parts.is_empty() or is_sum_of(@versions, @parts)
+  // No topic uses more questions of a difficulty than it has.
+  claim not @parts.is_empty() or fits(@versions, @quota.branch.stock, @quota.paper)
+  // The versions share the branch's quota, and differ by at most one question.
+  claim every mix in @versions {
+    is_even_share(mix.easy + mix.medium + mix.hard, @quota.total, @versions.size)
+  }
+
+pub spec fn is_sum_of(versions: [Mix], parts: [Plan]) -> Bool {
+  every v, mix in versions {
+    mix.easy == parts.sum(part => part.versions[v].easy)
+      and mix.medium == parts.sum(part => part.versions[v].medium)
+      and mix.hard == parts.sum(part => part.versions[v].hard)
+  }
+}
+
+pub spec fn fits(versions: [Mix], stock: Mix, paper: Paper) -> Bool {
+  if paper.reuses_questions {
+    every mix in versions {
+      mix.easy <= stock.easy and mix.medium <= stock.medium and mix.hard <= stock.hard
+    }
+  } else {
+    versions.sum(mix => mix.easy) <= stock.easy
+      and versions.sum(mix => mix.medium) <= stock.medium
+      and versions.sum(mix => mix.hard) <= stock.hard
+  }
+}
+
+// Deals a branch's quota to the versions, from position `start` of the pack.
+pub fn Plan.dealt_from(quota: Quota, start: Size) -> Plan {
+  claim identical(result.quota, quota)
+  claim every v, mix in result.versions {
+    mix.easy + mix.medium + mix.hard
+      == dealt(start + quota.total, v, quota.paper.versions) - dealt(start, v, quota.paper.versions)
+  }
+
+  count = quota.paper.versions
+  prove every v in 0..count {
+    is_even_share(dealt(start + quota.total, v, count) - dealt(start, v, count), quota.total, count)
+  } by {
+    a_run_is_dealt_evenly(start, quota.total, v, count)
+  }
+
+  if quota.parts.is_empty() {
+    return Plan { quota, versions: deal(closest_mix(quota), start, count), parts: [] }
+  }
+
+  var parts = List<Plan>(), next = start
+  for i, part in quota.parts {
+    invariant parts.size == i and next == start + quota.parts[..i].sum(done => done.total)
+    invariant every j, done in parts {
+      identical(done.quota, quota.parts[j]) and done.versions.size == count
+    }
+
+    invariant every v in 0..count {
+      parts.sum(done => done.versions[v].easy)
+          + parts.sum(done => done.versions[v].medium)
+          + parts.sum(done => done.versions[v].hard)
+        == dealt(next, v, count) - dealt(start, v, count)
+    }
+
+    parts.push(Plan.dealt_from(part, next))
+    next += part.total
+  }
+
+  Plan { quota, versions: sum_of(parts, count), parts }
+}
+
+fn sum_of(parts: [Plan], count: Size) -> List<Mix> {
+  proved require every part in parts { part.versions.size == count }
+  claim result.size == count and is_sum_of(result, parts)
+
+  List.filled_by(count, v => Mix {
+    easy: parts.sum(part => part.versions[v].easy),
+    medium: parts.sum(part => part.versions[v].medium),
+    hard: parts.sum(part => part.versions[v].hard),
+  })
+}
+
+// Splits a topic's quota by difficulty, as near to the paper's mix as its stock allows.
+fn closest_mix(topic: Quota) -> Mix {
+  proved require topic.parts.is_empty()
+  spec uses = if topic.paper.reuses_questions { topic.paper.versions } else { 1 }
+  spec stock = topic.branch.stock
+  claim result.easy + result.medium + result.hard == topic.total
+  claim result.easy <= stock.easy * uses
+    and result.medium <= stock.medium * uses
+    and result.hard <= stock.hard * uses
+
+  (paper, available) = (topic.paper, topic.branch.stock)
+  demands = [
+    Demand { ideal: topic.total * paper.mix.easy, supply: paper.reach(available.easy) },
+    Demand { ideal: topic.total * paper.mix.medium, supply: paper.reach(available.medium) },
+    Demand { ideal: topic.total * paper.mix.hard, supply: paper.reach(available.hard) },
+  ]
+  counts = apportion(topic.total, demands, 100)
+  Mix { easy: counts[0], medium: counts[1], hard: counts[2] }
+}
