@@ -1,8 +1,11 @@
 // Turns an outline and the paper's settings into a plan.
+import ./draft { Draft }
+import ./even_out { even_out }
 import ./outline { Branch }
 import ./paper { Paper }
 import ./plan { Plan }
 import ./quota { Quota, exact_supply }
+import ./steer { steer }
 
 // Returns none only if the outline has too few questions to fill every version.
 pub fn allocate(outline: Branch, paper: Paper) -> Plan? {
@@ -19,5 +22,17 @@ pub fn allocate(outline: Branch, paper: Paper) -> Plan? {
     every mix in plan.versions { mix.easy + mix.medium + mix.hard == paper.length }
   }
 
-  Plan.dealt_from(try Quota.of(outline, paper), 0)
+  dealt = Plan.dealt_from(try Quota.of(outline, paper), 0)
+
+  // The dealt plan keeps every rule already, so it would do if the better one were ever refused.
+  with_balanced_difficulty(dealt) else dealt
+}
+
+fn with_balanced_difficulty(plan: Plan) -> Plan? {
+  claim if result is some(balanced) { identical(balanced.quota, plan.quota) }
+
+  paper = plan.quota.paper
+  draft = even_out(steer(Draft.of(plan), paper.mix), paper.versions)
+  var next: Size = 0
+  plan.rearranged(draft.topics.map(topic => topic.versions), edit next)
 }

@@ -1,5 +1,5 @@
-import ./mix { Mix }
-import ./samples { outline_of, topic }
+import ./mix { Difficulty, Mix, add_up }
+import ./samples { Sketch, outline_of, topic }
 
 fn plan_for(parts: List<Branch>, paper: Paper) -> Plan {
   allocate(outline_of(parts), paper) else panic("there are enough questions")
@@ -26,4 +26,100 @@ test "a question is in one version only, unless questions are reused" {
   expect fresh.parts[0].versions == List.filled(2, Mix { hard: 1 })
   reused = plan_for(parts, Paper { length: 8, versions: 2, reuses_questions: true })
   expect reused.parts[0].versions == List.filled(2, Mix { hard: 2 })
+}
+
+test "many one-question topics don't all round to medium" {
+  plan = plan_for(List.filled(10, topic("T", 10)), Paper { length: 10, versions: 1 })
+  expect plan.versions == [Mix { easy: 3, medium: 5, hard: 2 }]
+}
+
+test "a chain of two swaps reaches a mix that one swap can't" {
+  // Only A has easy questions, and only B has hard ones.
+  parts: List<Branch> = [
+    topic("A", 50, stock: Mix { easy: 9, medium: 9 }),
+    topic("B", 50, stock: Mix { medium: 9, hard: 9 }),
+  ]
+  mix = Mix { easy: 10, medium: 40, hard: 50 }
+  plan = plan_for(parts, Paper { length: 10, versions: 1, mix })
+  expect plan.parts.map(part => part.versions[0]) == [Mix { easy: 1, medium: 4 }, Mix { hard: 5 }]
+}
+
+test "one version doesn't get all the hard topics" {
+  (easy, hard) = (topic("E", 25, stock: Mix { easy: 1 }), topic("H", 25, stock: Mix { hard: 1 }))
+  plan = plan_for([easy, hard, easy, hard], Paper { length: 2, versions: 2 })
+  expect plan.versions == List.filled(2, Mix { easy: 1, hard: 1 })
+}
+
+test "counts that break a rule are refused" {
+  parts: List<Branch> = [topic("A", 50, stock: Mix { easy: 1, hard: 9 }), topic("B", 50)]
+  plan = plan_for(parts, Paper { length: 2, versions: 2 })
+  (one_easy, one_hard) = (Mix { easy: 1 }, Mix { hard: 1 })
+  expect accepts(plan, [[one_easy, one_hard], [one_hard, one_easy]])
+  expect not accepts(plan, [[one_easy, one_easy], [one_hard, one_hard]])
+  expect not accepts(plan, [[Mix { hard: 2 }, Mix {}], [Mix {}, Mix { hard: 2 }]])
+  expect not accepts(plan, [[one_easy, one_hard]])
+}
+
+fn accepts(plan: Plan, topics: List<List<Mix>>) -> Bool {
+  var next: Size = 0
+  plan.rearranged(topics, edit next) is not none
+}
+
+test "versions are within one question at each difficulty of each branch" (sketch: Sketch) {
+  plan = allocate(sketch.outline(), sketch.paper()) else return
+  expect with_balanced_difficulty(Plan.dealt_from(plan.quota, 0)) is not none
+  expect_even(plan)
+}
+
+fn expect_even(plan: Plan) {
+  expect add_up(plan.versions).total() == plan.quota.total
+  for difficulty in Difficulty.all {
+    each_version = plan.versions.map(mix => mix.at(difficulty)).sorted()
+    expect each_version[each_version.size - 1] - each_version[0] <= 1
+  }
+
+  for part in plan.parts { expect_even(part) }
+}
+
+test "no other choice of difficulties is closer to the mix" (sketch: Sketch) {
+  paper = sketch.paper()
+  plan = allocate(sketch.outline(), paper) else return
+  best = possible_mixes(plan.quota).map(mix => distance(mix, paper.mix)).min()
+  expect best == distance(add_up(plan.versions), paper.mix)
+}
+
+fn distance(mix: Mix, percents: Mix) -> Int {
+  Difficulty.all.sum(it => (Int(mix.at(it)) * 100 - mix.total() * percents.at(it)).pow(2))
+}
+
+// Every mix that a branch's quota could have, found by trying them all.
+fn possible_mixes(quota: Quota) -> List<Mix> {
+  if quota.parts.is_empty() { return possible_topic_mixes(quota) }
+  var mixes: List<Mix> = [Mix {}]
+  for part in quota.parts {
+    choices = possible_mixes(part)
+    var sums = Set<Mix>()
+    for mix in mixes {
+      for choice in choices { _ = sums.add(add_up([mix, choice])) }
+    }
+
+    mixes = []
+    for sum in sums { mixes.push(sum) }
+  }
+
+  mixes
+}
+
+fn possible_topic_mixes(quota: Quota) -> List<Mix> {
+  uses = if quota.paper.reuses_questions { quota.paper.versions } else { 1 }
+  stock = quota.branch.stock
+  var mixes = List<Mix>()
+  for easy in 0..=min(quota.total, stock.easy * uses) {
+    for medium in 0..=min(quota.total - easy, stock.medium * uses) {
+      hard = quota.total - easy - medium
+      if hard <= stock.hard * uses { mixes.push(Mix { easy, medium, hard }) }
+    }
+  }
+
+  mixes
 }

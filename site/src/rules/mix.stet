@@ -20,6 +20,10 @@ pub fn Mix.at(self, difficulty: Difficulty) -> edit Size {
 
 pub fn Mix.total(self) -> Size { @easy + @medium + @hard }
 
+pub fn Mix.is_within(self, limit: Mix) -> Bool {
+  @easy <= limit.easy and @medium <= limit.medium and @hard <= limit.hard
+}
+
 pub fn add_up(mixes: [Mix]) -> Mix {
   Mix {
     easy: mixes.sum(mix => mix.easy),

@@ -82,6 +82,42 @@ pub fn Plan.dealt_from(quota: Quota, start: Size) -> Plan {
   Plan { quota, versions: sum_of(parts, count), parts }
 }
 
+// The same quotas with other counts. `topics` has each topic's versions, in the outline's order,
+// and `next` is how many of them have been used. Returns none if the counts would break a rule.
+pub fn Plan.rearranged(self, topics: [List<Mix>], edit next: Size) -> Plan? {
+  claim if result is some(plan) { identical(plan.quota, @quota) }
+
+  count = @versions.size
+  var parts = List<Plan>()
+  for i, part in @parts {
+    invariant parts.size == i
+    invariant every j, done in parts {
+      identical(done.quota, @quota.parts[j]) and done.versions.size == count
+    }
+
+    parts.push(try part.rearranged(topics, edit next))
+  }
+
+  versions = if parts.is_empty() { try topics.get(next) } else { sum_of(parts, count) }
+  if parts.is_empty() {
+    next += 1
+    if not is_in_stock(versions, @quota.branch.stock, @quota.paper) { return none }
+  }
+
+  if versions.size != count or not is_shared_evenly(versions, @quota.total) { return none }
+  Plan { quota: @quota, versions, parts }
+}
+
+fn is_in_stock(versions: [Mix], stock: Mix, paper: Paper) -> Bool {
+  if paper.reuses_questions { return versions.all(mix => mix.is_within(stock)) }
+  add_up(versions).is_within(stock)
+}
+
+fn is_shared_evenly(versions: [Mix], total: Size) -> Bool {
+  versions.sum(mix => mix.total()) == total
+    and versions.all(mix => (mix.total() * versions.size - total).abs() < versions.size)
+}
+
 fn sum_of(parts: [Plan], count: Size) -> List<Mix> {
   proved require every part in parts { part.versions.size == count }
   claim result.size == count and is_sum_of(result, parts)

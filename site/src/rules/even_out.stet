@@ -1,0 +1,118 @@
+// Dealing makes the versions alike in their topics, but one may still be harder than another. This
+// takes two versions that differ, pools their questions and splits them again, until every two are
+// within one question of each other in every branch, and at every difficulty in every branch.
+//
+// A split gives each question two partners: the nearest in the outline, and the nearest that's as
+// hard. Following partners by turns always leads round a loop of even length, so the questions can
+// go to one version and the other alternately, which parts every pair. Each split lowers the sum of
+// the counts' squares, so this comes to an end. The method is de Werra's, for coloring edges.
+import ./draft { Draft }
+import ./mix { Difficulty, Mix }
+
+// Each list has the numbers of the groups that the question is in, from the widest inward.
+data Question {
+  topic: Size,
+  difficulty: Difficulty,
+  by_topic: List<Size>,
+  by_difficulty: List<Size>,
+}
+
+pub fn even_out(take draft: Draft, versions: Size) -> Draft {
+  var hands = List.filled_by(versions, version => questions_in(draft, version))
+  group_count = draft.branch_count * 4
+  var is_even = false
+  while not is_even {
+    is_even = true
+    for later in 1..versions {
+      for earlier in 0..later {
+        if are_alike(hands[earlier], hands[later], group_count) { continue }
+        pool = replace(edit hands[earlier], []) + replace(edit hands[later], [])
+        (hands[earlier], hands[later]) = split(pool, group_count)
+        is_even = false
+      }
+    }
+  }
+
+  for edit topic in draft.topics { topic.versions.fill(Mix {}) }
+  for version, hand in hands {
+    for question in hand {
+      draft.topics[question.topic].versions[version].at(question.difficulty) += 1
+    }
+  }
+
+  draft
+}
+
+// Each branch has four groups: all of its questions, and those of each difficulty.
+fn questions_in(draft: Draft, version: Size) -> List<Question> {
+  var questions = List<Question>()
+  for at, topic in draft.topics {
+    for difficulty in Difficulty.all {
+      for _ in 0..topic.versions[version].at(difficulty) {
+        by_topic = topic.path.map(branch => Size(branch * 4))
+        by_difficulty = by_topic[..1] + by_topic.map(group => Size(group + 1 + Int(difficulty)))
+        questions.push(Question { topic: at, difficulty, by_topic, by_difficulty })
+      }
+    }
+  }
+
+  questions
+}
+
+fn are_alike(first: [Question], second: [Question], group_count: Size) -> Bool {
+  (ours, theirs) = (group_sizes(first, group_count), group_sizes(second, group_count))
+  for group, size in ours {
+    if (size - theirs[group]).abs() > 1 { return false }
+  }
+
+  true
+}
+
+fn group_sizes(questions: [Question], group_count: Size) -> List<Int> {
+  var sizes = List.filled(group_count, 0)
+  for question in questions {
+    for group in question.by_topic { sizes[group] += 1 }
+    for group in question.by_difficulty[1..] { sizes[group] += 1 }
+  }
+
+  sizes
+}
+
+fn split(pool: [Question], group_count: Size) -> (List<Question>, List<Question>) {
+  topic_partners = pair_up(pool.map(question => question.by_topic), group_count)
+  difficulty_partners = pair_up(pool.map(question => question.by_difficulty), group_count)
+  var first = List<Question>(), second = List<Question>()
+  var is_placed = List.filled(pool.size, false)
+  for start in 0..pool.size {
+    var at = start
+    while not is_placed[at] {
+      partner = topic_partners[at]
+      first.push(pool[at])
+      second.push(pool[partner])
+      (is_placed[at], is_placed[partner]) = (true, true)
+      at = difficulty_partners[partner]
+    }
+  }
+
+  (first, second)
+}
+
+// Pairs questions in the narrowest groups first, so that no group has more than one question whose
+// partner is outside it. The pool's size is even, so the widest group leaves none over.
+fn pair_up(groups: [List<Size>], group_count: Size) -> List<Size> {
+  var partners = List<Size?>.filled(groups.size, none)
+  var waiting = List<Size?>.filled(group_count, none)
+  for depth in reverse 0..(groups.map(it => it.size).max() else 0) {
+    for at, nested in groups {
+      if partners[at] is not none { continue }
+      group = nested.get(depth) else continue
+      if waiting[group].take() is some(other) {
+        (partners[at], partners[other]) = (other, at)
+      } else {
+        waiting[group] = at
+      }
+    }
+  }
+
+  partners.map(partner => partner else panic("two versions have an even number of questions"))
+}
