@@ -13,7 +13,8 @@ pub fn allocate(outline: Branch, paper: Paper) -> Plan? {
   claim if result is some(plan) {
     identical(plan.quota.branch, outline)
       and plan.quota.paper == paper
-      and plan.quota.ideal.top == paper.length * paper.versions
+      and plan.quota.total == paper.length * paper.versions
+      and plan.quota.ideal.top == plan.quota.total
       and plan.quota.ideal.bottom == 1
   }
 

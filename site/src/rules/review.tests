@@ -1,0 +1,74 @@
+import ./samples { Sketch, group, outline_of, plenty, topic }
+
+// A line such as "B covers for A" for each branch that's off its share.
+fn flags(parts: List<Branch>, paper: Paper) -> List<Text> {
+  verdicts = review(outline_of(parts), paper) else panic("there are enough questions")
+  verdicts.filter_map(verdict => match try verdict.off_share {
+    :ran_out => "{verdict.branch().name} ran out"
+    :covers_for(others) =>
+      "{verdict.branch().name} covers for {others.map(it => it.branch.name).join(", ")}"
+  })
+}
+
+const one_paper = Paper { length: 20, versions: 1 }
+
+test "exactly one question from the ideal isn't flagged, and any more is" {
+  expect flags([topic("A", 50, stock: Mix { easy: 9 }), topic("B", 50)], one_paper).is_empty()
+  expect flags([topic("A", 50.01, stock: Mix { easy: 9 }), topic("B", 50)], one_paper)
+    == ["A ran out", "B covers for A"]
+}
+
+test "thirds are exact" {
+  // A's ideal is 20 × 1/3 × 3/5, which is 4 questions and not a hair more, so 3 isn't flagged.
+  // B gets the other 4 of the subject's 7, where its ideal is 2.67.
+  subject = group("S", 10, [topic("A", 30, stock: Mix { easy: 3 }), topic("B", 20)])
+  expect flags([subject, topic("C", 20)], one_paper) == ["B covers for A"]
+}
+
+test "a branch is flagged if only one version is off" {
+  parts: List<Branch> = [topic("A", 50, stock: Mix { easy: 17 }), topic("B", 50)]
+  expect flags(parts, Paper { length: 20, versions: 2 }) == ["A ran out", "B covers for A"]
+}
+
+test "a topic names the subject that its own subject makes up for" {
+  parts: List<Branch> = [
+    group("S", 50, [topic("A", 100, stock: Mix { easy: 2 })]),
+    group("T", 50, [topic("B", 50), topic("C", 50)]),
+  ]
+  expect flags(parts, one_paper)
+    == ["S ran out", "A ran out", "T covers for S", "B covers for S", "C covers for S"]
+}
+
+test "a score is thin by its worst version, and only if it's reported" {
+  parts: List<Branch> = [
+    Branch { ..topic("4.5", 22.5), is_reported: true },
+    Branch { ..topic("5", 25), is_reported: true },
+    topic("Unreported", 5),
+    topic("Rest", 47.5),
+  ]
+  verdicts = review(outline_of(parts), Paper { length: 20, versions: 2 }) else panic("enough")
+  expect verdicts.filter(it => it.is_thin).map(it => it.branch().name) == ["4.5"]
+}
+
+test "with plenty of questions, every count is its ideal rounded up or down" (sketch: Sketch) {
+  var outline = sketch.outline()
+  restock(edit outline)
+  verdicts = review(outline, sketch.paper()) else panic("there are plenty")
+  ideals = plain_ideals(outline, F64(sketch.length))
+  expect verdicts.size == ideals.size
+  for i, verdict in verdicts {
+    expect verdict.off_share is none and (verdict.ideal() - ideals[i]).abs() < 1e-9
+    expect verdict.counts().all(count => (F64(count) - ideals[i]).abs() < 1.0 - 1e-9)
+  }
+}
+
+fn restock(edit branch: Branch) {
+  branch.stock = plenty
+  for edit part in branch.parts { restock(edit part) }
+}
+
+fn plain_ideals(branch: Branch, ideal: F64) -> List<F64> {
+  whole = F64(branch.parts.sum(part => part.weight.units))
+  [ideal]
+    + branch.parts.flat_map(part => plain_ideals(part, ideal * F64(part.weight.units) / whole))
+}
