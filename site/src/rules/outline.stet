@@ -1,6 +1,6 @@
 // The outline of subjects and topics. A topic is a branch that has no parts.
 import json { Json }
-import ./mix { Mix }
+import ./mix { Mix, add_up }
 
 pub const max_name_length = 80
 pub const max_stock = 9999
@@ -11,7 +11,8 @@ pub type Name = Text
   where not it.is_blank() and it.char_count() <= max_name_length,
     "Enter a name of up to 80 characters."
 
-pub type Weight = Decimal(2) where 0.01 <= it <= 100, "Enter a percentage from 0.01 to 100."
+pub type Percent = Decimal(2)
+pub type Weight = Percent where 0.01 <= it <= 100, "Enter a percentage from 0.01 to 100."
 pub type StockCount = Int where 0 <= it <= max_stock, "Enter a whole number from 0 to 9999."
 pub type Stock = Mix where it.easy <= max_stock and it.medium <= max_stock and it.hard <= max_stock
 
@@ -33,3 +34,49 @@ pub fn Branch.is_topic(self) -> Bool { @parts.is_empty() }
 
 // The sum of its parts' weights, in hundredths of a percent.
 pub fn Branch.weight_inside(self) -> Int { @parts.sum(part => part.weight.units) }
+
+// All the questions that are available under it.
+pub fn Branch.total_stock(self) -> Mix {
+  if @is_topic() { @stock } else { add_up(@parts.map(part => part.total_stock())) }
+}
+
+// Its own id, and those of every branch under it.
+pub fn Branch.ids(self) -> List<Id> {
+  var ids: List<Id> = [@id]
+  for part in @parts { ids.append(part.ids()) }
+  ids
+}
+
+// How many levels there are under it.
+pub fn Branch.depth(self) -> Int { @parts.map(part => part.depth() + 1).max() else 0 }
+
+pub fn Branch.find(self, id: Id) -> read Branch? {
+  if @id == id { return self }
+  for part in @parts {
+    if part.find(id) is some(found) { return found }
+  }
+
+  none
+}
+
+pub fn Branch.parent_of(self, id: Id) -> read Branch? {
+  for part in @parts {
+    if part.id == id { return self }
+    if part.parent_of(id) is some(parent) { return parent }
+  }
+
+  none
+}
+
+// Changes the branch that has this id, if there is one.
+pub fn Branch.change(edit self, id: Id, make_change: fn(edit Branch)) {
+  if @id == id { return make_change(edit self) }
+  for edit part in @parts { part.change(id, make_change) }
+}
+
+// A weight with no zeros at the end of its fraction, such as "12.5" or "40".
+pub fn weight_text(hundredths: Int) -> Text {
+  (whole, fraction) = (hundredths / 100, hundredths % 100)
+  if fraction == 0 { return "{whole}" }
+  if fraction % 10 == 0 { "{whole}.{fraction / 10}" } else { "{whole}.{fraction.zero_pad(2)}" }
+}

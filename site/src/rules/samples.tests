@@ -1,6 +1,6 @@
 // Helpers that build outlines for the tests of the rules.
 import ./mix { Mix }
-import ./outline { Branch, Weight }
+import ./outline { Branch, Weight, weight_text }
 import ./paper { Paper, VersionCount }
 
 pub const plenty = Mix { easy: 999, medium: 999, hard: 999 }
@@ -24,6 +24,17 @@ fn number(edit branch: Branch, edit next: Int) {
   branch.id = next
   next += 1
   for edit part in branch.parts { number(edit part, edit next) }
+}
+
+// An outline's names and weights on one line, with a star on each branch that's reported.
+pub fn shape(branch: Branch) -> Text {
+  described = branch.parts.map(part => {
+    star = if part.is_reported { "*" } else { "" }
+    inside = if part.is_topic() { "" } else { " ({shape(part)})" }
+    "{part.name}{star} {weight_text(part.weight.units)}{inside}"
+  })
+
+  described.join(", ")
 }
 
 pub type Few = Int where 0 <= it <= 6

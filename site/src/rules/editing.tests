@@ -1,0 +1,60 @@
+import ./samples { Sketch, group, outline_of, shape, topic }
+
+// The ids are Exam 0, S 1, A 2, B 3, T 4 and C 5.
+fn sample() -> Branch {
+  outline_of([
+    group("S", 60, [topic("A", 25, stock: Mix { hard: 7 }), topic("B", 50)]),
+    group("T", 40, [topic("C", 100)]),
+  ])
+}
+
+test "a new part takes the weight that's left, or else an average one" {
+  var outline = sample()
+  add_part(edit outline, 1, unused_id(outline), "D")
+  add_part(edit outline, 0, unused_id(outline), "U")
+  expect shape(outline) == "S 60 (A 25, B 50, D 25), T 40 (C 100), U* 50"
+}
+
+test "a topic's first part takes over its questions" {
+  var outline = sample()
+  add_part(edit outline, 2, 6, "A1")
+  add_part(edit outline, 2, 7, "A2")
+  expect outline.find(6)?.stock == Mix { hard: 7 } and outline.find(7)?.stock == Mix {}
+  remove(edit outline, 6)
+  remove(edit outline, 7)
+  expect outline.find(2)?.total_stock() == Mix {}
+}
+
+test "a branch moves with all that's under it, but never into itself or a topic" {
+  var outline = sample()
+  move(edit outline, 1, 2, none)
+  move(edit outline, 1, 1, none)
+  move(edit outline, 5, 2, none)
+  expect outline == sample()
+  move(edit outline, 4, 1, 3)
+  expect shape(outline) == "S 60 (A 25, T 40 (C 100), B 50)"
+}
+
+test "weights are scaled to exactly 100" {
+  var outline = sample()
+  expect not weights_add_up(outline.parts[0])
+  scale_to_100(edit outline, 1)
+  expect shape(outline) == "S 60 (A 33.33, B 66.67), T 40 (C 100)"
+  expect weights_add_up(outline.parts[0])
+}
+
+test "ungrouped parts keep their share of the paper" {
+  var outline = sample()
+  ungroup(edit outline, 1)
+  expect shape(outline) == "A 20, B 40, T 40 (C 100)"
+}
+
+test "moving and ungrouping lose no questions" (sketch: Sketch, moves: List<(u8, u8, u8)>) {
+  var outline = sketch.outline()
+  stock = outline.total_stock()
+  for (id, parent, before) in moves {
+    if before % 5 == 0 { ungroup(edit outline, id % 16) }
+    move(edit outline, id % 16, parent % 16, Id(before % 16))
+    expect outline.total_stock() == stock and Set.of(outline.ids()).size == outline.ids().size
+  }
+}

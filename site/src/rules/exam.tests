@@ -1,0 +1,22 @@
+import ./review { review }
+import ./samples { group, outline_of, topic }
+
+fn nested(depth: Int, width: Int) -> List<Branch> {
+  var parts = List.filled(width, topic("T", 99.99))
+  if depth > 1 { parts[0] = group("G", 100, nested(depth - 1, width)) }
+  parts
+}
+
+const blank = Exam { outline: outline_of([]), paper: Paper { length: 300, versions: 8 } }
+
+test "the largest outline is allocated without overflow" {
+  exam = blank.with_outline(outline_of(nested(5, 60)))
+  verdicts = review(exam.outline, exam.paper) else panic("there are plenty")
+  expect verdicts.size == 301 and verdicts[0].counts() == List.filled(8, 300)
+}
+
+test "an outline that's too deep or too large, or repeats an id, is refused" {
+  expect blank.with_outline(outline_of(nested(6, 1))) fails Refusal.too_deep
+  expect blank.with_outline(outline_of(nested(1, 301))) fails Refusal.too_many_branches
+  expect blank.with_outline(group("Exam", 100, [topic("T", 1)])) fails Refusal.repeated_id
+}
