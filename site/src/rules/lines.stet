@@ -1,0 +1,75 @@
+// The outline as a flat list in reading order, which is how the page draws it.
+import ./exam { Exam }
+import ./mix { Mix }
+import ./outline { Branch, Id }
+import ./review { Verdict, review }
+
+pub data Line {
+  key id: Id,
+  branch: Branch,
+  // The ids of the branches above it, from the whole paper down.
+  above: List<Id>,
+  // The position of the subject that it's in.
+  subject: Size,
+  // Its ideal part of the paper, from 0 to 1, and the same as a number of questions.
+  share: F64,
+  ideal: F64,
+  // There's none while the bank is too small to fill the paper.
+  verdict: Verdict? = none,
+}
+
+// The first line stands for the whole paper.
+pub fn lines_of(exam: Exam) -> List<Line> {
+  var lines = List<Line>()
+  ideal = F64(exam.paper.length)
+  whole = Line {
+    id: exam.outline.id,
+    branch: exam.outline,
+    above: [],
+    subject: 0,
+    share: 1.0,
+    ideal,
+  }
+
+  add_lines(edit lines, whole)
+  for i, verdict in review(exam.outline, exam.paper) else [] { lines[i].verdict = verdict }
+  lines
+}
+
+fn add_lines(edit lines: List<Line>, line: Line) {
+  lines.push(line)
+  for i, part in line.branch.parts {
+    fraction = F64(part.weight.units) / F64(line.branch.weight_inside())
+    add_lines(edit lines, Line {
+      id: part.id,
+      branch: part,
+      above: line.above + [line.id],
+      subject: if line.is_whole() { i } else { line.subject },
+      share: line.share * fraction,
+      ideal: line.ideal * fraction,
+    })
+  }
+}
+
+pub fn Line.is_whole(self) -> Bool { @above.is_empty() }
+
+pub fn Line.is_subject(self) -> Bool { @above.size == 1 }
+
+pub fn Line.is_topic(self) -> Bool { @branch.is_topic() and not @is_whole() }
+
+pub fn Line.is_within(self, id: Id) -> Bool { @id == id or @above.has(id) }
+
+pub fn Line.versions(self) -> List<Mix> { @verdict?.versions else [] }
+
+pub fn Line.counts(self) -> List<Size> { @versions().map(mix => mix.total()) }
+
+pub fn Line.is_thin(self) -> Bool { @verdict?.is_thin else false }
+
+pub fn Line.is_off_share(self) -> Bool {
+  @verdict is some(verdict) and verdict.off_share is not none
+}
+
+// Whether it's in some versions and not in others.
+pub fn Line.takes_turns(self) -> Bool { @counts().has(0) and @counts().sum() > 0 }
+
+pub fn Line.is_never_asked(self) -> Bool { @verdict is not none and @counts().sum() == 0 }

@@ -1,0 +1,31 @@
+// How figures are put into words.
+import ./rules/mix { Mix }
+import ./rules/outline { weight_text }
+import ./rules/paper { version_name }
+
+// A number to two places at most, such as "4.8" or "2.67".
+pub fn figure(number: F64) -> Text {
+  weight_text((number * 100.0).round().to_int_clamped(0, 1 << 40))
+}
+
+pub fn percent(share: F64) -> Text { "{figure(share * 100.0)}%" }
+
+pub fn questions(count: Int) -> Text { count.with_noun("question", "questions") }
+
+pub fn mix_text(mix: Mix) -> Text { "{mix.easy} easy, {mix.medium} medium, {mix.hard} hard" }
+
+// Such as "A", "A and B" or "A, B and C".
+pub fn listed(names: [Text]) -> Text {
+  last = names.last() else return ""
+  if names.size == 1 { last } else { "{names[..names.size - 1].join(", ")} and {last}" }
+}
+
+// The versions that have any of a branch's questions.
+pub fn versions_with(counts: [Size]) -> Text {
+  var names = List<Text>()
+  for version, count in counts {
+    if count > 0 { names.push(version_name(version)) }
+  }
+
+  listed(names)
+}
