@@ -1,6 +1,8 @@
+import widgets/toasts
 import widgets/tooltips
-import ./desk
 import ./views/papers { Papers }
+import ./views/settings { Settings }
+import ./views/shortage { Shortage }
 
 view Page() {
   <div class="page">
@@ -12,9 +14,12 @@ view Page() {
     </header>
     <main>
       <section class="sheet" aria-label="The paper">
+        <Settings/>
         <Papers/>
+        <Shortage/>
       </section>
     </main>
+    <toasts.ToastList/>
     <tooltips.Tooltips/>
   </div>
 }

@@ -1,7 +1,10 @@
 // The exam that's being designed, and what's selected in it.
+import widgets/toasts
 import ./examples
+import ./rules/exam { Exam }
 import ./rules/lines { Line, lines_of }
-import ./rules/outline { Id }
+import ./rules/outline { Branch, Id }
+import ./rules/paper { Paper }
 
 pub var exam = examples.biology()
 var selected_id: Id? = none
@@ -16,3 +19,27 @@ pub fn select(id: Id?) { @selected_id = id }
 pub fn toggle_selected(id: Id) {
   @selected_id = if @selected_id == id { none } else { id }
 }
+
+pub fn change_paper(make_change: fn(edit Paper)) {
+  var changed = @exam.paper
+  make_change(edit changed)
+  replace_exam(Exam { ..@exam, paper: changed })
+}
+
+// Returns false, and says why, if the change would take the outline past its limits.
+pub fn change_outline(make_change: fn(edit Branch)) -> ignorable Bool {
+  var changed = @exam.outline
+  make_change(edit changed)
+  replace_exam(@exam.with_outline(changed) catch refusal {
+    toasts.show(refusal.message(), kind: :error)
+    return false
+  })
+
+  true
+}
+
+pub fn change_branch(id: Id, make_change: fn(edit Branch)) {
+  change_outline(outline => outline.change(id, make_change))
+}
+
+pub fn replace_exam(take next: Exam) { @exam = next }

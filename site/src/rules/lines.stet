@@ -38,12 +38,13 @@ pub fn lines_of(exam: Exam) -> List<Line> {
 
 fn add_lines(edit lines: List<Line>, line: Line) {
   lines.push(line)
+  above = line.above + [line.id]
   for i, part in line.branch.parts {
     fraction = F64(part.weight.units) / F64(line.branch.weight_inside())
     add_lines(edit lines, Line {
       id: part.id,
       branch: part,
-      above: line.above + [line.id],
+      above: copy above,
       subject: if line.is_whole() { i } else { line.subject },
       share: line.share * fraction,
       ideal: line.ideal * fraction,

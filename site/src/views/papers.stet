@@ -7,6 +7,7 @@ import ../rules/paper { version_name }
 import ../words { figure, mix_text, percent, questions, versions_with }
 
 pub view Papers() {
+  if desk.topics.is_empty() { return }
   <div class="papers" class.dense={desk.exam.paper.length > 90}>
     <span class="row-name promised">"Promised"</span>
     <div class="strip subjects">
@@ -32,6 +33,7 @@ fn is_dimmed(line: Line) -> Bool {
 // The keyboard selects a branch in the outline, so these aren't among the Tab key's stops.
 view Promise(line: Line) {
   <div
+    role="presentation"
     class="promise subject-{line.subject % 8}"
     class.dimmed={is_dimmed(line)}
     style.width="{line.share * 100.0}%"
@@ -70,6 +72,7 @@ view Version(version: Size, mix: Mix) {
 // One topic's questions in one version.
 view Run(line: Line, mix: Mix, length: Size) {
   <div
+    role="presentation"
     class="run subject-{line.subject % 8}"
     class.dimmed={is_dimmed(line)}
     class.turn={line.takes_turns()}

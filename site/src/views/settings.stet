@@ -1,0 +1,90 @@
+// The exam's title, and what's asked of the paper as a whole.
+import widgets/range_slider { Range }
+import ../desk
+import ../rules/mix { Mix }
+import ../rules/paper { max_length, max_versions }
+
+pub view Settings() {
+  live settings = desk.exam.paper
+
+  <div class="settings">
+    <input
+      class="title"
+      aria-label="Exam title"
+      value={desk.exam.outline.name}
+      on.change={desk.change_outline(outline => outline.name = value)}
+    />
+    <label>
+      "Questions"
+      <input
+        type="number"
+        min="1"
+        max={max_length}
+        value={@settings.length}
+        on.change={desk.change_paper(it => it.length = value)}
+      />
+    </label>
+    <label>
+      "Versions"
+      <input
+        type="number"
+        min="1"
+        max={max_versions}
+        value={@settings.versions}
+        on.change={desk.change_paper(it => it.versions = value)}
+      />
+    </label>
+    <label data-tip="A reported score is too thin if any version gives it fewer questions than this.">
+      "Least per score"
+      <input
+        type="number"
+        min="1"
+        max={max_length}
+        value={@settings.score_minimum}
+        on.change={desk.change_paper(it => it.score_minimum = value)}
+      />
+    </label>
+    <MixSlider mix={@settings.mix}/>
+    <label class="reuse" data-tip="When this is off, every version needs questions of its own.">
+      <input
+        type="checkbox"
+        role="switch"
+        checked={@settings.reuses_questions}
+        on.change={desk.change_paper(it => it.reuses_questions = checked)}
+      />
+      "Versions may share questions"
+    </label>
+  </div>
+}
+
+// The thumbs divide 100% in three. The exam changes when one is let go, so a drag is one change.
+view MixSlider(mix: Mix) {
+  var thumbs = thumbs_for(mix)
+  live shown = Mix {
+    easy: @thumbs.low,
+    medium: @thumbs.high - @thumbs.low,
+    hard: 100 - @thumbs.high,
+  }
+
+  task follow_the_exam {
+    restart on mix
+
+    @thumbs = thumbs_for(mix)
+  }
+
+  <div class="mix" on.change={desk.change_paper(it => it.mix = @shown)}>
+    <p>
+      <span>"{@shown.easy}% easy"</span>
+      <span>"{@shown.medium}% medium"</span>
+      <span>"{@shown.hard}% hard"</span>
+    </p>
+    <range_slider.Slider
+      aria-label="Difficulty mix"
+      low_label="Percent that are easy"
+      high_label="Percent that are easy or medium"
+      value={edit @thumbs}
+    />
+  </div>
+}
+
+fn thumbs_for(mix: Mix) -> Range { Range { low: mix.easy, high: mix.easy + mix.medium } }

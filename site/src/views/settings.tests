@@ -1,0 +1,57 @@
+import test_tabs { css, open_tab }
+import ../steps { enter, tiles }
+
+with test_tabs
+
+test "the versions follow the paper's length and their number" {
+  tab = open_tab("/")
+  enter(tab, "Questions", "27")
+  enter(tab, "Versions", "6")
+  expect tiles(tab) == [27, 27, 27, 27, 27, 27]
+}
+
+test "a length or a number of versions that can't be is turned down" {
+  tab = open_tab("/")
+  for text in ["0", "2.5", "301", ""] { enter(tab, "Questions", text) }
+  enter(tab, "Versions", "9")
+  expect tiles(tab) == [40, 40, 40, 40]
+}
+
+test "the slider sets the mix of difficulties" {
+  tab = open_tab("/")
+  tab.type("Percent that are easy", "40")
+  tab.type("Percent that are easy or medium", "90")
+  tab.press("tab")
+  expect tab.texts(css(".mix p span")) == ["40% easy", "50% medium", "10% hard"]
+  expect tab.texts(css(".tally span"))[..3] == ["16", "20", "4"]
+}
+
+// The example has 259 questions.
+test "a bank that's too small is explained, and each remedy works" {
+  remedies = [
+    ("Let versions share questions", List.filled(4, 70)),
+    ("Make 3 versions", List.filled(3, 70)),
+    ("Shorten to 64 questions", List.filled(4, 64)),
+  ]
+  for (remedy, expected) in remedies {
+    tab = open_tab("/", browser: remedy)
+    enter(tab, "Questions", "70")
+    expect tiles(tab).is_empty()
+    expect tab.texts(css(".shortage h2")) == ["The bank is 21 questions short"]
+    expect tab.has_text(
+      css(".shortage p"),
+      "4 versions of 70 need 280 different questions, and the topics have 259",
+    )
+    tab.click(remedy)
+    expect tiles(tab) == expected and tab.count(css(".shortage")) == 0
+  }
+}
+
+test "a remedy that wouldn't be enough isn't offered" {
+  tab = open_tab("/")
+  enter(tab, "Questions", "260")
+  expect tab.texts(css(".shortage button")) == ["Shorten to 64 questions"]
+  tab.click("Versions may share questions")
+  expect tab.texts(css(".shortage h2")) == ["The bank is 1 question short"]
+  expect tab.texts(css(".shortage button")) == ["Shorten to 259 questions"]
+}
