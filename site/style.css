@@ -39,6 +39,12 @@ main { display: grid; grid-template-columns: minmax(0, 1fr); gap: 18px; }
 
 .sheet { padding: 20px 22px; border: 1px solid var(--border); border-radius: 12px; background: var(--card); }
 
+.workbench { display: grid; grid-template-columns: minmax(0, 1fr) 23.5rem; gap: 18px; align-items: start; }
+
+@media (width < 1060px) {
+  .workbench { grid-template-columns: minmax(0, 1fr); }
+}
+
 @media (width < 720px) {
   .page { padding: 12px 10px 32px; }
   .sheet { padding: 14px 12px; }

@@ -1,5 +1,6 @@
 import widgets/toasts
 import widgets/tooltips
+import ./views/outline_tree { OutlineTree }
 import ./views/papers { Papers }
 import ./views/settings { Settings }
 import ./views/shortage { Shortage }
@@ -18,6 +19,9 @@ view Page() {
         <Papers/>
         <Shortage/>
       </section>
+      <div class="workbench">
+        <section class="sheet"><OutlineTree/></section>
+      </div>
     </main>
     <toasts.ToastList/>
     <tooltips.Tooltips/>

@@ -12,7 +12,9 @@ var selected_id: Id? = none
 pub live lines = lines_of(@exam)
 pub live whole = @lines[0]
 pub live topics = @lines.filter(line => line.is_topic())
-pub live selected: Line? = @lines.first_where(line => line.id == @selected_id)
+pub live selected = line_for(@selected_id)
+
+pub fn line_for(id: Id?) -> Line? { @lines.first_where(line => line.id == id) }
 
 pub fn select(id: Id?) { @selected_id = id }
 

@@ -12,3 +12,13 @@ pub fn tiles(tab: BrowserTab, within: Str = "") -> List<Int> {
   names = ["A", "B", "C", "D", "E", "F", "G", "H"][..tab.count(css(".version"))]
   names.map(name => tab.count(css("[aria-label^='Version {name}'] {within} .tile")))
 }
+
+// The selector of a branch's row in the outline.
+pub fn branch(name: Str) -> Text { ".branches [data-branch='{name}']" }
+
+pub fn names(tab: BrowserTab) -> List<Text> { tab.texts(css(".branches .words")) }
+
+// A branch's count in each version, as the outline shows them.
+pub fn counts(tab: BrowserTab, name: Str) -> List<Int> {
+  tab.texts(css("{branch(name)} data")).map(text => text.to_int() else panic("a count is whole"))
+}

@@ -1,0 +1,29 @@
+.outline { font-size: 0.92rem; }
+
+.figures {
+  flex: 1;
+  display: flex;
+  gap: 10px;
+  align-items: center;
+  min-width: 0;
+  font-variant-numeric: tabular-nums;
+}
+
+.name { flex: 1; display: flex; gap: 8px; align-items: center; min-width: 0; }
+.words { overflow: hidden; text-overflow: ellipsis; white-space: nowrap; }
+.name .badge { flex: none; }
+.scored { background: var(--wash); color: var(--ink); }
+
+.weight, .ideal { flex: none; width: 3.4rem; color: var(--muted-foreground); text-align: end; }
+
+.counts { display: flex; gap: 3px; margin-inline-start: 8px; }
+.counts > span { position: relative; width: 2rem; border-radius: 4px; line-height: 24px; text-align: center; }
+.branches .counts > span { background: var(--wash); color: var(--ink); }
+.branches .group .counts > span { background: var(--easy); color: var(--foreground); font-weight: 600; }
+.branches .counts > span.zero { background: none; color: var(--muted-foreground); box-shadow: inset 0 0 0 1px var(--border); }
+
+.group .words { color: var(--ink); font-weight: 650; }
+
+.heading, .total { padding: 8px; }
+.heading { margin-bottom: 4px; border-bottom: 1px solid var(--border); color: var(--muted-foreground); font-size: 0.8rem; }
+.total { margin-top: 4px; border-top: 1px solid var(--border); font-weight: 650; }

@@ -1,0 +1,91 @@
+// The outline, with each branch's weight, its ideal and its count in every version.
+import extra/tree_view
+import extra/tree_view/movable
+import extra/viewers/trees
+import ../desk
+import ../rules/editing
+import ../rules/lines { Line }
+import ../rules/outline { Branch, Id, weight_text }
+import ../rules/paper { version_name }
+
+pub view OutlineTree() {
+  live content = trees.from_items(desk.exam.outline.parts.map(item_for))
+  live selected: Text? = desk.selected.map(line => "{line.id}")
+  live tree = tree_view.tree(
+    @content,
+    selected: @selected,
+    selects_branches: true,
+    on.select: desk.select(id_from(value)),
+  )
+
+  <div class="outline">
+    <div class="figures heading" aria-hidden="true">
+      <span class="name">"Subject or topic"</span>
+      <span class="weight">"Weight"</span>
+      <span class="ideal">"Ideal"</span>
+      <span class="counts">
+        for version in 0..desk.whole.versions().size { <span>{version_name(version)}</span> }
+      </span>
+    </div>
+    <movable.Movable tree={@tree} label="Outline" class="branches" on.move={move(value)}>
+      view text(row) {
+        if desk.line_for(id_from(row.id)) is some(line) { <Figures line={line}/> }
+      }
+    </movable.Movable>
+    <div class="figures total">
+      <span class="name">"Whole paper"</span>
+      <span class="ideal">"{desk.exam.paper.length}"</span>
+      <Counts line={desk.whole}/>
+    </div>
+  </div>
+}
+
+fn item_for(branch: Branch) -> trees.Item {
+  trees.Item {
+    id: "{branch.id}",
+    label: branch.name,
+    children: branch.parts.map(item_for),
+    starts_open: true,
+  }
+}
+
+fn id_from(text: Str?) -> Id? { Id.of(try (try text).to_int()) }
+
+fn move(to: movable.Move) {
+  id = id_from(to.id) else return
+  parent = id_from(to.parent) else desk.whole.id
+  desk.change_outline(outline => editing.move(edit outline, id, parent, id_from(to.before)))
+}
+
+view Figures(line: Line) {
+  <span
+    class="figures subject-{line.subject % 8}"
+    data-branch={line.branch.name}
+    class.group={line.is_subject() or not line.is_topic()}
+  >
+    <span class="name">
+      <span class="words">{line.branch.name}</span>
+      if line.is_thin() {
+        <span class="badge warning">"Thin score"</span>
+      } else if line.branch.is_reported {
+        <span class="badge scored">"Scored"</span>
+      }
+      if line.is_off_share() { <span class="badge danger">"Off share"</span> }
+    </span>
+    <span class="weight">
+      <span class="sr-only">"weight "</span>"{weight_text(line.branch.weight.units)}%"
+    </span>
+    <span class="ideal"><span class="sr-only">"ideal "</span>{line.ideal.to_fixed(2)}</span>
+    <Counts line={line}/>
+  </span>
+}
+
+view Counts(line: Line) {
+  <span class="counts">
+    for version, count in line.counts() key version {
+      <span class.zero={count == 0}>
+        <span class="sr-only">" {version_name(version)}: "</span><data>"{count}"</data>
+      </span>
+    }
+  </span>
+}

@@ -1,0 +1,41 @@
+import test_tabs { css, open_tab }
+import ../steps { branch, counts, names }
+
+with test_tabs
+
+test "each row has its weight, its ideal and its counts" {
+  tab = open_tab("/")
+  expect tab.texts(css("{branch("Carbon cycle")} .weight")) == ["weight 40%"]
+  expect tab.texts(css("{branch("Carbon cycle")} .ideal")) == ["ideal 1.92"]
+  expect counts(tab, "Physiology") == [12, 12, 12, 12]
+  expect counts(tab, "Ecology").sorted() == [4, 5, 5, 5]
+  expect counts(tab, "DNA and proteins") == [3, 3, 3, 3]
+  expect tab.texts(css(".total data")) == ["40", "40", "40", "40"]
+}
+
+test "the topics' counts add up to their subject's in every version" {
+  tab = open_tab("/")
+  (selection, fossils) = (counts(tab, "Natural selection"), counts(tab, "Fossils"))
+  expect List.filled_by(4, v => selection[v] + fossils[v]) == counts(tab, "Evolution")
+}
+
+test "flagged branches have badges" {
+  tab = open_tab("/")
+  expect tab.texts(css(".branches .name:has(.warning) .words"))
+    == ["Ecology", "Evolution", "Lab skills"]
+  expect tab.texts(css(".branches .name:has(.danger) .words"))
+    == ["Inheritance", "DNA and proteins"]
+  expect tab.texts(css(".branches .name:has(.scored) .words"))
+    == ["Physiology", "Cells", "Genetics"]
+}
+
+test "a topic is moved out of its subject by the keys" {
+  tab = open_tab("/")
+  tab.click(css(branch("Heart and lungs")))
+  tab.press("alt+shift+left")
+  expect names(tab)[..5]
+    == ["Physiology", "Nerves and hormones", "Digestion", "Kidneys", "Heart and lungs"]
+
+  // It's now 40 of 140.
+  expect tab.texts(css("{branch("Heart and lungs")} .ideal")) == ["ideal 11.43"]
+}
