@@ -40,8 +40,14 @@ main { display: grid; grid-template-columns: minmax(0, 1fr); gap: 18px; }
 .sheet { padding: 20px 22px; border: 1px solid var(--border); border-radius: 12px; background: var(--card); }
 
 .workbench { display: grid; grid-template-columns: minmax(0, 1fr) 23.5rem; gap: 18px; align-items: start; }
+aside { display: grid; grid-template-columns: minmax(0, 1fr); gap: 18px; }
+
+@media screen and (width >= 1060px) {
+  aside { position: sticky; top: 12px; max-height: calc(100dvh - 24px); overflow: auto; scrollbar-width: thin; }
+}
 
 @media (width < 1060px) {
+  .page:has(.inspector) { padding-bottom: 55dvh; }
   .workbench { grid-template-columns: minmax(0, 1fr); }
 }
 

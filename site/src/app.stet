@@ -1,5 +1,7 @@
 import widgets/toasts
 import widgets/tooltips
+import ./desk
+import ./views/inspector { Inspector }
 import ./views/outline_tree { OutlineTree }
 import ./views/papers { Papers }
 import ./views/settings { Settings }
@@ -21,6 +23,9 @@ view Page() {
       </section>
       <div class="workbench">
         <section class="sheet"><OutlineTree/></section>
+        <aside>
+          if desk.selected is some(line) { <Inspector key={line.id} line={line}/> }
+        </aside>
       </div>
     </main>
     <toasts.ToastList/>

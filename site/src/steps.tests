@@ -22,3 +22,11 @@ pub fn names(tab: BrowserTab) -> List<Text> { tab.texts(css(".branches .words"))
 pub fn counts(tab: BrowserTab, name: Str) -> List<Int> {
   tab.texts(css("{branch(name)} data")).map(text => text.to_int() else panic("a count is whole"))
 }
+
+pub fn select(tab: BrowserTab, name: Str) { tab.click(css(branch(name))) }
+
+// Picks an item from the selected branch's menu.
+pub fn choose(tab: BrowserTab, item: Str) {
+  tab.click("More")
+  tab.click(item)
+}

@@ -1,6 +1,6 @@
 // The outline as a flat list in reading order, which is how the page draws it.
 import ./exam { Exam }
-import ./mix { Mix }
+import ./mix { Difficulty, Mix, add_up }
 import ./outline { Branch, Id }
 import ./review { Verdict, review }
 
@@ -63,6 +63,19 @@ pub fn Line.is_within(self, id: Id) -> Bool { @id == id or @above.has(id) }
 pub fn Line.versions(self) -> List<Mix> { @verdict?.versions else [] }
 
 pub fn Line.counts(self) -> List<Size> { @versions().map(mix => mix.total()) }
+
+// How many different questions a topic has to supply. Versions that share them need only as many as
+// the version that asks the most.
+pub fn Line.used(self) -> Mix {
+  verdict = @verdict else return Mix {}
+  if not verdict.quota.paper.reuses_questions { return add_up(verdict.versions) }
+  var most = Mix {}
+  for mix in verdict.versions {
+    for it in Difficulty.all { most.at(it) = max(most.at(it), mix.at(it)) }
+  }
+
+  most
+}
 
 pub fn Line.is_thin(self) -> Bool { @verdict?.is_thin else false }
 

@@ -27,3 +27,5 @@
 .heading, .total { padding: 8px; }
 .heading { margin-bottom: 4px; border-bottom: 1px solid var(--border); color: var(--muted-foreground); font-size: 0.8rem; }
 .total { margin-top: 4px; border-top: 1px solid var(--border); font-weight: 650; }
+
+footer { display: flex; flex-wrap: wrap; gap: 8px 14px; align-items: center; margin-top: 8px; }

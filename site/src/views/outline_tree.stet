@@ -1,9 +1,10 @@
 // The outline, with each branch's weight, its ideal and its count in every version.
+import icons { Icon }
 import extra/tree_view
 import extra/tree_view/movable
 import extra/viewers/trees
 import ../desk
-import ../rules/editing
+import ../reshaping
 import ../rules/lines { Line }
 import ../rules/outline { Branch, Id, weight_text }
 import ../rules/paper { version_name }
@@ -17,6 +18,11 @@ pub view OutlineTree() {
     selects_branches: true,
     on.select: desk.select(id_from(value)),
   )
+
+  if desk.topics.is_empty() {
+    <Beginning/>
+    return
+  }
 
   <div class="outline">
     <div class="figures heading" aria-hidden="true">
@@ -37,7 +43,27 @@ pub view OutlineTree() {
       <span class="ideal">"{desk.exam.paper.length}"</span>
       <Counts line={desk.whole}/>
     </div>
+    <footer>
+      <AddSubject/>
+      <small class="muted">
+        "Select a row to edit it, or drag it to move it. A topic's weight is its share of its subject."
+      </small>
+    </footer>
   </div>
+}
+
+view Beginning() {
+  <div class="empty">
+    <h2>"Begin with a subject"</h2>
+    <p>"Give it a weight, put topics inside it, and say how many questions each one has."</p>
+    <AddSubject/>
+  </div>
+}
+
+view AddSubject() {
+  <button on.click={reshaping.add_part(desk.whole.id)}>
+    <Icon name={icons.plus}/>"Add a subject"
+  </button>
 }
 
 fn item_for(branch: Branch) -> trees.Item {
@@ -54,7 +80,7 @@ fn id_from(text: Str?) -> Id? { Id.of(try (try text).to_int()) }
 fn move(to: movable.Move) {
   id = id_from(to.id) else return
   parent = id_from(to.parent) else desk.whole.id
-  desk.change_outline(outline => editing.move(edit outline, id, parent, id_from(to.before)))
+  reshaping.move(id, parent, id_from(to.before))
 }
 
 view Figures(line: Line) {

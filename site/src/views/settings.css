@@ -18,7 +18,7 @@
 label, .mix p { color: var(--muted-foreground); font-size: 0.82rem; font-weight: 400; white-space: nowrap; }
 input[type="number"] { width: 6rem; color: var(--foreground); font-weight: 600; }
 
-.mix { flex: 0 1 15rem; display: grid; gap: 12px; padding-bottom: 6px; }
+.mix { flex: 0 1 15rem; display: grid; gap: 4px; }
 .mix p { display: flex; justify-content: space-between; }
 .reuse { width: 9.5rem; padding-bottom: 2px; white-space: normal; line-height: 1.2; }
 

@@ -1,0 +1,29 @@
+.inspector { display: grid; gap: 12px; padding-top: 10px; border-top: 4px solid var(--solid); font-size: 0.92rem; }
+
+header { display: flex; align-items: center; justify-content: space-between; margin-bottom: -6px; }
+h2 { color: var(--ink); font: 650 0.85rem var(--font-sans); overflow-wrap: anywhere; }
+
+.basics { display: grid; grid-template-columns: minmax(0, 1fr) 5.6rem; gap: 10px; }
+input:not([type="checkbox"]) { width: 100%; min-width: 0; }
+.share { margin-top: -4px; color: var(--muted-foreground); font-size: 0.85rem; }
+
+fieldset { display: grid; grid-template-columns: repeat(3, minmax(0, 1fr)); gap: 0 10px; }
+legend { margin-bottom: 4px; }
+fieldset label { color: var(--muted-foreground); font-size: 0.82rem; font-weight: 400; }
+fieldset input { color: var(--foreground); }
+small { color: var(--muted-foreground); }
+
+/* With one column, the outline is too long to have the form after it, so it stays in view. */
+@media (width < 1060px) {
+  .inspector {
+    position: fixed;
+    inset: auto 0 0;
+    z-index: 5;
+    max-width: 34rem;
+    max-height: 55dvh;
+    margin-inline: auto;
+    overflow: auto;
+    border-radius: 14px 14px 0 0;
+    box-shadow: 0 -6px 30px rgb(0 0 0 / 0.22);
+  }
+}

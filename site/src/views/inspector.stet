@@ -1,0 +1,114 @@
+// The form for the branch that's selected.
+import icons { Icon }
+import widgets/menus
+import ../desk
+import ../reshaping
+import ../rules/lines { Line }
+import ../rules/mix { Difficulty }
+import ../rules/outline { StockCount, max_stock }
+import ../words { figure, percent }
+
+pub view Inspector(line: Line) {
+  parent = desk.line_for(line.above.last()) else return
+
+  <section class="sheet inspector subject-{line.subject % 8}" aria-label="Selected branch">
+    <header>
+      <h2>
+        if line.is_subject() { "Subject" } else { "In {parent.branch.name}" }
+      </h2>
+      <button class="ghost icon small" aria-label="Close" on.click={desk.select(none)}>
+        <Icon name={icons.x}/>
+      </button>
+    </header>
+    <div class="basics">
+      <label>
+        "Name"
+        <input
+          id={reshaping.name_field}
+          value={line.branch.name}
+          on.change={desk.change_branch(line.id, it => it.name = value)}
+        />
+      </label>
+      <label>
+        "Weight, %"
+        <input
+          inputmode="decimal"
+          value={line.branch.weight}
+          on.change={desk.change_branch(line.id, it => it.weight = value)}
+        />
+      </label>
+    </div>
+    <p class="share">
+      "That's {percent(line.share)} of the paper, or {figure(line.ideal)} of its {desk.exam.paper.length} questions."
+    </p>
+    if line.is_topic() { <Stock line={line}/> }
+    <label>
+      <input
+        type="checkbox"
+        role="switch"
+        checked={line.branch.is_reported}
+        on.change={desk.change_branch(line.id, it => it.is_reported = checked)}
+      />
+      "Report a score for it"
+    </label>
+    <Actions line={line} parent={parent}/>
+  </section>
+}
+
+view Stock(line: Line) {
+  live used = line.used()
+
+  <fieldset>
+    <legend>"Questions available"</legend>
+    for difficulty in Difficulty.all {
+      available: StockCount = line.branch.stock.at(difficulty)
+      <div>
+        <label>
+          {difficulty.label}
+          <input
+            type="number"
+            min="0"
+            max={max_stock}
+            value={available}
+            on.change={desk.change_branch(line.id, it => it.stock.at(difficulty) = value)}
+          />
+        </label>
+        if line.verdict is not none { <small>"{@used.at(difficulty)} used"</small> }
+      </div>
+    }
+  </fieldset>
+}
+
+view Actions(line: Line, parent: Line) {
+  <div class="row actions">
+    if line.is_topic() and not line.is_subject() {
+      <button class="small" on.click={reshaping.add_part(parent.id)}>
+        <Icon name={icons.plus}/>"Add a topic beside it"
+      </button>
+    } else {
+      <button class="small" on.click={reshaping.add_part(line.id)}>
+        <Icon name={icons.plus}/>"Add a topic inside"
+      </button>
+    }
+    <menus.Menu class="small ghost end">
+      view label() { "More" <Icon name={icons.chevron_down}/> }
+      if not line.is_topic() {
+        <menus.MenuItem on.click={reshaping.ungroup(line.id)}>"Ungroup its topics"</menus.MenuItem>
+      } else if not line.is_subject() {
+        <menus.MenuItem on.click={reshaping.add_part(line.id)}>
+          "Split into subtopics"
+        </menus.MenuItem>
+      }
+      <menus.Submenu>
+        view label() { "Move to" }
+        for place in desk.lines {
+          if place.is_topic() or place.is_within(line.id) { continue }
+          <menus.MenuItem on.click={reshaping.move(line.id, place.id, none)}>
+            if place.is_whole() { "The top level" } else { {place.branch.name} }
+          </menus.MenuItem>
+        }
+      </menus.Submenu>
+      <menus.MenuItem on.click={reshaping.remove(line.id)}>"Delete"</menus.MenuItem>
+    </menus.Menu>
+  </div>
+}

@@ -1,0 +1,85 @@
+import test_tabs { css, open_tab, role }
+import ../steps { choose, counts, enter, names, select, tiles }
+
+with test_tabs
+
+test "a topic's form shows its share, its stock and what's asked of it" {
+  tab = open_tab("/")
+  select(tab, "DNA and proteins")
+  expect tab.texts(css(".share")) == ["That's 11% of the paper, or 4.4 of its 40 questions."]
+  expect ["Easy", "Medium", "Hard"].map(field => tab.value(field)) == ["2", "6", "4"]
+  expect tab.texts(css("fieldset small")) == ["2 used", "6 used", "4 used"]
+
+  // Shared, its 4.4 questions a version are about 1.3 easy, 2.2 medium and 0.9 hard.
+  tab.click("Versions may share questions")
+  expect tab.texts(css("fieldset small")) == ["2 used", "3 used", "1 used"]
+}
+
+test "more questions let a topic reach its share" {
+  tab = open_tab("/")
+  select(tab, "DNA and proteins")
+  enter(tab, "Medium", "20")
+  expect counts(tab, "DNA and proteins").sorted() == [4, 4, 5, 5]
+  expect tab.count(css(".branches .danger")) == 0
+}
+
+test "a new weight moves questions between siblings only" {
+  tab = open_tab("/")
+  select(tab, "Reading data")
+  enter(tab, "Weight, %", "25")
+  expect counts(tab, "Reading data") == [1, 1, 1, 1] and counts(tab, "Safety") == [1, 1, 1, 1]
+}
+
+test "a name, a weight or a stock that can't be is turned down" {
+  tab = open_tab("/")
+  select(tab, "Kidneys")
+  for (field, text) in [("Name", " "), ("Weight, %", "0"), ("Weight, %", "101"), ("Hard", "-1")] {
+    enter(tab, field, text)
+  }
+
+  tab.click("Close")
+  select(tab, "Kidneys")
+  expect ["Name", "Weight, %", "Hard"].map(field => tab.value(field)) == ["Kidneys", "5.00", "2"]
+}
+
+test "a half-typed name goes to its own branch when another is selected" {
+  tab = open_tab("/")
+  select(tab, "Kidneys")
+  tab.type("Name", "Excretion")
+  select(tab, "Digestion")
+  expect names(tab)[3..5] == ["Digestion", "Excretion"] and tab.value("Name") == "Digestion"
+}
+
+test "a new topic is selected, ready to be named" {
+  tab = open_tab("/")
+  select(tab, "Kidneys")
+  tab.click("Add a topic beside it")
+  expect tab.is_focused("Name")
+  enter(tab, "Name", "Muscles")
+  expect names(tab)[4..7] == ["Kidneys", "Muscles", "Cells"]
+}
+
+test "a deleted subject's questions go to the others" {
+  tab = open_tab("/")
+  select(tab, "Genetics")
+  choose(tab, "Delete")
+  expect not names(tab).has("Inheritance") and tab.count(css(".inspector")) == 0
+  expect counts(tab, "Physiology") == [15, 15, 15, 15] and tiles(tab) == [40, 40, 40, 40]
+}
+
+test "a branch is moved from its menu" {
+  tab = open_tab("/")
+  select(tab, "Kidneys")
+  choose(tab, "Move to")
+  tab.click(role(:menuitem, "Lab skills"))
+  expect names(tab).last() == "Kidneys" and tab.is_visible("In Lab skills")
+}
+
+test "nesting stops at five levels, and says so" {
+  tab = open_tab("/")
+  select(tab, "Kidneys")
+  for _ in 0..4 { choose(tab, "Split into subtopics") }
+  expect names(tab).count(name => name == "New topic") == 3
+  expect tab.is_visible("An outline can be 5 levels deep at most.")
+  expect tab.value("Medium") == "3"
+}
