@@ -47,6 +47,7 @@ aside { display: grid; grid-template-columns: minmax(0, 1fr); gap: 18px; }
 }
 
 @media (width < 1060px) {
+  aside { order: -1; }
   .page:has(.inspector) { padding-bottom: 55dvh; }
   .workbench { grid-template-columns: minmax(0, 1fr); }
 }

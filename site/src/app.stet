@@ -1,6 +1,7 @@
 import widgets/toasts
 import widgets/tooltips
 import ./desk
+import ./views/attention { Attention }
 import ./views/inspector { Inspector }
 import ./views/outline_tree { OutlineTree }
 import ./views/papers { Papers }
@@ -25,6 +26,7 @@ view Page() {
         <section class="sheet"><OutlineTree/></section>
         <aside>
           if desk.selected is some(line) { <Inspector key={line.id} line={line}/> }
+          <Attention/>
         </aside>
       </div>
     </main>

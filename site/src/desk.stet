@@ -1,6 +1,7 @@
 // The exam that's being designed, and what's selected in it.
 import widgets/toasts
 import ./examples
+import ./findings { findings_in }
 import ./rules/exam { Exam }
 import ./rules/lines { Line, lines_of }
 import ./rules/outline { Branch, Id }
@@ -12,6 +13,7 @@ var selected_id: Id? = none
 pub live lines = lines_of(@exam)
 pub live whole = @lines[0]
 pub live topics = @lines.filter(line => line.is_topic())
+pub live findings = findings_in(@lines, @exam.paper)
 pub live selected = line_for(@selected_id)
 
 pub fn line_for(id: Id?) -> Line? { @lines.first_where(line => line.id == id) }

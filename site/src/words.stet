@@ -29,3 +29,15 @@ pub fn versions_with(counts: [Size]) -> Text {
 
   listed(names)
 }
+
+// Such as "3" or "3–4".
+pub fn range_of(counts: [Size]) -> Text {
+  (fewest, most) = (counts.min() else 0, counts.max() else 0)
+  if fewest == most { "{most}" } else { "{fewest}–{most}" }
+}
+
+// What a branch has in a version, such as "1 question" or "3–4 questions".
+pub fn spread(counts: [Size]) -> Text {
+  range = range_of(counts)
+  if range == "1" { "1 question" } else { "{range} questions" }
+}

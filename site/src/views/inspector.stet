@@ -41,6 +41,11 @@ pub view Inspector(line: Line) {
     <p class="share">
       "That's {percent(line.share)} of the paper, or {figure(line.ideal)} of its {desk.exam.paper.length} questions."
     </p>
+    for finding in desk.findings key finding.kind {
+      if finding.branch == line.id {
+        <p class="note"><b>"{finding.kind.label}. "</b>{finding.detail}</p>
+      }
+    }
     if line.is_topic() { <Stock line={line}/> }
     <label>
       <input

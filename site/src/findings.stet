@@ -1,0 +1,101 @@
+// Puts what needs the designer's attention into sentences.
+import ./rules/editing { weights_add_up }
+import ./rules/lines { Line }
+import ./rules/mix { Difficulty }
+import ./rules/outline { Id, weight_text }
+import ./rules/paper { Paper }
+import ./rules/review { Verdict }
+import ./words { figure, listed, range_of, spread }
+
+pub table Kind | label: Str    | tone: Literal {
+  thin         | "Thin score"  | "warning"
+  off_share    | "Off share"   | "danger"
+  off_mix      | "Difficulty"  | "danger"
+  never_asked  | "Never asked" | "warning"
+  weights      | "Weights"     | "hue-1"
+}
+
+pub data Finding { kind: Kind, branch: Id, title: Text, detail: Text }
+
+// Lists the findings by kind, and then in the outline's order.
+pub fn findings_in(lines: [Line], paper: Paper) -> List<Finding> {
+  Kind.all.flat_map(kind => lines.filter_map(line => {
+    title = if line.is_whole() { "The whole paper" } else { line.branch.name }
+    Finding { kind, branch: line.id, title, detail: try detail_of(kind, line, paper) }
+  }))
+}
+
+fn detail_of(kind: Kind, line: Line, paper: Paper) -> Text? {
+  match kind {
+    :thin => thin_score(try line.verdict, paper)
+    :off_share => off_share(try line.verdict, paper)
+    :off_mix => off_mix(line, paper)
+    :never_asked => never_asked(line, paper)
+    :weights => odd_weights(line)
+  }
+}
+
+fn thin_score(verdict: Verdict, paper: Paper) -> Text? {
+  if not verdict.is_thin { return none }
+  fewest = verdict.fewest()
+  harm = if fewest == 0 {
+    "With none, there's nothing to score."
+  } else {
+    "With {fewest}, one answer moves it by {(100.0 / F64(fewest)).to_fixed(0)} points in 100."
+  }
+
+  "Its score rests on {spread(verdict.counts())}, and needs {paper.score_minimum}. {harm}"
+}
+
+fn off_share(verdict: Verdict, paper: Paper) -> Text? {
+  why = match try verdict.off_share {
+    :ran_out => ran_out(verdict, paper)
+    :covers_for(others) =>
+      "It makes up for {some_of(others.map(it => it.branch.name))}, which ran out of questions."
+  }
+
+  "It gets {spread(verdict.counts())}, where its ideal is {figure(verdict.ideal())}. {why}"
+}
+
+fn ran_out(verdict: Verdict, paper: Paper) -> Text {
+  stock = verdict.branch().total_stock().total()
+  ideal = verdict.quota.ideal
+  one_question = ideal.bottom * paper.reach(1)
+  needed = (ideal.top + one_question - 1) / one_question
+  if stock == 0 {
+    return "It has none available, and its full share takes {needed}."
+  }
+
+  "It has used all it has, which is {stock}, and its full share takes {needed}."
+}
+
+fn some_of(names: [Text]) -> Text {
+  if names.size <= 4 { listed(names) } else { listed(names[..3] + ["{names.size - 3} others"]) }
+}
+
+fn off_mix(line: Line, paper: Paper) -> Text? {
+  if not line.is_whole() { return none }
+  gaps = Difficulty.all.filter_map(difficulty => {
+    ideal_hundredths = paper.length * paper.mix.at(difficulty)
+    counts = line.versions().map(mix => mix.at(difficulty))
+    if counts.all(count => (count * 100 - ideal_hundredths).abs() <= 100) { return none }
+    "{range_of(counts)} {difficulty.name} in place of {weight_text(ideal_hundredths)}"
+  })
+
+  if gaps.is_empty() { return none }
+  "A version has {listed(gaps)}. The topics' weights come first, and their questions allow no closer mix."
+}
+
+// A topic that's off its share has been explained already.
+fn never_asked(line: Line, paper: Paper) -> Text? {
+  if not line.is_topic() or not line.is_never_asked() or line.is_off_share() { return none }
+  if line.branch.stock.total() == 0 { return "It has no questions available." }
+  ideal = line.ideal * F64(paper.versions)
+  "Its ideal in all the versions together is {figure(ideal)} of a question, so it doesn't get a turn."
+}
+
+fn odd_weights(line: Line) -> Text? {
+  if weights_add_up(line.branch) { return none }
+  parts = if line.is_whole() { "subjects" } else { "topics" }
+  "Its {parts}' weights add up to {weight_text(line.branch.weight_inside())}%, so they're taken in proportion."
+}

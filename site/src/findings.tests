@@ -1,0 +1,55 @@
+import ./rules/exam { Exam }
+import ./rules/lines { lines_of }
+import ./rules/mix { Mix }
+import ./rules/outline { Branch }
+import ./rules/samples { group, outline_of, topic }
+
+fn said(kind: Kind, parts: List<Branch>, paper: Paper) -> List<Text> {
+  found = findings_in(lines_of(Exam { outline: outline_of(parts), paper }), paper)
+  found.filter(it => it.kind == kind).map(it => "{it.title}: {it.detail}")
+}
+
+test "a mix that the bank can't give is explained" {
+  parts: List<Branch> = [topic("A", 100, stock: Mix { easy: 6, medium: 99, hard: 1 })]
+  expect said(:off_mix, parts, Paper { length: 10, versions: 2 }) == [
+    "The whole paper: A version has 6–7 medium in place of 5 and 0–1 hard in place of 2. The topics' weights come first, and their questions allow no closer mix.",
+  ]
+}
+
+test "a mix that's within one question isn't mentioned" {
+  parts: List<Branch> = [topic("A", 100, stock: Mix { easy: 6, medium: 99, hard: 2 })]
+  expect said(:off_mix, parts, Paper { length: 10, versions: 2 }).is_empty()
+}
+
+test "a topic that's never asked is told why" {
+  parts: List<Branch> = [topic("A", 94), topic("Tiny", 1), topic("Bare", 5, stock: Mix {})]
+  expect said(:never_asked, parts, Paper { length: 10, versions: 1 }) == [
+    "Tiny: Its ideal in all the versions together is 0.1 of a question, so it doesn't get a turn.",
+    "Bare: It has no questions available.",
+  ]
+}
+
+test "shared questions are counted once in what a full share takes" {
+  parts: List<Branch> = [topic("A", 45, stock: Mix { easy: 2 }), topic("B", 55)]
+  expect said(:off_share, parts, Paper { length: 10, versions: 3, reuses_questions: true }) == [
+    "A: It gets 2 questions, where its ideal is 4.5. It has used all it has, which is 2, and its full share takes 5.",
+    "B: It gets 8 questions, where its ideal is 5.5. It makes up for A, which ran out of questions.",
+  ]
+}
+
+test "a long list of empty topics is shortened" {
+  parts = [topic("Full", 50)] + List.filled(5, topic("E", 10, stock: Mix {}))
+  expect said(:off_share, parts, Paper { length: 20, versions: 1 })[..2] == [
+    "Full: It gets 20 questions, where its ideal is 10. It makes up for E, E, E and 2 others, which ran out of questions.",
+    "E: It gets 0 questions, where its ideal is 2. It has none available, and its full share takes 2.",
+  ]
+}
+
+test "weights may add up to 100 or to their parent's, and are mentioned otherwise" {
+  parts: List<Branch> = [
+    group("Of the paper", 30, [topic("A", 10), topic("B", 20)]),
+    group("Short", 70, [topic("C", 45), topic("D", 47.5)]),
+  ]
+  expect said(:weights, parts, Paper {})
+    == ["Short: Its topics' weights add up to 92.5%, so they're taken in proportion."]
+}
