@@ -2,6 +2,7 @@ import widgets/toasts
 import widgets/tooltips
 import ./desk
 import ./views/attention { Attention }
+import ./views/combine { CombineDialog }
 import ./views/inspector { Inspector }
 import ./views/outline_tree { OutlineTree }
 import ./views/papers { Papers }
@@ -30,6 +31,7 @@ view Page() {
         </aside>
       </div>
     </main>
+    if desk.combining is some(line) { <CombineDialog key={line.id} line={line}/> }
     <toasts.ToastList/>
     <tooltips.Tooltips/>
   </div>

@@ -9,14 +9,26 @@ import ./rules/paper { Paper }
 
 pub var exam = examples.biology()
 var selected_id: Id? = none
+var combining_id: Id? = none
 
 pub live lines = lines_of(@exam)
 pub live whole = @lines[0]
 pub live topics = @lines.filter(line => line.is_topic())
 pub live findings = findings_in(@lines, @exam.paper)
 pub live selected = line_for(@selected_id)
+pub live combining = line_for(@combining_id)
 
 pub fn line_for(id: Id?) -> Line? { @lines.first_where(line => line.id == id) }
+
+// The result includes the line itself.
+pub fn siblings_of(line: Line) -> List<Line> { @lines.filter(other => other.above == line.above) }
+
+pub fn can_combine(id: Id) -> Bool {
+  line_for(id) is some(line) and line.verdict is not none and siblings_of(line).size > 1
+}
+
+// Opens the preview of combining a branch, or closes it.
+pub fn preview_combining(id: Id?) { @combining_id = id }
 
 pub fn select(id: Id?) { @selected_id = id }
 

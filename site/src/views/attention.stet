@@ -37,6 +37,15 @@ pub view Attention() {
 view Remedies(finding: Finding) {
   match finding.kind {
     :thin => <div class="row">
+      if desk.can_combine(finding.branch) {
+        <button
+          class="small"
+          aria-label="Preview combining {finding.title}"
+          on.click={desk.preview_combining(finding.branch)}
+        >
+          <Icon name={icons.merge}/>"Preview combining"
+        </button>
+      }
       <button
         class="small ghost"
         aria-label="Stop reporting {finding.title}"

@@ -104,6 +104,9 @@ view Actions(line: Line, parent: Line) {
           "Split into subtopics"
         </menus.MenuItem>
       }
+      if desk.can_combine(line.id) {
+        <menus.MenuItem on.click={desk.preview_combining(line.id)}>"Combine with…"</menus.MenuItem>
+      }
       <menus.Submenu>
         view label() { "Move to" }
         for place in desk.lines {

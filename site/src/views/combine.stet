@@ -1,0 +1,121 @@
+// The dialog that previews combining a branch with its siblings. Nothing changes until it's
+// accepted.
+import widgets/dialog
+import ../desk
+import ../rules/combining { suggest_partners }
+import ../rules/lines { Line }
+import ../rules/outline { Id }
+import ../rules/preview { Preview, preview }
+import ../words { spread }
+import ./luck_chart { LuckChart, LuckNote }
+
+type Outcome = too_few | refused(Text) | ready(Preview)
+
+pub view CombineDialog(line: Line) {
+  live siblings = desk.siblings_of(line)
+  var chosen = suggestion(line)
+  live outcome = outcome_of(line, @chosen)
+
+  fn choose(id: Id, is_chosen: Bool) {
+    @chosen.retain(other => other != id)
+    if is_chosen { @chosen.push(id) }
+  }
+
+  fn accept() {
+    :ready(found) = @outcome else return
+    desk.preview_combining(none)
+    desk.replace_exam(found.exam)
+    desk.select(none)
+  }
+
+  <dialog.Dialog
+    class="combine"
+    aria-label="Combine scores"
+    on.close={desk.preview_combining(none)}
+  >
+    <h2>"Combine {line.branch.name} with…"</h2>
+    <div class="choices">
+      for sibling in @siblings {
+        if sibling.id == line.id { continue }
+        <label>
+          <input
+            type="checkbox"
+            aria-label={sibling.branch.name}
+            checked={@chosen.has(sibling.id)}
+            on.change={choose(sibling.id, checked)}
+          />
+          <span>"{sibling.branch.name} " <small>{spread(sibling.counts())}</small></span>
+        </label>
+      }
+    </div>
+    <h3>"Now"</h3>
+    <div class="now">
+      for sibling in @siblings {
+        if @chosen.has(sibling.id) { <Score line={sibling}/> }
+      }
+    </div>
+    <h3>"Combined"</h3>
+    <div class="after" aria-live="polite">
+      match @outcome {
+        :too_few => <p class="muted">"Tick at least one branch to combine it with."</p>
+        :refused(why) => <p class="danger">{why}</p>
+        :ready(found) => <Effects found={found}/>
+      }
+    </div>
+    <LuckNote/>
+    <footer>
+      <button on.click={desk.preview_combining(none)}>"Cancel"</button>
+      <button class="primary" disabled={@outcome is not :ready(_)} on.click={accept()}>
+        "Combine"
+      </button>
+    </footer>
+  </dialog.Dialog>
+}
+
+fn suggestion(line: Line) -> List<Id> {
+  verdict = line.verdict else return [line.id]
+  suggest_partners(verdict, desk.siblings_of(line).filter_map(sibling => sibling.verdict))
+}
+
+fn outcome_of(line: Line, chosen: [Id]) -> Outcome {
+  parent = line.above.last() else return :too_few
+  found = preview(desk.exam, parent, chosen) catch refusal { return :refused(refusal.message()) }
+  :ready(found else return :too_few)
+}
+
+view Effects(found: Preview) {
+  <Score line={found.score}/>
+  <ul>
+    if found.score.is_whole() {
+      <li>"That's every subject, so only the total would be reported."</li>
+    }
+    <li>"Thin scores on the paper: {found.thin_before} now, and {found.thin_after} after."</li>
+    for shift in found.shifts key shift.after.id {
+      <li>
+        "{shift.after.branch.name} would go from {shift.before.counts().sum()} to {shift.after.counts().sum()} in all the versions together."
+      </li>
+    }
+    if found.shifts.is_empty() {
+      <li>"Every topic keeps its weight and its total. Questions may change version."</li>
+    }
+  </ul>
+}
+
+view Score(line: Line) {
+  <div class="score subject-{line.subject % 8}">
+    <div>
+      <b>{line.branch.name}</b>
+      <small>
+        "{spread(line.counts())} "
+        if line.is_thin() {
+          <span class="badge warning">"Too thin"</span>
+        } else if line.branch.is_reported {
+          <span class="badge success">"Enough"</span>
+        } else if not line.is_whole() {
+          <span class="badge">"Not reported"</span>
+        }
+      </small>
+    </div>
+    <LuckChart questions={line.counts().min() else 0}/>
+  </div>
+}

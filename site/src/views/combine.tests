@@ -1,0 +1,57 @@
+import test_tabs { css, open_tab, role }
+import ../steps { choose, counts, enter, names, select }
+
+with test_tabs
+
+test "the preview compares the scores now with the combined one" {
+  tab = open_tab("/")
+  tab.click("Preview combining Evolution")
+  expect tab.is_checked(role(:checkbox, "Lab skills"))
+    and not tab.is_checked(role(:checkbox, "Ecology"))
+  expect tab.texts(css(".now b")) == ["Evolution", "Lab skills"]
+  expect tab.texts(css(".now small")) == ["3–4 questions Too thin", "2 questions Too thin"]
+  expect tab.texts(css(".after small")) == ["5–6 questions Enough"]
+
+  // These are the square roots of 0.21 over 3, 2 and 5, and n questions allow n + 1 scores.
+  expect tab.texts(css(".combine .error")) == ["±26 points", "±32 points", "±20 points"]
+  expect tab.count(css(".now .bar")) == 4 + 3 and tab.count(css(".after .bar")) == 6
+  expect tab.texts(css(".after li")) == [
+    "Thin scores on the paper: 3 now, and 1 after.",
+    "Every topic keeps its weight and its total. Questions may change version.",
+  ]
+}
+
+test "what's accepted is what was previewed, and ungrouping takes it apart" {
+  tab = open_tab("/")
+  before = names(tab)
+  tab.click("Preview combining Evolution")
+  tab.click(role(:checkbox, "Ecology"))
+  expect tab.texts(css(".after small")) == ["10 questions Enough"]
+  tab.click("Combine")
+  expect counts(tab, "Ecology + Evolution + Lab skills") == [10, 10, 10, 10]
+  expect tab.texts(css(".attention .link")) == ["Inheritance", "DNA and proteins"]
+  select(tab, "Ecology + Evolution + Lab skills")
+  choose(tab, "Ungroup its topics")
+  expect names(tab) == before and tab.count(css(".branches .warning")) == 3
+}
+
+test "a preview that's abandoned changes nothing, and the next one starts afresh" {
+  tab = open_tab("/")
+  before = names(tab)
+  tab.click("Preview combining Evolution")
+  tab.click(role(:checkbox, "Lab skills"))
+  expect tab.is_disabled("Combine")
+  tab.press("escape")
+  expect names(tab) == before and tab.count(role(:dialog)) == 0
+  tab.click("Preview combining Evolution")
+  expect not tab.is_disabled("Combine")
+}
+
+test "a combination that's still too thin says so" {
+  tab = open_tab("/")
+  enter(tab, "Least per score", "6")
+  tab.click("Preview combining Lab skills")
+  tab.click(role(:checkbox, "Ecology"))
+  tab.click(role(:checkbox, "Evolution"))
+  expect tab.texts(css(".after small")) == ["5–6 questions Too thin"]
+}

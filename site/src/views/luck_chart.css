@@ -1,0 +1,8 @@
+.luck { display: inline-flex; flex: none; gap: 6px; align-items: center; }
+svg { width: 176px; height: 44px; }
+.band { fill: var(--wash); }
+.bar { fill: var(--solid); }
+.axis { stroke: var(--input); }
+text { fill: var(--muted-foreground); font-size: 9px; text-anchor: middle; }
+.error { width: 4.8rem; font-size: 0.85rem; text-align: end; white-space: nowrap; }
+.note { color: var(--muted-foreground); font-size: 0.8rem; line-height: 1.4; }
