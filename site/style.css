@@ -33,10 +33,6 @@
 .page { max-width: 1320px; margin-inline: auto; padding: 18px 24px 48px; }
 main { display: grid; grid-template-columns: minmax(0, 1fr); gap: 18px; }
 
-.masthead { display: flex; flex-wrap: wrap; gap: 8px 16px; align-items: center; margin-bottom: 16px; }
-.masthead h1 { font-size: 1.6rem; }
-.masthead p { color: var(--muted-foreground); }
-
 .sheet { padding: 20px 22px; border: 1px solid var(--border); border-radius: 12px; background: var(--card); }
 
 .workbench { display: grid; grid-template-columns: minmax(0, 1fr) 23.5rem; gap: 18px; align-items: start; }

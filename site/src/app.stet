@@ -1,22 +1,39 @@
+import widgets/dialog
+import widgets/shortcuts { Command }
 import widgets/toasts
 import widgets/tooltips
 import ./desk
 import ./views/attention { Attention }
 import ./views/combine { CombineDialog }
 import ./views/inspector { Inspector }
+import ./views/masthead { Masthead }
 import ./views/outline_tree { OutlineTree }
 import ./views/papers { Papers }
 import ./views/settings { Settings }
 import ./views/shortage { Shortage }
 
+type Shortcut = undo | redo | deselect
+
+const commands = [
+  Command { id: Shortcut.undo, label: "Undo", keys: "mod+z" },
+  Command { id: Shortcut.redo, label: "Redo", keys: "mod+shift+z" },
+  Command { id: Shortcut.deselect, label: "Close the selected branch", keys: "escape" },
+]
+
 view Page() {
-  <div class="page">
-    <header class="masthead">
-      <h1>"Questions for Every Topic"</h1>
-      <p>
-        "Turn an exam's promised weights into whole questions, and see which scores rest on too few."
-      </p>
-    </header>
+  var listener = shortcuts.Listener()
+
+  fn press(key: KeyEvent) {
+    shortcut = @listener.press(key, commands) else return
+    match shortcut {
+      :undo => desk.step_back()
+      :redo => desk.step_forward()
+      :deselect => desk.select(none)
+    }
+  }
+
+  <div class="page" on.keydown={press(event)}>
+    <Masthead/>
     <main>
       <section class="sheet" aria-label="The paper">
         <Settings/>
@@ -32,6 +49,7 @@ view Page() {
       </div>
     </main>
     if desk.combining is some(line) { <CombineDialog key={line.id} line={line}/> }
+    <dialog.ConfirmDialog/>
     <toasts.ToastList/>
     <tooltips.Tooltips/>
   </div>

@@ -1,16 +1,24 @@
 // The exam that's being designed, and what's selected in it.
+import storage
+import extra/undo
 import widgets/toasts
 import ./examples
 import ./findings { findings_in }
-import ./rules/exam { Exam }
+import ./rules/exam { Exam, to_json }
 import ./rules/lines { Line, lines_of }
 import ./rules/outline { Branch, Id }
 import ./rules/paper { Paper }
 
-pub var exam = examples.biology()
+live saved =
+  storage.slot("exam", examples.biology(), to_text: to_json, on.outside_change: forget_history())
+
+var history = undo.History<Exam>.new(max_steps: 200)
 var selected_id: Id? = none
 var combining_id: Id? = none
 
+pub live exam = @saved.value
+pub live can_undo = @history.can_undo()
+pub live can_redo = @history.can_redo()
 pub live lines = lines_of(@exam)
 pub live whole = @lines[0]
 pub live topics = @lines.filter(line => line.is_topic())
@@ -58,4 +66,24 @@ pub fn change_branch(id: Id, make_change: fn(edit Branch)) {
   change_outline(outline => outline.change(id, make_change))
 }
 
-pub fn replace_exam(take next: Exam) { @exam = next }
+pub fn replace_exam(take next: Exam) {
+  if next == @exam { return }
+  @history.record(@exam)
+  @saved.set(next)
+}
+
+pub fn step_back() {
+  var earlier = copy @exam
+  if @history.undo(edit earlier) { @saved.set(earlier) }
+}
+
+pub fn step_forward() {
+  var later = copy @exam
+  if @history.redo(edit later) { @saved.set(later) }
+}
+
+// Another tab has changed the exam, and Undo here would erase its work.
+fn forget_history() {
+  @history.clear()
+  @combining_id = none
+}

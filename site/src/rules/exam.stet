@@ -34,3 +34,7 @@ pub fn Refusal.message(self) -> Text {
     :too_heavy => "Those weights add up to more than 100%. Scale them to 100% first."
   }
 }
+
+pub fn to_json(exam: Exam) -> Text {
+  json.encode_deep(exam) catch _ { panic("an outline is only a few levels deep") }
+}

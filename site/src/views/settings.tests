@@ -33,9 +33,9 @@ test "a bank that's too small is explained, and each remedy works" {
     ("Make 3 versions", List.filled(3, 70)),
     ("Shorten to 64 questions", List.filled(4, 64)),
   ]
+  tab = open_tab("/")
+  enter(tab, "Questions", "70")
   for (remedy, expected) in remedies {
-    tab = open_tab("/", browser: remedy)
-    enter(tab, "Questions", "70")
     expect tiles(tab).is_empty()
     expect tab.texts(css(".shortage h2")) == ["The bank is 21 questions short"]
     expect tab.has_text(
@@ -44,6 +44,7 @@ test "a bank that's too small is explained, and each remedy works" {
     )
     tab.click(remedy)
     expect tiles(tab) == expected and tab.count(css(".shortage")) == 0
+    tab.click("Undo")
   }
 }
 

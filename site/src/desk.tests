@@ -1,0 +1,50 @@
+import test_tabs { css, open_blank_tab, open_tab }
+import ./steps { choose, enter, names, tiles }
+
+with test_tabs
+
+test "changes are undone and redone one at a time" {
+  tab = open_tab("/")
+  expect tab.is_disabled("Undo")
+  enter(tab, "Questions", "30")
+  steps.select(tab, "Cells")
+  choose(tab, "Delete")
+  tab.click("Undo")
+  expect names(tab).has("Microscopy") and tiles(tab)[0] == 30
+  tab.press("ctrl+z")
+  expect tiles(tab)[0] == 40 and tab.value("Questions") == "40" and tab.is_disabled("Undo")
+  tab.click("Redo")
+  tab.press("ctrl+shift+z")
+  expect not names(tab).has("Microscopy") and tab.is_disabled("Redo")
+}
+
+test "Undo puts the slider back" {
+  tab = open_tab("/")
+  tab.type("Percent that are easy", "10")
+  tab.click("Undo")
+  expect tab.texts(css(".mix p span")) == ["30% easy", "50% medium", "20% hard"]
+}
+
+test "the exam is still there after a reload" {
+  tab = open_tab("/")
+  enter(tab, "Exam title", "Mock")
+  enter(tab, "Versions", "2")
+  tab.reload()
+  expect tab.value("Exam title") == "Mock" and tiles(tab) == [40, 40]
+}
+
+test "two tabs keep each other's changes, and neither can undo the other's" {
+  (first, second) = (open_tab("/"), open_tab("/"))
+  enter(first, "Versions", "2")
+  first.click("Preview combining Evolution")
+  enter(second, "Questions", "30")
+  expect tiles(first) == [30, 30] and tiles(second) == [30, 30]
+  expect first.is_disabled("Undo") and first.count(css("dialog")) == 0
+}
+
+test "saved text that can't be read gives way to the example" {
+  tab = open_blank_tab()
+  tab.store(:local, "exam", `{"outline":{"id":0,"name":"X"},"paper":{"versions":0}}`)
+  tab.visit("/")
+  expect tab.value("Exam title") == "Biology, Paper 1"
+}

@@ -1,0 +1,11 @@
+header { display: flex; flex-wrap: wrap; gap: 8px 16px; align-items: center; justify-content: space-between; margin-bottom: 14px; }
+h1 { font-size: 1.6rem; line-height: 1.2; }
+hgroup p { margin-top: 2px; color: var(--muted-foreground); }
+
+.tools { --gap: 4px; margin-inline-start: auto; }
+.open { position: relative; display: inline-flex; cursor: pointer; }
+.open:has(:focus-visible) { outline: 2px solid var(--ring); }
+
+@media print {
+  header { display: none; }
+}
