@@ -7,10 +7,10 @@ import ./views/attention { Attention }
 import ./views/combine { CombineDialog }
 import ./views/inspector { Inspector }
 import ./views/masthead { Masthead }
-import ./views/outline_tree { OutlineTree }
 import ./views/papers { Papers }
 import ./views/settings { Settings }
 import ./views/shortage { Shortage }
+import ./views/workbench { Workbench }
 
 type Shortcut = undo | redo | deselect
 
@@ -41,7 +41,7 @@ view Page() {
         <Shortage/>
       </section>
       <div class="workbench">
-        <section class="sheet"><OutlineTree/></section>
+        <Workbench/>
         <aside>
           if desk.selected is some(line) { <Inspector key={line.id} line={line}/> }
           <Attention/>

@@ -30,3 +30,9 @@ pub fn choose(tab: BrowserTab, item: Str) {
   tab.click("More")
   tab.click(item)
 }
+
+// The texts of the cells in a table's row, which is counted from 0.
+pub fn row(tab: BrowserTab, index: Int) -> List<Text> {
+  width = tab.count(css("thead th"))
+  tab.texts(css("tbody tr:has(> :nth-child(2)) > *"))[index * width..(index + 1) * width]
+}

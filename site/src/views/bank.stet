@@ -1,0 +1,98 @@
+// Every topic's weight and stock in one grid, for entering many at once.
+import fields
+import extra/data_table
+import extra/data_table/grid
+import ../desk
+import ../rules/lines { Line }
+import ../rules/mix { Difficulty, Mix }
+import ../rules/outline { Id, Name, StockCount, Weight, weight_text }
+
+data Entry {
+  id: Id,
+  topic: Name,
+  within: Text,
+  weight: Weight,
+  easy: StockCount,
+  medium: StockCount,
+  hard: StockCount,
+  spare: Int,
+}
+
+Entry is fields.Fields
+
+const columns = [
+  data_table.column("topic", "Topic", width: 190),
+  data_table.column("within", "In", width: 140),
+  data_table.column("weight", "Weight", width: 90),
+  data_table.column("easy", "Easy", width: 100),
+  data_table.column("medium", "Medium", width: 100),
+  data_table.column("hard", "Hard", width: 100),
+  data_table.column("spare", "Unused", width: 100),
+]
+
+pub view Bank() {
+  live entries = desk.topics.map(entry_for)
+  live table = data_table.table(@entries, entry => "{entry.id}", columns, is_paged: false)
+  live cursor = grid.cursor(
+    @table,
+    can_edit: (_, field) => field is not "within" | "spare",
+    on.edit: save(value),
+  )
+
+  <p class="hint">
+    "How many questions each topic has. Click a cell and type, or paste a block from a spreadsheet. The bars show how many are used."
+  </p>
+  <grid.Grid
+    table={@table}
+    cursor={@cursor}
+    label="Question bank"
+    empty="There are no topics yet."
+    class="bank pin-first"
+  >
+    view cell(entry, field) {
+      if Difficulty.from_name(field) is some(difficulty) {
+        if desk.line_for(entry.id) is some(line) { <Usage line={line} difficulty={difficulty}/> }
+      } else if field == "weight" {
+        "{weight_text(entry.weight.units)}%"
+      } else {
+        "{@table.cell_text(entry, field)}"
+      }
+    }
+  </grid.Grid>
+}
+
+fn entry_for(line: Line) -> Entry {
+  stock = line.branch.stock
+  Entry {
+    id: line.id,
+    topic: line.branch.name,
+    within: desk.names_above(line).join(" › "),
+    weight: line.branch.weight,
+    easy: stock.easy,
+    medium: stock.medium,
+    hard: stock.hard,
+    spare: stock.total() - line.used().total(),
+  }
+}
+
+// A paste is one change, however many rows it covers.
+fn save(edits: [grid.Edit<Entry>]) {
+  desk.change_outline(
+    outline => for change in edits {
+      entry = change.after
+      outline.change(entry.id, topic => {
+        (topic.name, topic.weight) = (entry.topic, entry.weight)
+        topic.stock = Mix { easy: entry.easy, medium: entry.medium, hard: entry.hard }
+      })
+    }
+  )
+}
+
+view Usage(line: Line, difficulty: Difficulty) {
+  (available, used) = (line.branch.stock.at(difficulty), line.used().at(difficulty))
+
+  <span class="usage subject-{line.subject % 8}" data-tip="{used} of {available} used">
+    <span class="meter"><i style.width="{used * 100 / max(available, 1)}%"></i></span>
+    <span class="available">"{available}"</span>
+  </span>
+}

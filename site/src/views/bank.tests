@@ -1,0 +1,31 @@
+import test_tabs { css, open_tab }
+import ../steps { row }
+
+with test_tabs
+
+test "a row has a topic's stock, and how much of it is left" {
+  tab = open_tab("/")
+  tab.click("Question bank")
+  expect row(tab, 4) == ["Cell structure", "Cells", "40%", "12", "11", "3", "10"]
+  expect row(tab, 9) == ["DNA and proteins", "Genetics", "55%", "2", "6", "4", "0"]
+}
+
+test "a cell is typed over, unless what's typed isn't a count" {
+  tab = open_tab("/")
+  tab.click("Question bank")
+  tab.click(css(".available", text: "11"))
+  for key in ["2", "0", "enter"] { tab.press(key) }
+  expect row(tab, 4)[3..] == ["12", "20", "3", "19"]
+  for key in ["-", "1", "enter", "escape"] { tab.press(key) }
+  expect row(tab, 5)[3..6] == ["6", "10", "5"]
+}
+
+test "a pasted block is one change" {
+  tab = open_tab("/")
+  tab.click("Question bank")
+  tab.click(css(".available", text: "11"))
+  tab.paste(css("[role=grid]"), "21\t22\n23\t24")
+  expect row(tab, 4)[3..6] == ["12", "21", "22"] and row(tab, 5)[3..6] == ["6", "23", "24"]
+  tab.click("Undo")
+  expect row(tab, 4)[3..6] == ["12", "11", "3"] and tab.is_disabled("Undo")
+}

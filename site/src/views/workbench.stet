@@ -1,0 +1,25 @@
+// The ways to look at the exam, each in a tab.
+import widgets/tabs
+import ./bank { Bank }
+import ./outline_tree { OutlineTree }
+
+table Tab | label: Str {
+  outline | "Outline"
+  bank    | "Question bank"
+}
+
+pub view Workbench() {
+  var current = Tab.outline
+
+  <section class="sheet" aria-label="The exam in detail">
+    <tabs.Tabs id="views" aria-label="Views" items={Tab.all} selected={@current} on.select={@current = value}>
+      view label(tab) { {tab.label} }
+    </tabs.Tabs>
+    <tabs.Panel id="views">
+      match @current {
+        :outline => <OutlineTree/>
+        :bank => <Bank/>
+      }
+    </tabs.Panel>
+  </section>
+}
