@@ -2,10 +2,12 @@
 import widgets/tabs
 import ./bank { Bank }
 import ./outline_tree { OutlineTree }
+import ./scores { Scores }
 
 table Tab | label: Str {
   outline | "Outline"
   bank    | "Question bank"
+  scores | "Scores"
 }
 
 pub view Workbench() {
@@ -19,6 +21,7 @@ pub view Workbench() {
       match @current {
         :outline => <OutlineTree/>
         :bank => <Bank/>
+        :scores => <Scores/>
       }
     </tabs.Panel>
   </section>
