@@ -28,11 +28,6 @@ pub live combining = line_for(@combining_id)
 
 pub fn line_for(id: Id?) -> Line? { @lines.first_where(line => line.id == id) }
 
-// The names of the branches that hold a line, from its subject down.
-pub fn names_above(line: Line) -> List<Text> {
-  @lines.filter_map(it => if line.above.has(it.id) and not it.is_whole() { it.branch.name } else { none })
-}
-
 // The result includes the line itself.
 pub fn siblings_of(line: Line) -> List<Line> { @lines.filter(other => other.above == line.above) }
 

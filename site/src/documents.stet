@@ -5,6 +5,7 @@ import widgets/dialog
 import widgets/toasts
 import ./desk
 import ./examples
+import ./export { blueprint_csv }
 import ./rules/exam { Exam, to_json }
 
 // The largest exam takes about a tenth of this.
@@ -44,4 +45,8 @@ fn switch_to(exam: Exam) {
 
 pub fn save_file() {
   Files.download(File([to_json(desk.exam)], "{desk.exam.outline.name}.json"))
+}
+
+pub fn save_blueprint() {
+  Files.download(File([blueprint_csv(desk.lines, desk.findings)], "{desk.exam.outline.name}.csv"))
 }

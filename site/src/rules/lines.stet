@@ -87,3 +87,8 @@ pub fn Line.is_off_share(self) -> Bool {
 pub fn Line.takes_turns(self) -> Bool { @counts().has(0) and @counts().sum() > 0 }
 
 pub fn Line.is_never_asked(self) -> Bool { @verdict is not none and @counts().sum() == 0 }
+
+// The names of the branches that hold a line, from its subject down.
+pub fn names_above(lines: [Line], line: Line) -> List<Text> {
+  lines[1..].filter_map(it => if line.above.has(it.id) { it.branch.name } else { none })
+}

@@ -3,7 +3,7 @@ import fields
 import extra/data_table
 import extra/data_table/grid
 import ../desk
-import ../rules/lines { Line }
+import ../rules/lines { Line, names_above }
 import ../rules/mix { Difficulty, Mix }
 import ../rules/outline { Id, Name, StockCount, Weight, weight_text }
 
@@ -66,7 +66,7 @@ fn entry_for(line: Line) -> Entry {
   Entry {
     id: line.id,
     topic: line.branch.name,
-    within: desk.names_above(line).join(" › "),
+    within: names_above(desk.lines, line).join(" › "),
     weight: line.branch.weight,
     easy: stock.easy,
     medium: stock.medium,
