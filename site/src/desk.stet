@@ -14,6 +14,7 @@ live saved =
 
 var history = undo.History<Exam>.new(max_steps: 200)
 var selected_id: Id? = none
+pub var reveals_selected = true
 var combining_id: Id? = none
 
 pub live exam = @saved.value
@@ -38,10 +39,12 @@ pub fn can_combine(id: Id) -> Bool {
 // Opens the preview of combining a branch, or closes it.
 pub fn preview_combining(id: Id?) { @combining_id = id }
 
-pub fn select(id: Id?) { @selected_id = id }
+pub fn select(id: Id?) { (@selected_id, @reveals_selected) = (id, true) }
 
+// For a click in the picture. The outline doesn't follow it, which would scroll the picture away.
 pub fn toggle_selected(id: Id) {
   @selected_id = if @selected_id == id { none } else { id }
+  @reveals_selected = false
 }
 
 pub fn change_paper(make_change: fn(edit Paper)) {

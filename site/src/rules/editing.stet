@@ -40,11 +40,15 @@ pub fn remove(edit outline: Branch, id: Id) {
   outline.change(parent_id, parent => parent.parts.retain(part => part.id != id))
 }
 
+// A topic that has questions can't take other branches, since its own would stop counting.
+pub fn can_hold_parts(branch: Branch) -> Bool { not branch.is_topic() or branch.stock.total() == 0 }
+
 // Puts a branch under a parent, before one of its parts or else at the end. It can't go inside
-// itself, or inside a topic, whose own questions would stop counting.
+// itself.
 pub fn move(edit outline: Branch, id: Id, parent_id: Id, before: Id?) {
   moved = copy (outline.find(id) else return)
-  if moved.find(parent_id) is not none or (outline.find(parent_id)?.is_topic() else true) { return }
+  if moved.find(parent_id) is not none { return }
+  if not can_hold_parts(outline.find(parent_id) else return) { return }
   remove(edit outline, id)
   outline.change(parent_id, parent => {
     at = parent.parts.find_where(part => part.id == before) else parent.parts.size

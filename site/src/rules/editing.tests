@@ -25,7 +25,7 @@ test "a topic's first part takes over its questions" {
   expect outline.find(2)?.total_stock() == Mix {}
 }
 
-test "a branch moves with all that's under it, but never into itself or a topic" {
+test "a branch moves with all that's under it, but never into itself or a stocked topic" {
   var outline = sample()
   move(edit outline, 1, 2, none)
   move(edit outline, 1, 1, none)

@@ -1,8 +1,10 @@
 // The form for the branch that's selected.
+import browser
 import icons { Icon }
 import widgets/menus
 import ../desk
 import ../reshaping
+import ../rules/editing { can_hold_parts }
 import ../rules/lines { Line }
 import ../rules/mix { Difficulty }
 import ../rules/outline { StockCount, max_stock }
@@ -26,6 +28,7 @@ pub view Inspector(line: Line) {
         <input
           id={reshaping.name_field}
           value={line.branch.name}
+          on.focus={select_text(event.handle)}
           on.change={desk.change_branch(line.id, it => it.name = value)}
         />
       </label>
@@ -41,10 +44,8 @@ pub view Inspector(line: Line) {
     <p class="share">
       "That's {percent(line.share)} of the paper, or {figure(line.ideal)} of its {desk.exam.paper.length} questions."
     </p>
-    for finding in desk.findings key finding.kind {
-      if finding.branch == line.id {
-        <p class="note"><b>"{finding.kind.label}. "</b>{finding.detail}</p>
-      }
+    for finding in desk.findings.filter(it => it.branch == line.id) key finding.kind {
+      <p class="note"><b>"{finding.kind.label}. "</b>{finding.detail}</p>
     }
     if line.is_topic() { <Stock line={line}/> }
     <label>
@@ -58,6 +59,12 @@ pub view Inspector(line: Line) {
     </label>
     <Actions line={line} parent={parent}/>
   </section>
+}
+
+// So that typing replaces a new branch's stand-in name.
+fn select_text(focus: EventHandle) {
+  field = browser.event_of(focus)?.target?.as<HTMLInputElement>() else return
+  field.select()
 }
 
 view Stock(line: Line) {
@@ -110,7 +117,7 @@ view Actions(line: Line, parent: Line) {
       <menus.Submenu>
         view label() { "Move to" }
         for place in desk.lines {
-          if place.is_topic() or place.is_within(line.id) { continue }
+          if not can_hold_parts(place.branch) or place.is_within(line.id) { continue }
           <menus.MenuItem on.click={reshaping.move(line.id, place.id, none)}>
             if place.is_whole() { "The top level" } else { {place.branch.name} }
           </menus.MenuItem>

@@ -55,8 +55,8 @@ test "a new topic is selected, ready to be named" {
   select(tab, "Kidneys")
   tab.click("Add a topic beside it")
   expect tab.is_focused("Name")
-  enter(tab, "Name", "Muscles")
-  expect names(tab)[4..7] == ["Kidneys", "Muscles", "Cells"]
+  for key in ["e", "y", "e", "enter"] { tab.press(key) }
+  expect names(tab)[4..7] == ["Kidneys", "eye", "Cells"]
 }
 
 test "a deleted subject's questions go to the others" {

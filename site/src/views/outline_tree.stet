@@ -5,13 +5,19 @@ import extra/tree_view/movable
 import extra/viewers/trees
 import ../desk
 import ../reshaping
+import ../rules/editing { can_hold_parts }
 import ../rules/lines { Line }
 import ../rules/outline { Branch, Id, weight_text }
 import ../rules/paper { version_name }
 
 pub view OutlineTree() {
-  live content = trees.from_items(desk.exam.outline.parts.map(item_for))
-  live selected: Text? = desk.selected.map(line => "{line.id}")
+  live content = trees.from_items(desk.exam.outline.parts.map(subject_item))
+  live selected: Text? = if desk.reveals_selected {
+    desk.selected.map(line => "{line.id}")
+  } else {
+    none
+  }
+
   live tree = tree_view.tree(
     @content,
     selected: @selected,
@@ -64,6 +70,11 @@ view AddSubject() {
   <button on.click={reshaping.add_part(desk.whole.id)}>
     <Icon name={icons.plus}/>"Add a subject"
   </button>
+}
+
+// A subject that's still empty takes rows that are dropped on it.
+fn subject_item(subject: Branch) -> trees.Item {
+  trees.Item { ..item_for(subject), is_branch: can_hold_parts(subject) }
 }
 
 fn item_for(branch: Branch) -> trees.Item {

@@ -39,3 +39,12 @@ test "a topic is moved out of its subject by the keys" {
   // It's now 40 of 140.
   expect tab.texts(css("{branch("Heart and lungs")} .ideal")) == ["ideal 11.43"]
 }
+
+test "a topic is dragged into a new subject, and takes its questions along" {
+  tab = open_tab("/")
+  tab.resize(1280, 1600)
+  tab.click("Add a subject")
+  tab.drag(css(branch("Kidneys")), css(branch("New subject")))
+  expect names(tab)[21..] == ["New subject", "Kidneys"]
+  expect counts(tab, "New subject").sum() == 6
+}

@@ -44,3 +44,11 @@ test "clicking a subject picks out its questions, and clicking again shows them 
   tab.click(css(".subjects .subject-2"))
   expect tab.count(css(".run:not(.dimmed) .tile")) == 160
 }
+
+test "a click in the picture doesn't scroll it away" {
+  tab = open_tab("/")
+  tab.resize(1280, 600)
+  top = tab.bounding_box(css(".subjects")).y
+  tab.click(css(".subjects .subject-5"))
+  expect tab.value("Name") == "Lab skills" and tab.bounding_box(css(".subjects")).y == top
+}
