@@ -7,7 +7,7 @@
   --radius: 7px;
 }
 
-:root, body { background: light-dark(#f5f2ec, #151412); }
+:root, body { background: light-dark(#efebe2, #0b0a09); }
 
 /* Each subject has a hue, and its questions get stronger as they get harder. */
 .page { --hue: 80; --chroma: 0.08; }
@@ -33,7 +33,7 @@
 .page { max-width: 1320px; margin-inline: auto; padding: 18px 24px 48px; }
 main { display: grid; grid-template-columns: minmax(0, 1fr); gap: 18px; }
 
-.sheet { padding: 20px 22px; border: 1px solid var(--border); border-radius: 12px; background: var(--card); }
+.sheet { padding: 20px 22px; border: 1px solid var(--border); border-radius: 12px; background: var(--background); }
 
 .workbench { display: grid; grid-template-columns: minmax(0, 1fr) 23.5rem; gap: 18px; align-items: start; }
 aside { display: grid; grid-template-columns: minmax(0, 1fr); gap: 18px; }
@@ -43,8 +43,10 @@ aside { display: grid; grid-template-columns: minmax(0, 1fr); gap: 18px; }
 }
 
 @media (width < 1060px) {
-  aside { order: -1; }
+  /* The selected branch's form covers the bottom of the window. */
+  :root:has(.inspector) { scroll-padding-bottom: 55dvh; }
   .page:has(.inspector) { padding-bottom: 55dvh; }
+  aside { order: -1; }
   .workbench { grid-template-columns: minmax(0, 1fr); }
 }
 

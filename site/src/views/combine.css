@@ -17,3 +17,5 @@ h3 { margin: 14px 0 4px; color: var(--muted-foreground); font: 600 0.75rem var(-
 .score small { color: var(--muted-foreground); }
 
 ul { margin: 0; padding: 8px 0 8px 18px; border-top: 1px solid var(--border); font-size: 0.88rem; }
+
+footer { position: sticky; bottom: -24px; margin-bottom: -12px; padding-block: 12px; background: var(--popover); }

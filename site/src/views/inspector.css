@@ -5,8 +5,8 @@ h2 { color: var(--ink); font: 650 0.85rem var(--font-sans); overflow-wrap: anywh
 
 .basics { display: grid; grid-template-columns: minmax(0, 1fr) 5.6rem; gap: 10px; }
 input:not([type="checkbox"]) { width: 100%; min-width: 0; }
-.share { margin-top: -4px; color: var(--muted-foreground); font-size: 0.85rem; }
-.note { padding: 8px 10px; border-radius: 6px; background: var(--warning-soft); font-size: 0.85rem; line-height: 1.4; }
+.share { margin: -4px 0 0; color: var(--muted-foreground); font-size: 0.85rem; }
+.note { margin: 0; padding: 8px 10px; border-radius: 6px; background: var(--warning-soft); font-size: 0.85rem; line-height: 1.4; }
 
 fieldset { display: grid; grid-template-columns: repeat(3, minmax(0, 1fr)); gap: 0 10px; }
 legend { margin-bottom: 4px; }

@@ -29,3 +29,16 @@
 .total { margin-top: 4px; border-top: 1px solid var(--border); font-weight: 650; }
 
 footer { display: flex; flex-wrap: wrap; gap: 8px 14px; align-items: center; margin-top: 8px; }
+
+/* On a phone, a row's figures go under its name. */
+@media (width < 720px) {
+  .figures { flex-wrap: wrap; gap: 0 6px; justify-content: end; }
+  .branches :global([role="treeitem"]) { height: auto; }
+  .branches .figures { padding-block: 3px; }
+  .name { flex-basis: 100%; }
+  .weight, .ideal { width: 2.8rem; font-size: 0.82rem; }
+  .counts { gap: 2px; margin-inline-start: 2px; }
+  .counts > span { width: 1.6rem; line-height: 21px; }
+  .counts:has(> :nth-child(6)) > span { width: 1.3rem; font-size: 0.75rem; }
+  .heading .name { display: none; }
+}

@@ -3,6 +3,7 @@
   grid-template-columns: auto minmax(0, 1fr) auto;
   gap: 5px 14px;
   align-items: center;
+  print-color-adjust: exact;
 }
 
 .row-name { grid-column: 1; color: var(--muted-foreground); font-size: 0.85rem; white-space: nowrap; }
@@ -35,9 +36,9 @@
 
 .run { position: relative; display: flex; gap: 1px; height: 30px; }
 .run .tile { flex: 1; }
-.run .tile:first-child { margin-inline-start: var(--edge, 2px); border-start-start-radius: 5px; border-end-start-radius: 5px; }
-.run .tile:last-child { margin-inline-end: var(--edge, 2px); border-start-end-radius: 5px; border-end-end-radius: 5px; }
-.dense .run { --edge: 0.5px; gap: 0; }
+.run .tile:first-child { margin-inline-start: var(--edge, 2px); border-start-start-radius: var(--corner, 5px); border-end-start-radius: var(--corner, 5px); }
+.run .tile:last-child { margin-inline-end: var(--edge, 2px); border-start-end-radius: var(--corner, 5px); border-end-end-radius: var(--corner, 5px); }
+.dense .run { --edge: 0.5px; --corner: 1px; gap: 0; transition: none; }
 
 .tile.easy { background: var(--easy); }
 .tile.medium { background: var(--medium); }
@@ -53,6 +54,7 @@
   box-shadow: 0 0 0 1.5px oklch(0.35 0.08 var(--hue));
 }
 
+.dense .run.turn::after { display: none; }
 .run.turn::after { position: absolute; inset: 0; margin: auto; }
 
 .legend, .tally { grid-column: 3; display: grid; grid-template-columns: repeat(3, 2.9rem); text-align: center; }
@@ -78,6 +80,8 @@
 
 @media (width < 720px) {
   .papers { grid-template-columns: auto minmax(0, 1fr); column-gap: 8px; }
-  .promised, .legend, .tally { display: none; }
-  .run { --edge: 0.5px; height: 24px; }
+  .promised, .tally, .topics { display: none; }
+  .legend { grid-column: 2; order: 1; display: flex; gap: 14px; margin-top: 4px; }
+  .legend .tile { display: inline-block; margin: 0 5px -2px 0; }
+  .run { --edge: 0.5px; --corner: 2px; height: 24px; }
 }

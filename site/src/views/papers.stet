@@ -86,19 +86,28 @@ view Run(line: Line, mix: Mix, length: Size) {
   </div>
 }
 
+const few_turns = 8
+
 view Turns() {
+  var shows_all = false
   live rotating = desk.topics.filter(line => line.takes_turns())
+  live shown = if @shows_all { @rotating.size } else { min(@rotating.size, few_turns) }
 
   if not @rotating.is_empty() {
     <div class="turns">
-      <span class="muted">"Too small for every version, so they take turns:"</span>
-      for line in @rotating {
+      <span class="muted">"Small topics take turns:"</span>
+      for line in @rotating[..@shown] {
         <button
           class="plain turn-chip subject-{line.subject % 8}"
           aria-pressed={desk.selected?.id == line.id}
           on.click={desk.toggle_selected(line.id)}
         >
           <i></i>"{line.branch.name} " <small>"in {versions_with(line.counts())}"</small>
+        </button>
+      }
+      if @rotating.size > few_turns {
+        <button class="link" on.click={@shows_all = not @shows_all}>
+          if @shows_all { "Show fewer" } else { "Show all {@rotating.size}" }
         </button>
       }
     </div>

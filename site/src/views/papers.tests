@@ -1,4 +1,5 @@
 import test_tabs { css, open_tab }
+import ../steps { enter }
 
 with test_tabs
 
@@ -51,4 +52,16 @@ test "a click in the picture doesn't scroll it away" {
   top = tab.bounding_box(css(".subjects")).y
   tab.click(css(".subjects .subject-5"))
   expect tab.value("Name") == "Lab skills" and tab.bounding_box(css(".subjects")).y == top
+}
+
+test "a long list of turns is shortened until it's asked for" {
+  tab = open_tab("/")
+
+  // Five questions leave every topic under one, so each takes turns unless it's never asked.
+  enter(tab, "Questions", "5")
+  enter(tab, "Versions", "8")
+  expect tab.count(css(".turn-chip")) == 8
+  tab.click(css(".turns .link"))
+  expect tab.count(css(".turn-chip"))
+    == 16 - tab.count(css(".attention .badge", text: "Never asked"))
 }

@@ -10,10 +10,10 @@ data Score { id: Id, name: Text, subject: Size, fewest: Size, range: Text, is_th
 Score is fields.Fields
 
 const columns = [
-  data_table.column("name", "Score", cell_class: "wrap"),
-  data_table.column("fewest", "Rests on"),
-  data_table.column("luck", "What a 70% candidate is told", has_data: false),
-  data_table.column("is_thin", "Verdict"),
+  data_table.column("name", "Score", width: 150, cell_class: "wrap"),
+  data_table.column("is_thin", "Verdict", width: 95),
+  data_table.column("luck", "What a 70% candidate is told", width: 285, has_data: false),
+  data_table.column("fewest", "Rests on", width: 85),
 ]
 
 pub view Scores() {

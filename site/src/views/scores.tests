@@ -11,9 +11,9 @@ test "each reported score has its questions, its error and a verdict" {
   expect tab.texts(css("tbody b"))[..4] == ["Total", "Physiology", "Kidneys", "Cells"]
   expect tab.texts(css("tbody .error")).map(text => text.cut(' ').0)
     == ["±7", "±13", "±14", "±16", "±23", "±26", "±32"]
-  expect row(tab, 2) == ["Kidneys", "0–1", "No questions, so no score", "Too thin"]
-  expect (row(tab, 4)[1], row(tab, 4)[3]) == ("8", "Enough")
-  expect (row(tab, 5)[1], row(tab, 5)[3]) == ("4–5", "Too thin")
+  expect row(tab, 2) == ["Kidneys", "Too thin", "No questions, so no score", "0–1"]
+  expect (row(tab, 4)[1], row(tab, 4)[3]) == ("Enough", "8")
+  expect (row(tab, 5)[1], row(tab, 5)[3]) == ("Too thin", "4–5")
 }
 
 test "there are no scores without an allocation" {

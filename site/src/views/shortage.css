@@ -9,4 +9,6 @@
   text-align: center;
 }
 
-.row { justify-content: center; }
+p { margin: 0; }
+.row { justify-content: center; margin-top: 6px; }
+.row:not(:has(button)) { display: none; }
