@@ -20,6 +20,7 @@ pub fn apportion(total: Size, demands: [Demand], unit: i128) -> List<Size> {
       counts[i] <= demands[i].supply and owed[i] == demands[i].ideal - counts[i] * unit
     }
 
+    // The counts are the closest possible after every question, and not just after the last.
     invariant is_closest(counts, demands, unit)
 
     next = most_owed(owed, counts, demands)

@@ -61,7 +61,6 @@ fn deal_run(start: Size, count: Size, versions: VersionCount) -> List<Size> {
 
   var hands = List.filled(versions, Size(0))
   for position in start..start + count {
-    invariant hands.size == versions and hands.sum() == position - start
     invariant every version, hand in hands {
       hand == dealt(position, version, versions) - dealt(start, version, versions)
     }

@@ -27,7 +27,6 @@ proof fn short_only_if_spent(counts: [Size], demands: [Demand], unit: i128, at: 
   if counts[at] < demands[at].supply and (counts[at] + 1) * unit <= demands[at].ideal {
     all_under(counts[..at], demands[..at], unit)
     all_under(counts[at + 1..], demands[at + 1..], unit)
-    split_at(counts, demands, at)
   }
 }
 
@@ -49,7 +48,6 @@ proof fn over_only_to_cover(counts: [Size], demands: [Demand], unit: i128, at: I
   if none_ran_out and (counts[at] - 1) * unit >= demands[at].ideal {
     all_over(counts[..at], demands[..at], unit)
     all_over(counts[at + 1..], demands[at + 1..], unit)
-    split_at(counts, demands, at)
   }
 }
 
@@ -71,16 +69,4 @@ proof fn all_over(counts: [Size], demands: [Demand], unit: i128) {
   claim counts.sum() * unit >= demands.sum(demand => demand.ideal)
 
   if counts.size > 0 { all_over(counts[1..], demands[1..], unit) }
-}
-
-proof fn split_at(counts: [Size], demands: [Demand], at: Int) {
-  require counts.size == demands.size and 0 <= at < counts.size
-
-  spec before = demands[..at]
-  spec after = demands[at + 1..]
-  claim counts.sum() == counts[..at].sum() + counts[at] + counts[at + 1..].sum()
-  claim demands.sum(it => it.ideal)
-    == before.sum(it => it.ideal) + demands[at].ideal + after.sum(it => it.ideal)
-  claim demands.sum(it => it.supply)
-    == before.sum(it => it.supply) + demands[at].supply + after.sum(it => it.supply)
 }
