@@ -1,5 +1,5 @@
 import ./mix { Difficulty, Mix, add_up }
-import ./samples { Sketch, outline_of, topic }
+import ./samples { Sketch, group, outline_of, topic }
 
 fn plan_for(parts: List<Branch>, paper: Paper) -> Plan {
   allocate(outline_of(parts), paper) else panic("there are enough questions")
@@ -42,6 +42,13 @@ test "a chain of two swaps reaches a mix that one swap can't" {
   mix = Mix { easy: 10, medium: 40, hard: 50 }
   plan = plan_for(parts, Paper { length: 10, versions: 1, mix })
   expect plan.parts.map(part => part.versions[0]) == [Mix { easy: 1, medium: 4 }, Mix { hard: 5 }]
+}
+
+test "each subject keeps the mix, and not just the whole paper" {
+  subject = group("S", 50, List.filled(10, topic("T", 10)))
+  plan = plan_for([subject, subject], Paper { length: 20, versions: 1 })
+  expect plan.parts.map(part => part.versions[0])
+    == List.filled(2, Mix { easy: 3, medium: 5, hard: 2 })
 }
 
 test "one version doesn't get all the hard topics" {

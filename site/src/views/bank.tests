@@ -8,6 +8,8 @@ test "a row has a topic's stock, and how much of it is left" {
   tab.click("Question bank")
   expect row(tab, 4) == ["Cell structure", "Cells", "40%", "12", "11", "3", "10"]
   expect row(tab, 9) == ["DNA and proteins", "Genetics", "55%", "2", "6", "4", "0"]
+  expect tab.attribute(css("tr:has([data-tip='4 of 4 used']) [data-tip='6 of 6 used'] i"), "style")
+    == "width: 100%;"
 }
 
 test "a cell is typed over, unless what's typed isn't a count" {
@@ -28,4 +30,12 @@ test "a pasted block is one change" {
   expect row(tab, 4)[3..6] == ["12", "21", "22"] and row(tab, 5)[3..6] == ["6", "23", "24"]
   tab.click("Undo")
   expect row(tab, 4)[3..6] == ["12", "11", "3"] and tab.is_disabled("Undo")
+}
+
+test "a topic's weight and name are edited in the grid" {
+  tab = open_tab("/")
+  tab.click("Question bank")
+  tab.click(css("td", text: "55%"))
+  for key in ["4", "5", "enter", "up", "home", "x", "enter"] { tab.press(key) }
+  expect row(tab, 9)[..3] == ["x", "Genetics", "45%"]
 }

@@ -1,4 +1,7 @@
-import test_tabs { css, open_tab, role }
+import test_tabs { css, open_blank_tab, open_tab, role }
+import ../rules/exam { Exam, to_json }
+import ../rules/paper { Paper }
+import ../rules/samples { outline_of, topic }
 import ../steps { choose, counts, enter, names, select }
 
 with test_tabs
@@ -15,6 +18,11 @@ test "the preview compares the scores now with the combined one" {
   // These are the square roots of 0.21 over 3, 2 and 5, and n questions allow n + 1 scores.
   expect tab.texts(css(".combine .error")) == ["±26 points", "±32 points", "±20 points"]
   expect tab.count(css(".now .bar")) == 4 + 3 and tab.count(css(".after .bar")) == 6
+
+  // All 5 right is at the far right, and is 7/15 as likely as the likeliest, which is 4 right.
+  all_right = css(".after .bar:last-of-type")
+  expect tab.attribute(all_right, "x") == "156.5"
+  expect tab.attribute(all_right, "height")?.to_float()?.to_fixed(3) == "14.000"
   expect tab.texts(css(".after li")) == [
     "Thin scores on the paper: 3 now, and 1 after.",
     "Every topic keeps its weight and its total. Questions may change version.",
@@ -54,4 +62,19 @@ test "a combination that's still too thin says so" {
   tab.click(role(:checkbox, "Ecology"))
   tab.click(role(:checkbox, "Evolution"))
   expect tab.texts(css(".after small")) == ["5–6 questions Too thin"]
+}
+
+test "the preview names the branches that would gain or lose a question" {
+  outline = outline_of([topic("A", 74), topic("B", 13), topic("C", 13)])
+  tab = open_blank_tab()
+  tab.store(:local, "exam", to_json(Exam { outline, paper: Paper { length: 10, versions: 1 } }))
+  tab.visit("/")
+  select(tab, "B")
+  choose(tab, "Combine with…")
+  tab.click(role(:checkbox, "A"))
+  tab.click(role(:checkbox, "C"))
+  expect tab.texts(css(".after li"))[1..] == [
+    "A would go from 8 to 7 in all the versions together.",
+    "B would go from 1 to 2 in all the versions together.",
+  ]
 }

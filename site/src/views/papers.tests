@@ -21,6 +21,8 @@ test "each version has a tile for each of its forty questions, in the paper's mi
       == [12, 10, 8, 2]
   }
 
+  expect tab.attribute(css("[aria-label^='Version A'] [data-tip^='Cell structure']"), "style")
+    == "width: 10%;"
   expect tab.texts(css(".tally span"))[..3] == ["12", "20", "8"]
 }
 
