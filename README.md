@@ -30,7 +30,7 @@ A *branch* is any subject or topic. These are **proved** of the allocation, for 
 - There's an allocation whenever the bank has enough questions to fill the versions, and none otherwise.
 - A branch is flagged just when some version puts it more than one question from its ideal share, which is worked out in exact fractions.
 - The flag's reason is true. A branch that's under has used every question that it has. One that's over names at least one branch that has run out.
-- Any two versions are within one question of each other in every branch, so a topic that's worth less than a question takes turns.
+- Any two versions are within one question of each other in every branch, so no version gets a second question on a small topic while another has none.
 - A reported score is flagged as thin just when some version gives it fewer questions than the minimum.
 
 The claims are on `Quota`, `Plan`, `Verdict`, `allocate` and `review`, in site/src/rules. They're about calls that return, so they don't rule out a crash or an endless loop.
@@ -58,9 +58,8 @@ These are **only tested**:
 
 site/src/rules has no vars or views. `quota` shares all the versions' questions down the outline, `deal` deals them to the versions like cards, `steer` and `even_out` balance the difficulties, and `review` flags the result. site/src/desk.stet has the state, and site/src/views draws it.
 
-It uses Stet's look, tree view, data table and grid, undo, dialog, toasts, tabs, menus, tooltips, shortcuts, range slider and icons. It leaves these:
+It uses Stet's look, tree view, data table and grid, undo, dialog, toasts, tabs, menus, tooltips, shortcuts, range slider, file button and icons. It leaves these:
 
 - extra/sortable, since the tree view moves its own rows.
 - extra/panes, since the page scrolls as a whole and the side column has no use for more width.
 - MultiSelect, since the preview needs every sibling and its count in sight at once.
-- uploads, since one small file is read where it is and nothing is sent.

@@ -113,6 +113,7 @@ fn totals_of_parts(branch: Branch, paper: Paper, ideal: Fraction, total: Size) -
   proved require total == exact_supply(branch, paper) or (total + 1) * ideal.bottom > ideal.top
   spec unit = ideal.bottom * branch.parts.sum(part => part.weight.units)
   claim result.size == branch.parts.size and result.sum() == total
+
   // These two are what Quota claims of a part that's short, and of one that's over.
   claim every i, part in branch.parts {
     result[i] <= exact_supply(part, paper)

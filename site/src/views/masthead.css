@@ -3,8 +3,6 @@ h1 { font-size: 1.6rem; line-height: 1.2; }
 hgroup p { margin-top: 2px; color: var(--muted-foreground); }
 
 .tools { --gap: 4px; margin-inline-start: auto; }
-.open { position: relative; display: inline-flex; cursor: pointer; }
-.open:has(:focus-visible) { outline: 2px solid var(--ring); }
 
 @media print {
   header { display: none; }

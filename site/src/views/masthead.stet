@@ -1,14 +1,12 @@
 // The page's name, with Undo, Redo and the menu of exams.
 import icons { Icon }
+import uploads
 import widgets/menus
 import ../desk
 import ../documents
 import ../examples
 
 pub view Masthead() {
-  // A new key replaces the file field, so that the same file can be chosen again.
-  var files_chosen = 0
-
   <header>
     <hgroup>
       <h1>"Questions for Every Topic"</h1>
@@ -33,19 +31,14 @@ pub view Masthead() {
       >
         <Icon name={icons.redo_2}/>
       </button>
-      <label class="button ghost open">
+      <uploads.FileButton
+        class="ghost"
+        accept=".json,application/json"
+        multiple={false}
+        on.files={for file in value { documents.open_file(file) }}
+      >
         <Icon name={icons.folder_open}/>"Open"
-        <input
-          class="sr-only"
-          type="file"
-          accept=".json,application/json"
-          key={@files_chosen}
-          on.change={
-            for file in event.files { documents.open_file(file) }
-            @files_chosen += 1
-          }
-        />
-      </label>
+      </uploads.FileButton>
       <button class="ghost" on.click={documents.save_file()}>
         <Icon name={icons.download}/>"Save"
       </button>
