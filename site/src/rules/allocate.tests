@@ -67,6 +67,14 @@ test "counts that break a rule are refused" {
   expect not accepts(plan, [[one_easy, one_hard]])
 }
 
+test "counts that are even, but don't add up to their quota, are refused" {
+  plan = plan_for([topic("A", 5), topic("B", 7)], Paper { length: 3, versions: 4 })
+  expect plan.parts.map(part => part.quota.total) == [5, 7]
+  (one, two) = (Mix { easy: 1 }, Mix { easy: 2 })
+  expect accepts(plan, [[two, one, one, one], [one, two, two, two]])
+  expect not accepts(plan, [[one, one, one, one], [two, two, two, two]])
+}
+
 fn accepts(plan: Plan, topics: List<List<Mix>>) -> Bool {
   var next: Size = 0
   plan.rearranged(topics, edit next) is not none

@@ -23,6 +23,23 @@ pub proof fn a_run_is_dealt_evenly(start: Int, count: Int, version: Int, version
   )
 }
 
+// Between them, the versions get every question of a run. It's stated of the first few versions, so
+// that it can be proved one version at a time.
+pub proof fn a_run_is_dealt_in_full(start: Int, count: Int, hands: [Mix], versions: Int) {
+  require start >= 0 and count >= 0 and hands.size <= versions and 1 <= versions <= 8
+  require every version, hand in hands {
+    hand.easy + hand.medium + hand.hard
+      == dealt(start + count, version, versions) - dealt(start, version, versions)
+  }
+
+  claim hands.sum(hand => hand.easy + hand.medium + hand.hard)
+    == hands.size * ((start + count) / versions - start / versions)
+      + min(hands.size, (start + count) % versions)
+      - min(hands.size, start % versions)
+
+  if hands.size > 0 { a_run_is_dealt_in_full(start, count, hands[..hands.size - 1], versions) }
+}
+
 // Deals a topic's questions, easy ones first, from position `start` of the pack.
 pub fn deal(questions: Mix, start: Size, versions: VersionCount) -> List<Mix> {
   claim result.size == versions

@@ -1,7 +1,7 @@
 // A plan says how many easy, medium and hard questions each branch has in each version. The claims
 // on its type hold for every branch in it, however the plan was made.
 import ./apportion { Demand, apportion }
-import ./deal { a_run_is_dealt_evenly, deal, dealt, is_even_share }
+import ./deal { a_run_is_dealt_evenly, a_run_is_dealt_in_full, deal, dealt, is_even_share }
 import ./mix { Mix, add_up }
 import ./paper { Paper }
 import ./quota { Quota }
@@ -17,7 +17,8 @@ pub type Plan {
   claim @parts.is_empty() or is_sum_of(@versions, @parts)
   // No topic uses more questions of a difficulty than it has.
   claim not @parts.is_empty() or fits(@versions, @quota.branch.stock, @quota.paper)
-  // The versions share the branch's quota, and differ by at most one question.
+  // The versions share the whole of the branch's quota, and differ by at most one question.
+  claim @versions.sum(mix => mix.easy + mix.medium + mix.hard) == @quota.total
   claim every mix in @versions {
     is_even_share(mix.easy + mix.medium + mix.hard, @quota.total, @versions.size)
   }
@@ -79,7 +80,9 @@ pub fn Plan.dealt_from(quota: Quota, start: Size) -> Plan {
     next += part.total
   }
 
-  Plan { quota, versions: sum_of(parts, count), parts }
+  versions = sum_of(parts, count)
+  proof a_run_is_dealt_in_full(start, quota.total, versions, count)
+  Plan { quota, versions, parts }
 }
 
 // The same quotas with other counts. `topics` has each topic's versions, in the outline's order,
