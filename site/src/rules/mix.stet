@@ -25,6 +25,9 @@ pub fn Mix.is_within(self, limit: Mix) -> Bool {
 }
 
 pub fn add_up(mixes: [Mix]) -> Mix {
+  claim result.easy + result.medium + result.hard
+    == mixes.sum(mix => mix.easy + mix.medium + mix.hard)
+
   Mix {
     easy: mixes.sum(mix => mix.easy),
     medium: mixes.sum(mix => mix.medium),

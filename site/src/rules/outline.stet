@@ -35,8 +35,16 @@ pub fn Branch.is_topic(self) -> Bool { @parts.is_empty() }
 // The sum of its parts' weights, in hundredths of a percent.
 pub fn Branch.weight_inside(self) -> Int { @parts.sum(part => part.weight.units) }
 
+// How many questions are available under a branch, of any difficulty.
+pub spec fn questions_under(branch: Branch) -> Int {
+  if not branch.parts.is_empty() { return branch.parts.sum(part => questions_under(part)) }
+  branch.stock.easy + branch.stock.medium + branch.stock.hard
+}
+
 // All the questions that are available under it.
 pub fn Branch.total_stock(self) -> Mix {
+  claim result.easy + result.medium + result.hard == questions_under(self)
+
   if @is_topic() { @stock } else { add_up(@parts.map(part => part.total_stock())) }
 }
 

@@ -1,6 +1,6 @@
 // Decides how many questions each branch gets in all the versions together.
 import ./apportion { Demand, apportion, is_closest }
-import ./outline { Branch }
+import ./outline { Branch, questions_under }
 import ./paper { Paper }
 
 part proofs/quota

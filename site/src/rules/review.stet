@@ -1,10 +1,10 @@
 // Looks over every branch of a plan, and flags those that are off their share or too thin to score.
 import ./allocate { allocate }
 import ./mix { Mix }
-import ./outline { Branch }
+import ./outline { Branch, questions_under }
 import ./paper { Paper }
 import ./plan { Plan }
-import ./quota { Quota, exact_supply, has_run_out, is_over }
+import ./quota { Quota, exact_supply, has_run_out, is_over, supply_follows_the_stock }
 
 // Why a branch is more than one question from its ideal share.
 pub type Reason = ran_out | covers_for(List<Quota>)
@@ -15,10 +15,22 @@ pub type Verdict {
   pub readonly off_share: Reason?,
   pub readonly is_thin: Bool,
 }
+  claim @versions.size == @quota.paper.versions
+  claim @versions.sum(mix => mix.easy + mix.medium + mix.hard) == @quota.total
+  // No version asks two more of a branch's questions than another does.
+  claim every mix in @versions {
+    every other in @versions {
+      mix.easy + mix.medium + mix.hard <= other.easy + other.medium + other.hard + 1
+    }
+  }
   // A branch has a reason just when some version is more than one question from its ideal.
   claim (@off_share is not none)
     == any mix in @versions { is_under(mix, @quota) or is_above(mix, @quota) }
-  // The reason is true.
+  // The reason is true, both of the quota and of the counts that are shown.
+  claim (@off_share is some(:ran_out)) == any mix in @versions { is_under(mix, @quota) }
+  claim if has_run_out(@quota.total, @quota.supply, @quota.ideal) {
+    uses_every_question(@versions, @quota.branch, @quota.paper)
+  }
   claim if @off_share is some(:ran_out) { has_run_out(@quota.total, @quota.supply, @quota.ideal) }
   claim if @off_share is some(:covers_for(others)) {
     is_over(@quota.total, @quota.ideal) and not others.is_empty() and have_run_out(others)
@@ -37,6 +49,15 @@ pub spec fn is_under(mix: Mix, quota: Quota) -> Bool {
 pub spec fn is_above(mix: Mix, quota: Quota) -> Bool {
   (mix.easy + mix.medium + mix.hard - 1) * quota.paper.versions * quota.ideal.bottom
     > quota.ideal.top
+}
+
+// Versions that share questions each ask all of the branch's. Others ask them all between them.
+pub spec fn uses_every_question(versions: [Mix], branch: Branch, paper: Paper) -> Bool {
+  if paper.reuses_questions {
+    every mix in versions { mix.easy + mix.medium + mix.hard == questions_under(branch) }
+  } else {
+    versions.sum(mix => mix.easy + mix.medium + mix.hard) == questions_under(branch)
+  }
 }
 
 pub spec fn have_run_out(quotas: [Quota]) -> Bool {
@@ -112,6 +133,7 @@ fn verdict_on(plan: Plan, spent: List<Quota>) -> Verdict {
 
   is_thin =
     quota.branch.is_reported and versions.any(mix => mix.total() < quota.paper.score_minimum)
+  proof supply_follows_the_stock(quota.branch, quota.paper)
   Verdict { quota, versions, off_share, is_thin }
 }
 

@@ -70,3 +70,15 @@ proof fn all_over(counts: [Size], demands: [Demand], unit: i128) {
 
   if counts.size > 0 { all_over(counts[1..], demands[1..], unit) }
 }
+
+// A question fills one place, or else one in each version if they share questions.
+pub proof fn supply_follows_the_stock(branch: Branch, paper: Paper) {
+  spec uses = if paper.reuses_questions { paper.versions } else { 1 }
+  claim exact_supply(branch, paper) == uses * questions_under(branch)
+
+  prove every part in branch.parts { exact_supply(part, paper) == uses * questions_under(part) } by {
+    supply_follows_the_stock(part, paper)
+  }
+
+  sum_scaled(branch.parts, uses, part => questions_under(part), part => exact_supply(part, paper))
+}
