@@ -37,7 +37,9 @@ pub proof fn a_run_is_dealt_in_full(start: Int, count: Int, hands: [Mix], versio
       + min(hands.size, (start + count) % versions)
       - min(hands.size, start % versions)
 
-  if hands.size > 0 { a_run_is_dealt_in_full(start, count, hands[..hands.size - 1], versions) }
+  if hands.size > 0 {
+    a_run_is_dealt_in_full(start, count, hands[..hands.size - 1], versions)
+  }
 }
 
 // Deals a topic's questions, easy ones first, from position `start` of the pack.

@@ -6,6 +6,8 @@ import ./paper { Paper }
 import ./plan { Plan }
 import ./quota { Quota, exact_supply, has_run_out, is_over, supply_follows_the_stock }
 
+part proofs/review
+
 // Why a branch is more than one question from its ideal share.
 pub type Reason = ran_out | covers_for(List<Quota>)
 
@@ -69,6 +71,11 @@ pub spec fn branches_of(plan: Plan) -> [(Quota, List<Mix>)] {
   [(plan.quota, plan.versions)] + plan.parts.flat_map(part => branches_of(part))
 }
 
+// The branches that a verdict's reason names.
+pub spec fn named_by(verdict: Verdict) -> [Quota] {
+  if verdict.off_share is some(:covers_for(others)) { others } else { [] }
+}
+
 // Returns a verdict for each branch in reading order, beginning with the whole paper, or none if
 // the outline has too few questions.
 pub fn review(outline: Branch, paper: Paper) -> List<Verdict>? {
@@ -78,8 +85,26 @@ pub fn review(outline: Branch, paper: Paper) -> List<Verdict>? {
     none => result is none
   }
 
+  // A reason names only branches of this outline, whose own verdicts show that they ran out.
+  claim if result is some(verdicts) {
+    every verdict in verdicts {
+      every named in named_by(verdict) {
+        any other in verdicts { identical(other.quota, named) }
+      }
+    }
+  }
+
+  plan = try allocate(outline, paper)
   var verdicts = List<Verdict>()
-  add_verdicts(edit verdicts, try allocate(outline, paper), [])
+  add_verdicts(edit verdicts, plan, [])
+  prove every verdict in verdicts {
+    every named in named_by(verdict) {
+      any entry in branches_of(plan) { identical(entry.0, named) }
+    }
+  } by {
+    is_listed(named, plan)
+  }
+
   verdicts
 }
 
@@ -89,6 +114,13 @@ fn add_verdicts(edit verdicts: List<Verdict>, plan: Plan, spent: List<Quota>) {
   proved require not is_over(plan.quota.total, plan.quota.ideal) or not spent.is_empty()
   spec before = (old verdicts).map(it => (it.quota, it.versions))
   claim identical(verdicts.map(it => (it.quota, it.versions)), before + branches_of(plan))
+  claim every i, verdict in verdicts {
+    if i < (old verdicts).size {
+      identical(verdict, (old verdicts)[i])
+    } else {
+      names_only(verdict, spent, plan)
+    }
+  }
 
   verdicts.push(verdict_on(plan, spent))
   spent_inside = spent_around_parts(plan.quota, spent)
@@ -97,6 +129,14 @@ fn add_verdicts(edit verdicts: List<Verdict>, plan: Plan, spent: List<Quota>) {
       verdicts.map(it => (it.quota, it.versions)),
       before + [(plan.quota, plan.versions)] + plan.parts[..i].flat_map(done => branches_of(done)),
     )
+
+    invariant every j, verdict in verdicts {
+      if j < (old verdicts).size {
+        identical(verdict, (old verdicts)[j])
+      } else {
+        names_only(verdict, spent, plan)
+      }
+    }
 
     add_verdicts(edit verdicts, part, spent_inside)
   }
@@ -107,6 +147,7 @@ fn spent_around_parts(parent: Quota, spent: List<Quota>) -> List<Quota> {
   proved require have_run_out(spent)
   proved require not is_over(parent.total, parent.ideal) or not spent.is_empty()
   claim have_run_out(result)
+  claim every named in result { is_among(named, spent) or is_among(named, parent.parts) }
   claim every part in parent.parts { not is_over(part.total, part.ideal) or not result.is_empty() }
 
   siblings = parent.parts.filter(
@@ -120,6 +161,7 @@ fn verdict_on(plan: Plan, spent: List<Quota>) -> Verdict {
   proved require have_run_out(spent)
   proved require not is_over(plan.quota.total, plan.quota.ideal) or not spent.is_empty()
   claim identical(result.quota, plan.quota) and result.versions == plan.versions
+  claim every named in named_by(result) { is_among(named, spent) }
 
   (quota, versions) = (plan.quota, plan.versions)
   one_question = quota.ideal.bottom * quota.paper.versions

@@ -76,7 +76,9 @@ pub proof fn supply_follows_the_stock(branch: Branch, paper: Paper) {
   spec uses = if paper.reuses_questions { paper.versions } else { 1 }
   claim exact_supply(branch, paper) == uses * questions_under(branch)
 
-  prove every part in branch.parts { exact_supply(part, paper) == uses * questions_under(part) } by {
+  prove every part in branch.parts {
+    exact_supply(part, paper) == uses * questions_under(part)
+  } by {
     supply_follows_the_stock(part, paper)
   }
 
