@@ -1,3 +1,5 @@
+import ./drawn { large_exam, ordinary_exam }
+import ./exam { Exam }
 import ./mix { Difficulty, Mix, add_up }
 import ./samples { Sketch, group, outline_of, topic }
 
@@ -137,4 +139,60 @@ fn possible_topic_mixes(quota: Quota) -> List<Mix> {
   }
 
   mixes
+}
+
+test "an exam of an ordinary size is balanced" (seed: u32) {
+  set_time_limit(120s)
+  expect_balanced(ordinary_exam(seed))
+}
+
+test "an exam at the limits is balanced" (seed: u32) {
+  set_time_limit(120s)
+  expect_balanced(large_exam(seed))
+}
+
+fn expect_balanced(exam: Exam) {
+  quota = Quota.of(exam.outline, exam.paper) else panic("a drawn exam has enough questions")
+  balanced = with_balanced_difficulty(Plan.dealt_from(quota, 0))
+  plan = balanced else panic("the balanced plan was refused")
+  expect_even(plan)
+
+  // The distance is convex, so the mix is the closest if none that's one swap away is closer.
+  mix = add_up(plan.versions)
+  for from in Difficulty.all {
+    for to in Difficulty.all {
+      if from == to or mix.at(from) == 0 { continue }
+      var swapped = copy mix
+      swapped.at(from) -= 1
+      swapped.at(to) += 1
+      expect not is_possible(swapped, quota)
+        or distance(swapped, exam.paper.mix) >= distance(mix, exam.paper.mix)
+    }
+  }
+}
+
+// By Hall's theorem, a mix with the right total can be had unless it asks for more of some one or
+// two difficulties than the topics can give.
+fn is_possible(mix: Mix, quota: Quota) -> Bool {
+  Difficulty.all.all(it => {
+    others = Difficulty.all.filter(other => other != it)
+    mix.at(it) <= most_of([it], quota) and mix.total() - mix.at(it) <= most_of(others, quota)
+  })
+}
+
+fn most_of(difficulties: [Difficulty], quota: Quota) -> Int {
+  if not quota.parts.is_empty() { return quota.parts.sum(part => most_of(difficulties, part)) }
+  uses = if quota.paper.reuses_questions { quota.paper.versions } else { 1 }
+  min(quota.total, uses * difficulties.sum(it => quota.branch.stock.at(it)))
+}
+
+test "Hall's theorem allows just the mixes that trying them all finds" (sketch: Sketch) {
+  quota = Quota.of(sketch.outline(), sketch.paper()) else return
+  found = Set.of(possible_mixes(quota))
+  for easy in 0..=quota.total {
+    for medium in 0..=quota.total - easy {
+      mix = Mix { easy, medium, hard: quota.total - easy - medium }
+      expect is_possible(mix, quota) == found.has(mix)
+    }
+  }
 }

@@ -1,3 +1,5 @@
+import ./drawn { ordinary_exam }
+import ./outline { Id }
 import ./samples { Sketch, group, outline_of, plenty, topic }
 
 // A line such as "B covers for A" for each branch that's off its share.
@@ -71,4 +73,28 @@ fn plain_ideals(branch: Branch, ideal: F64) -> List<F64> {
   whole = F64(branch.parts.sum(part => part.weight.units))
   [ideal]
     + branch.parts.flat_map(part => plain_ideals(part, ideal * F64(part.weight.units) / whole))
+}
+
+test "a reason names the nearest branches that ran out" (seed: u32) {
+  exam = ordinary_exam(seed)
+  verdicts = review(exam.outline, exam.paper) else panic("a drawn exam has enough questions")
+  for verdict in verdicts {
+    some(:covers_for(others)) = verdict.off_share else continue
+    expect others.map(it => it.branch.id) == plain_causes(verdict.branch().id, verdicts)
+  }
+}
+
+// A branch's siblings that ran out, and then its parent's causes if that's a whole question over.
+fn plain_causes(id: Id, verdicts: [Verdict]) -> List<Id> {
+  parent = verdicts.first_where(it => it.branch().parts.any(part => part.id == id)) else return []
+  siblings = verdicts.filter(it => parent.branch().parts.any(part => part.id == it.branch().id))
+  ran_out = siblings.filter(it => it.quota.total == it.quota.supply and surplus(it) < 0)
+  is_parent_over = surplus(parent) >= parent.quota.ideal.bottom
+  ran_out.map(it => it.branch().id)
+    + if is_parent_over { plain_causes(parent.branch().id, verdicts) } else { [] }
+}
+
+// How far its counts are over its ideal, in the fractions of a question that the ideal is in.
+fn surplus(verdict: Verdict) -> i128 {
+  verdict.counts().sum() * verdict.quota.ideal.bottom - verdict.quota.ideal.top
 }

@@ -1,0 +1,78 @@
+// Exams of a real size for generated tests, drawn from a seed. Each has enough questions to fill
+// its paper, but often only just, and many of its topics lack a difficulty or have nothing.
+import random { Rng }
+import ./exam { Exam, max_branches, max_depth }
+import ./mix { Difficulty, Mix }
+import ./outline { Branch, Weight }
+import ./paper { Paper, max_length, max_versions }
+import ./quota { supply_of }
+import ./samples { outline_of }
+
+// It has 10 to 60 branches, and 20 to 100 questions.
+pub fn ordinary_exam(seed: u32) -> Exam {
+  var rng = random.new(seed)
+  (branches, length, versions) = (10 + rng.below(51), 20 + rng.below(81), 1 + rng.below(8))
+  drawn_exam(edit rng, branches, length, versions)
+}
+
+// It's at or near every limit.
+pub fn large_exam(seed: u32) -> Exam {
+  var rng = random.new(seed)
+  (length, versions) = (max_length - rng.below(4), max_versions - rng.below(2))
+  drawn_exam(edit rng, max_branches, length, versions)
+}
+
+fn drawn_exam(edit rng: Rng, branches: Int, length: Int, versions: Int) -> Exam {
+  easy = rng.below(101)
+  hard = rng.below(101 - easy)
+  paper = Paper {
+    length,
+    versions,
+    mix: Mix { easy, medium: 100 - easy - hard, hard },
+    reuses_questions: rng.chance(0.3),
+    score_minimum: 1 + rng.below(10),
+  }
+
+  needed = if paper.reuses_questions { length } else { length * versions }
+  most_stock = 1 + needed * rng.below(8) / branches
+  var outline = outline_of(drawn_parts(edit rng, branches, 1 + rng.below(max_depth), most_stock))
+  while supply_of(outline, paper) < paper.places() {
+    (id, difficulty) = (1 + rng.below(branches), Difficulty.all[rng.below(3)])
+    extra = 1 + needed / branches
+    outline.change(id, branch => if branch.is_topic() { branch.stock.at(difficulty) += extra })
+  }
+
+  Exam { outline, paper }
+}
+
+fn drawn_parts(edit rng: Rng, branches: Int, levels: Int, most_stock: Int) -> List<Branch> {
+  var parts = List<Branch>(), left = branches
+  while left > 0 {
+    inside = if levels > 1 { rng.below(min(left, branches / 2 + 2)) } else { 0 }
+    left -= 1 + inside
+    parts.push(Branch {
+      id: 0,
+      name: "Branch {rng.below(1_000_000)}",
+      weight: drawn_weight(edit rng),
+      is_reported: rng.chance(0.5),
+      stock: if inside == 0 { drawn_stock(edit rng, most_stock) } else { Mix {} },
+      parts: drawn_parts(edit rng, inside, levels - 1, most_stock),
+    })
+  }
+
+  parts
+}
+
+// Round weights make ties, and the others make awkward fractions.
+fn drawn_weight(edit rng: Rng) -> Weight {
+  Weight.units(if rng.chance(0.7) { 500 * (1 + rng.below(6)) } else { 1 + rng.below(10_000) })
+}
+
+fn drawn_stock(edit rng: Rng, most: Int) -> Mix {
+  var stock = Mix {}
+  for difficulty in Difficulty.all {
+    if rng.chance(0.6) { stock.at(difficulty) = rng.below(most + 1) }
+  }
+
+  stock
+}
