@@ -9,6 +9,7 @@ import ./steer { steer }
 
 // Returns none only if the outline has too few questions to fill every version.
 pub fn allocate(outline: Branch, paper: Paper) -> Plan? {
+  claim terminates
   claim (result is none) == (exact_supply(outline, paper) < paper.length * paper.versions)
   claim if result is some(plan) {
     identical(plan.quota.branch, outline)

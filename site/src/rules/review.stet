@@ -79,6 +79,7 @@ pub spec fn named_by(verdict: Verdict) -> [Quota] {
 // Returns a verdict for each branch in reading order, beginning with the whole paper, or none if
 // the outline has too few questions.
 pub fn review(outline: Branch, paper: Paper) -> List<Verdict>? {
+  claim terminates
   claim match allocate(outline, paper) {
     some(plan) => result is some(verdicts)
       and identical(verdicts.map(it => (it.quota, it.versions)), branches_of(plan))
