@@ -13,7 +13,7 @@ pub fn blueprint_csv(lines: [Line], findings: [Finding]) -> Text {
   for line in lines {
     path = names_above(lines, line) + [line.branch.name]
     sheet.write_cell(if line.is_whole() { "Whole paper" } else { path.join(" > ") })
-    for cell in [figure(line.share * 100.0), figure(line.ideal)] { sheet.write_cell(cell) }
+    for cell in [figure(line.percent()), figure(line.ideal())] { sheet.write_cell(cell) }
     for mix in line.versions() {
       for count in [mix.total(), mix.easy, mix.medium, mix.hard] { sheet.write_cell("{count}") }
     }

@@ -30,7 +30,7 @@ fn detail_of(kind: Kind, line: Line, paper: Paper) -> Text? {
     :thin => thin_score(try line.verdict, paper)
     :off_share => off_share(try line.verdict, paper)
     :off_mix => off_mix(line, paper)
-    :never_asked => never_asked(line, paper)
+    :never_asked => never_asked(line)
     :weights => odd_weights(line)
   }
 }
@@ -87,11 +87,10 @@ fn off_mix(line: Line, paper: Paper) -> Text? {
 }
 
 // A topic that's off its share has been explained already.
-fn never_asked(line: Line, paper: Paper) -> Text? {
+fn never_asked(line: Line) -> Text? {
   if not line.is_topic() or not line.is_never_asked() or line.is_off_share() { return none }
   if line.branch.stock.total() == 0 { return "It has no questions available." }
-  ideal = line.ideal * F64(paper.versions)
-  "Its ideal in all the versions together is {figure(ideal)} of a question, so it doesn't get a turn."
+  "Its ideal in all the versions together is {figure(line.ideal_in_all)} of a question, so it doesn't get a turn."
 }
 
 fn odd_weights(line: Line) -> Text? {

@@ -1,14 +1,17 @@
 // How figures are put into words.
+import ./rules/fraction { Fraction }
 import ./rules/mix { Mix }
 import ./rules/outline { weight_text }
 import ./rules/paper { version_name }
 
 // A number to two places at most, such as "4.8" or "2.67".
-pub fn figure(number: F64) -> Text {
-  weight_text((number * 100.0).round().to_int_clamped(0, 1 << 40))
-}
+pub fn figure(number: Fraction) -> Text { weight_text(number.hundredths()) }
 
-pub fn percent(share: F64) -> Text { "{figure(share * 100.0)}%" }
+// A number to two places exactly, such as "4.80", so that a column lines up.
+pub fn column_figure(number: Fraction) -> Text {
+  hundredths = number.hundredths()
+  "{hundredths / 100}.{(hundredths % 100).zero_pad(2)}"
+}
 
 pub fn questions(count: Int) -> Text { count.with_noun("question", "questions") }
 

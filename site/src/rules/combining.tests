@@ -57,6 +57,6 @@ test "combining changes no branch's ideal" (sketch: Sketch, first: u8, second: u
   after = review(combined.exam.outline, exam.paper) else panic("the questions are the same")
   for was in before {
     now = after.first_where(it => it.branch().id == was.branch().id) else panic("none is lost")
-    expect (now.ideal() - was.ideal()).abs() < 1e-9
+    expect (now.ideal().to_float() - was.ideal().to_float()).abs() < 1e-9
   }
 }

@@ -1,3 +1,4 @@
+import ./lines { lines_of }
 import ./review { review }
 import ./samples { group, outline_of, topic }
 
@@ -13,6 +14,13 @@ test "the largest outline is allocated without overflow" {
   exam = blank.with_outline(outline_of(nested(5, 60)))
   verdicts = review(exam.outline, exam.paper) else panic("there are plenty")
   expect verdicts.size == 301 and verdicts[0].counts() == List.filled(8, 300)
+}
+
+// Sixty branches at each of five levels make the largest product of the levels' weights.
+test "the largest outline's figures are rounded without overflow" {
+  lines = lines_of(blank.with_outline(outline_of(nested(5, 60))))
+  expect lines.map(line => line.ideal().hundredths())[..6] == [30_000, 500, 8, 0, 0, 0]
+  expect lines.map(line => line.percent().hundredths())[..6] == [10_000, 167, 3, 0, 0, 0]
 }
 
 test "an outline that's too deep or too large, or repeats an id, is refused" {

@@ -1,7 +1,10 @@
 // The outline as a flat list in reading order, which is how the page draws it.
 import ./exam { Exam }
+import ./fraction { Fraction }
 import ./mix { Difficulty, Mix, add_up }
 import ./outline { Branch, Id }
+import ./paper { Paper }
+import ./quota { ideal_of }
 import ./review { Verdict, review }
 
 pub data Line {
@@ -11,9 +14,9 @@ pub data Line {
   above: List<Id>,
   // The position of the subject that it's in.
   subject: Size,
-  // Its ideal part of the paper, from 0 to 1, and the same as a number of questions.
-  share: F64,
-  ideal: F64,
+  paper: Paper,
+  // Its ideal number of questions in all the versions together.
+  ideal_in_all: Fraction,
   // There's none while the bank is too small to fill the paper.
   verdict: Verdict? = none,
 }
@@ -21,14 +24,13 @@ pub data Line {
 // The first line stands for the whole paper.
 pub fn lines_of(exam: Exam) -> List<Line> {
   var lines = List<Line>()
-  ideal = F64(exam.paper.length)
   whole = Line {
     id: exam.outline.id,
     branch: exam.outline,
     above: [],
     subject: 0,
-    share: 1.0,
-    ideal,
+    paper: exam.paper,
+    ideal_in_all: Fraction { top: exam.paper.places(), bottom: 1 },
   }
 
   add_lines(edit lines, whole)
@@ -40,17 +42,22 @@ fn add_lines(edit lines: List<Line>, line: Line) {
   lines.push(line)
   above = line.above + [line.id]
   for i, part in line.branch.parts {
-    fraction = F64(part.weight.units) / F64(line.branch.weight_inside())
     add_lines(edit lines, Line {
       id: part.id,
       branch: part,
       above: copy above,
       subject: if line.is_whole() { i } else { line.subject },
-      share: line.share * fraction,
-      ideal: line.ideal * fraction,
+      paper: line.paper,
+      ideal_in_all: ideal_of(part, line.branch, line.ideal_in_all),
     })
   }
 }
+
+// Its ideal number of questions in one version.
+pub fn Line.ideal(self) -> Fraction { @ideal_in_all.over(@paper.versions) }
+
+// Its ideal part of the paper, from 0 to 100.
+pub fn Line.percent(self) -> Fraction { @ideal_in_all.times(100).over(@paper.places()) }
 
 pub fn Line.is_whole(self) -> Bool { @above.is_empty() }
 

@@ -1,14 +1,10 @@
 // Decides how many questions each branch gets in all the versions together.
 import ./apportion { Demand, apportion, is_closest }
+import ./fraction { Fraction }
 import ./outline { Branch, questions_under }
 import ./paper { Paper }
 
 part proofs/quota
-
-// An exact number of questions, which needn't be whole.
-pub data Fraction { top: i128, bottom: i128 } where top >= 0 and bottom > 0
-
-pub fn Fraction.to_float(self) -> F64 { F64(@top) / F64(@bottom) }
 
 // A part's ideal is its weight's share of its parent's ideal, and not of the parent's rounded
 // count, so rounding doesn't pile up from level to level.

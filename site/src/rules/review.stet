@@ -1,5 +1,6 @@
 // Looks over every branch of a plan, and flags those that are off their share or too thin to score.
 import ./allocate { allocate }
+import ./fraction { Fraction }
 import ./mix { Mix }
 import ./outline { Branch, questions_under }
 import ./paper { Paper }
@@ -189,4 +190,4 @@ pub fn Verdict.fewest(self) -> Size { @counts().min() else panic("there's a vers
 pub fn Verdict.most(self) -> Size { @counts().max() else panic("there's a version") }
 
 // The branch's ideal number of questions in one version.
-pub fn Verdict.ideal(self) -> F64 { @quota.ideal.to_float() / F64(@versions.size) }
+pub fn Verdict.ideal(self) -> Fraction { @quota.ideal.over(@versions.size) }

@@ -59,7 +59,7 @@ test "with plenty of questions, every count is its ideal rounded up or down" (sk
   ideals = plain_ideals(outline, F64(sketch.length))
   expect verdicts.size == ideals.size
   for i, verdict in verdicts {
-    expect verdict.off_share is none and (verdict.ideal() - ideals[i]).abs() < 1e-9
+    expect verdict.off_share is none and (verdict.ideal().to_float() - ideals[i]).abs() < 1e-9
     expect verdict.counts().all(count => (F64(count) - ideals[i]).abs() < 1.0 - 1e-9)
   }
 }

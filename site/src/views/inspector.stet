@@ -8,7 +8,7 @@ import ../rules/editing { can_hold_parts }
 import ../rules/lines { Line }
 import ../rules/mix { Difficulty }
 import ../rules/outline { StockCount, max_stock }
-import ../words { figure, percent }
+import ../words { figure }
 
 pub view Inspector(line: Line) {
   parent = desk.line_for(line.above.last()) else return
@@ -42,7 +42,7 @@ pub view Inspector(line: Line) {
       </label>
     </div>
     <p class="share">
-      "That's {percent(line.share)} of the paper, or {figure(line.ideal)} of its {desk.exam.paper.length} questions."
+      "That's {figure(line.percent())}% of the paper, or {figure(line.ideal())} of its {desk.exam.paper.length} questions."
     </p>
     for finding in desk.findings.filter(it => it.branch == line.id) key finding.kind {
       <p class="note"><b>"{finding.kind.label}. "</b>{finding.detail}</p>

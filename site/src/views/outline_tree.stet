@@ -9,6 +9,7 @@ import ../rules/editing { can_hold_parts }
 import ../rules/lines { Line }
 import ../rules/outline { Branch, Id, weight_text }
 import ../rules/paper { version_name }
+import ../words { column_figure }
 
 pub view OutlineTree() {
   live content = trees.from_items(desk.exam.outline.parts.map(subject_item))
@@ -112,7 +113,7 @@ view Figures(line: Line) {
     <span class="weight">
       <span class="sr-only">"weight "</span>"{weight_text(line.branch.weight.units)}%"
     </span>
-    <span class="ideal"><span class="sr-only">"ideal "</span>{line.ideal.to_fixed(2)}</span>
+    <span class="ideal"><span class="sr-only">"ideal "</span>{column_figure(line.ideal())}</span>
     <Counts line={line}/>
   </span>
 }

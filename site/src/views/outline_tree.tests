@@ -1,5 +1,5 @@
 import test_tabs { css, open_tab }
-import ../steps { branch, counts, names }
+import ../steps { branch, counts, names, select }
 
 with test_tabs
 
@@ -47,4 +47,16 @@ test "a topic is dragged into a new subject, and takes its questions along" {
   tab.drag(css(branch("Kidneys")), css(branch("New subject")))
   expect names(tab)[21..] == ["New subject", "Kidneys"]
   expect counts(tab, "New subject").sum() == 6
+}
+
+test "ideals that end in a half are all rounded up" {
+  tab = open_tab("/")
+  tab.click("New")
+  tab.click("Example: driving theory")
+
+  // These are 45% and 35% of 22.5 questions, which are 10.125 and 7.875.
+  expect tab.texts(css("{branch("Signs")} .ideal")) == ["ideal 10.13"]
+  expect tab.texts(css("{branch("Junctions")} .ideal")) == ["ideal 7.88"]
+  select(tab, "Junctions")
+  expect tab.texts(css(".share")) == ["That's 15.75% of the paper, or 7.88 of its 50 questions."]
 }

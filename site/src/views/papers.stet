@@ -4,7 +4,7 @@ import ../desk
 import ../rules/lines { Line }
 import ../rules/mix { Difficulty, Mix }
 import ../rules/paper { version_name }
-import ../words { figure, mix_text, percent, questions, versions_with }
+import ../words { figure, mix_text, questions, versions_with }
 
 pub view Papers() {
   if desk.topics.is_empty() { return }
@@ -32,15 +32,17 @@ fn is_dimmed(line: Line) -> Bool {
 
 // The keyboard selects a branch in the outline, so these aren't among the Tab key's stops.
 view Promise(line: Line) {
+  percent = figure(line.percent())
+
   <div
     role="presentation"
     class="promise subject-{line.subject % 8}"
     class.dimmed={is_dimmed(line)}
-    style.width="{line.share * 100.0}%"
-    data-tip="{line.branch.name}: {percent(line.share)} of the paper, or {figure(line.ideal)} questions"
+    style.width="{line.percent().to_float()}%"
+    data-tip="{line.branch.name}: {percent}% of the paper, or {figure(line.ideal())} questions"
     on.click={desk.toggle_selected(line.id)}
   >
-    <div><span>{line.branch.name}</span> <small>{percent(line.share)}</small></div>
+    <div><span>{line.branch.name}</span> <small>"{percent}%"</small></div>
   </div>
 }
 
