@@ -4,53 +4,117 @@ import ./fraction { Fraction }
 import ./mix { Difficulty, Mix, add_up }
 import ./outline { Branch, Id }
 import ./paper { Paper }
-import ./quota { ideal_of }
+import ./quota { exact_supply, ideal_of, ideals_from }
 import ./review { Verdict, review }
 
-pub data Line {
-  key id: Id,
-  branch: Branch,
+pub type Line {
+  pub readonly key id: Id,
+  pub readonly branch: Branch,
   // The ids of the branches above it, from the whole paper down.
-  above: List<Id>,
+  pub readonly above: List<Id>,
   // The position of the subject that it's in.
-  subject: Size,
-  paper: Paper,
+  pub readonly subject: Size,
+  pub readonly paper: Paper,
   // Its ideal number of questions in all the versions together.
-  ideal_in_all: Fraction,
+  pub readonly ideal_in_all: Fraction,
   // There's none while the bank is too small to fill the paper.
-  verdict: Verdict? = none,
+  pub readonly verdict: Verdict? = none,
+}
+  claim @id == @branch.id
+  // Its counts and flags are its own branch's, and were judged by the ideal that it shows.
+  claim if @verdict is some(verdict) {
+    identical(verdict.quota.branch, @branch)
+      and verdict.quota.paper == @paper
+      and verdict.quota.ideal == @ideal_in_all
+  }
+
+// The ids above a branch, and above each one under it, in reading order.
+pub spec fn paths_from(branch: Branch, above: [Id]) -> [[Id]] {
+  [above] + branch.parts.flat_map(part => paths_from(part, above + [branch.id]))
+}
+
+spec fn paths_in(lines: [Line]) -> [[Id]] { lines.map(line => line.above[..]) }
+
+spec fn ideals_in(lines: [Line]) -> [(Branch, Int, Int)] {
+  lines.map(line => (line.branch, Int(line.ideal_in_all.top), Int(line.ideal_in_all.bottom)))
 }
 
 // The first line stands for the whole paper.
 pub fn lines_of(exam: Exam) -> List<Line> {
-  var lines = List<Line>()
-  whole = Line {
-    id: exam.outline.id,
-    branch: exam.outline,
-    above: [],
-    subject: 0,
-    paper: exam.paper,
-    ideal_in_all: Fraction { top: exam.paper.places(), bottom: 1 },
+  spec outline = exam.outline
+  spec paper = exam.paper
+  claim terminates
+
+  // Each branch has one line, in its place and with its exact ideal.
+  claim identical(ideals_in(result), ideals_from(outline, paper.length * paper.versions, 1))
+  claim paths_in(result) == paths_from(outline, [])
+  claim every line in result { line.paper == paper }
+
+  // The lines have the review's verdicts just when the bank can fill the paper.
+  claim every line in result {
+    (line.verdict is none) == (exact_supply(outline, paper) < paper.length * paper.versions)
   }
 
-  add_lines(edit lines, whole)
-  for i, verdict in review(exam.outline, exam.paper) else [] { lines[i].verdict = verdict }
+  claim if review(outline, paper) is some(verdicts) {
+    verdicts.size == result.size
+      and every i, line in result { identical(line.verdict, some(verdicts[i])) }
+  }
+
+  var lines = List<Line>()
+  ideal = Fraction { top: exam.paper.places(), bottom: 1 }
+  add_lines(edit lines, exam.outline, exam.paper, [], 0, ideal)
+  verdicts = review(exam.outline, exam.paper) else return lines
+  spec bare = lines
+  for i, verdict in verdicts {
+    invariant lines.size == bare.size
+    invariant every j, line in lines {
+      identical(line, if j < i { Line { ..bare[j], verdict: verdicts[j] } } else { bare[j] })
+    }
+
+    lines[i].verdict = verdict
+  }
+
   lines
 }
 
-fn add_lines(edit lines: List<Line>, line: Line) {
-  lines.push(line)
-  above = line.above + [line.id]
-  for i, part in line.branch.parts {
-    add_lines(edit lines, Line {
-      id: part.id,
-      branch: part,
-      above: copy above,
-      subject: if line.is_whole() { i } else { line.subject },
-      paper: line.paper,
-      ideal_in_all: ideal_of(part, line.branch, line.ideal_in_all),
-    })
+fn add_lines(
+  edit lines: List<Line>,
+  branch: Branch,
+  paper: Paper,
+  above: List<Id>,
+  subject: Size,
+  ideal: Fraction,
+) {
+  proved require are_bare(lines, paper)
+  claim are_bare(lines, paper)
+  claim identical(
+    ideals_in(lines),
+    ideals_in(old lines) + ideals_from(branch, ideal.top, ideal.bottom),
+  )
+  claim paths_in(lines) == paths_in(old lines) + paths_from(branch, above)
+
+  lines.push(Line { id: branch.id, branch, above, subject, paper, ideal_in_all: ideal })
+  path = above + [branch.id]
+  spec first = lines
+  spec all_weights = branch.parts.sum(part => part.weight.units)
+  for i, part in branch.parts {
+    invariant are_bare(lines, paper)
+    invariant identical(
+      ideals_in(lines),
+      ideals_in(first) + branch.parts[..i].flat_map(
+        done => ideals_from(done, ideal.top * done.weight.units, ideal.bottom * all_weights)
+      ),
+    )
+    invariant paths_in(lines)
+      == paths_in(first) + branch.parts[..i].flat_map(done => paths_from(done, path))
+
+    its_subject = if above.is_empty() { i } else { subject }
+    add_lines(edit lines, part, paper, path, its_subject, ideal_of(part, branch, ideal))
   }
+}
+
+spec fn are_bare(lines: [Line], paper: Paper) -> Bool {
+  every line in lines { line.verdict is none and line.paper == paper }
 }
 
 // Its ideal number of questions in one version.

@@ -12,6 +12,14 @@ pub fn ideal_of(part: Branch, parent: Branch, whole: Fraction) -> Fraction {
   Fraction { top: whole.top * part.weight.units, bottom: whole.bottom * parent.weight_inside() }
 }
 
+// A branch and all that's under it, in reading order, each with the top and bottom of its ideal.
+pub spec fn ideals_from(branch: Branch, top: Int, bottom: Int) -> [(Branch, Int, Int)] {
+  all_weights = branch.parts.sum(part => part.weight.units)
+  [(branch, top, bottom)] + branch.parts.flat_map(
+    part => ideals_from(part, top * part.weight.units, bottom * all_weights)
+  )
+}
+
 // How many places the questions under a branch could fill.
 pub spec fn exact_supply(branch: Branch, paper: Paper) -> Int {
   if not branch.parts.is_empty() { return branch.parts.sum(part => exact_supply(part, paper)) }

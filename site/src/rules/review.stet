@@ -4,8 +4,8 @@ import ./fraction { Fraction }
 import ./mix { Mix }
 import ./outline { Branch, questions_under }
 import ./paper { Paper }
-import ./plan { Plan }
-import ./quota { Quota, exact_supply, has_run_out, is_over, supply_follows_the_stock }
+import ./plan { Plan, fits }
+import ./quota { Quota, exact_supply, has_run_out, ideals_from, is_over, supply_follows_the_stock }
 
 part proofs/review
 
@@ -20,6 +20,7 @@ pub type Verdict {
 }
   claim @versions.size == @quota.paper.versions
   claim @versions.sum(mix => mix.easy + mix.medium + mix.hard) == @quota.total
+  claim not @quota.branch.parts.is_empty() or fits(@versions, @quota.branch.stock, @quota.paper)
   // No version asks two more of a branch's questions than another does.
   claim every mix in @versions {
     every other in @versions {
@@ -87,6 +88,14 @@ pub fn review(outline: Branch, paper: Paper) -> List<Verdict>? {
     none => result is none
   }
 
+  // Every branch of the outline has its verdict, which is judged by its true ideal.
+  claim if result is some(verdicts) {
+    identical(
+      verdicts.map(it => (it.quota.branch, Int(it.quota.ideal.top), Int(it.quota.ideal.bottom))),
+      ideals_from(outline, paper.length * paper.versions, 1),
+    ) and every verdict in verdicts { verdict.quota.paper == paper }
+  }
+
   // A reason names only branches of this outline, whose own verdicts show that they ran out.
   claim if result is some(verdicts) {
     every verdict in verdicts {
@@ -99,6 +108,7 @@ pub fn review(outline: Branch, paper: Paper) -> List<Verdict>? {
   plan = try allocate(outline, paper)
   var verdicts = List<Verdict>()
   add_verdicts(edit verdicts, plan, [])
+  proof follows_the_outline(plan)
   prove every verdict in verdicts {
     every named in named_by(verdict) {
       any entry in branches_of(plan) { identical(entry.0, named) }
