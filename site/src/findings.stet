@@ -1,6 +1,6 @@
 // Puts what needs the designer's attention into sentences.
 import ./rules/editing { weights_add_up }
-import ./rules/lines { Line }
+import ./rules/lines { Line, strays }
 import ./rules/mix { Difficulty }
 import ./rules/outline { Id, weight_text }
 import ./rules/paper { Paper }
@@ -19,13 +19,34 @@ pub data Finding { kind: Kind, branch: Id, title: Text, detail: Text }
 
 // Lists the findings by kind, and then in the outline's order.
 pub fn findings_in(lines: [Line], paper: Paper) -> List<Finding> {
+  // No branch that's off its share or thin is left out, so the page can't then say that all is
+  // well.
+  claim every line in lines { not strays(line) or is_listed(:off_share, line, result) }
+  claim every line in lines { not line.is_thin() or is_listed(:thin, line, result) }
+
+  // Nor is any listed that isn't.
+  claim every finding in result {
+    any line in lines {
+      line.id == finding.branch
+        and (finding.kind != :off_share or strays(line))
+        and (finding.kind != :thin or line.is_thin())
+    }
+  }
+
   Kind.all.flat_map(kind => lines.filter_map(line => {
     title = if line.is_whole() { "The whole paper" } else { line.branch.name }
     Finding { kind, branch: line.id, title, detail: try detail_of(kind, line, paper) }
   }))
 }
 
+spec fn is_listed(kind: Kind, line: Line, findings: [Finding]) -> Bool {
+  any finding in findings { finding.kind == kind and finding.branch == line.id }
+}
+
 fn detail_of(kind: Kind, line: Line, paper: Paper) -> Text? {
+  claim if kind == :off_share { (result is not none) == strays(line) }
+  claim if kind == :thin { (result is not none) == line.is_thin() }
+
   match kind {
     :thin => thin_score(try line.verdict, paper)
     :off_share => off_share(try line.verdict, paper)

@@ -118,10 +118,19 @@ spec fn are_bare(lines: [Line], paper: Paper) -> Bool {
 }
 
 // Its ideal number of questions in one version.
-pub fn Line.ideal(self) -> Fraction { @ideal_in_all.over(@paper.versions) }
+pub fn Line.ideal(self) -> Fraction {
+  claim result.top == @ideal_in_all.top and result.bottom == @ideal_in_all.bottom * @paper.versions
+
+  @ideal_in_all.over(@paper.versions)
+}
 
 // Its ideal part of the paper, from 0 to 100.
-pub fn Line.percent(self) -> Fraction { @ideal_in_all.times(100).over(@paper.places()) }
+pub fn Line.percent(self) -> Fraction {
+  claim result.top == 100 * @ideal_in_all.top
+  claim result.bottom == @ideal_in_all.bottom * @paper.length * @paper.versions
+
+  @ideal_in_all.times(100).over(@paper.places())
+}
 
 pub fn Line.is_whole(self) -> Bool { @above.is_empty() }
 
@@ -131,26 +140,60 @@ pub fn Line.is_topic(self) -> Bool { @branch.is_topic() and not @is_whole() }
 
 pub fn Line.is_within(self, id: Id) -> Bool { @id == id or @above.has(id) }
 
-pub fn Line.versions(self) -> List<Mix> { @verdict?.versions else [] }
+pub fn Line.versions(self) -> List<Mix> {
+  claim if @verdict is some(verdict) { result == verdict.versions } else { result.is_empty() }
 
-pub fn Line.counts(self) -> List<Size> { @versions().map(mix => mix.total()) }
+  @verdict?.versions else []
+}
+
+pub fn Line.counts(self) -> List<Size> {
+  claim result.size == @versions().size
+  claim every v, mix in @versions() { result[v] == mix.easy + mix.medium + mix.hard }
+
+  @versions().map(mix => mix.total())
+}
 
 // How many different questions a topic has to supply. Versions that share them need only as many as
 // the version that asks the most.
 pub fn Line.used(self) -> Mix {
+  claim if @branch.parts.is_empty() {
+    result.easy <= @branch.stock.easy
+      and result.medium <= @branch.stock.medium
+      and result.hard <= @branch.stock.hard
+  }
+
   verdict = @verdict else return Mix {}
   if not verdict.quota.paper.reuses_questions { return add_up(verdict.versions) }
   var most = Mix {}
   for mix in verdict.versions {
+    invariant not @branch.parts.is_empty() or most.is_within(@branch.stock)
+
     for it in Difficulty.all { most.at(it) = max(most.at(it), mix.at(it)) }
   }
 
   most
 }
 
-pub fn Line.is_thin(self) -> Bool { @verdict?.is_thin else false }
+pub fn Line.is_thin(self) -> Bool {
+  claim result
+    == (@branch.is_reported
+      and any mix in @versions() { mix.easy + mix.medium + mix.hard < @paper.score_minimum })
+
+  @verdict?.is_thin else false
+}
+
+// Whether a version's count is more than one question from the line's ideal.
+pub spec fn strays(line: Line) -> Bool {
+  one_question = line.ideal_in_all.bottom * line.paper.versions
+  line.verdict is some(verdict) and any mix in verdict.versions {
+    surplus = (mix.easy + mix.medium + mix.hard) * one_question - line.ideal_in_all.top
+    surplus < -one_question or surplus > one_question
+  }
+}
 
 pub fn Line.is_off_share(self) -> Bool {
+  claim result == strays(self)
+
   @verdict is some(verdict) and verdict.off_share is not none
 }
 
