@@ -1,3 +1,7 @@
+import ./drawn { drawn_choice, ordinary_exam }
+import ./exam { max_depth }
+import ./fraction { Fraction }
+import ./lines { lines_of }
 import ./paper { Paper }
 import ./review { review }
 import ./samples { Sketch, group, outline_of, shape, topic }
@@ -59,4 +63,84 @@ test "combining changes no branch's ideal" (sketch: Sketch, first: u8, second: u
     now = after.first_where(it => it.branch().id == was.branch().id) else panic("none is lost")
     expect (now.ideal().to_float() - was.ideal().to_float()).abs() < 1e-9
   }
+}
+
+test "combining changes which scores are reported, and nothing else about a branch" (seed: u32) {
+  exam = ordinary_exam(seed)
+  choice = drawn_choice(exam.outline, seed) else return
+  parent = exam.outline.find(choice.parent) else panic("it's in the outline")
+  members = parent.parts.filter(part => choice.chosen.has(part.id))
+  needs_group = members.size < parent.parts.size
+  (was, level) = (lines_of(exam), level_of(parent.id, exam))
+  weight = members.sum(member => member.weight.units)
+  if needs_group and weight > 10_000 {
+    expect combine(exam, parent.id, choice.chosen) fails Refusal.too_heavy
+    return
+  }
+
+  if needs_group and members.any(member => level + 2 + member.depth() > max_depth) {
+    expect combine(exam, parent.id, choice.chosen) fails Refusal.too_deep
+    return
+  }
+
+  combined = combine(exam, parent.id, choice.chosen) else panic("two are chosen")
+  now = lines_of(combined.exam)
+  expect combined.exam.paper == exam.paper
+  expect now.size == was.size + if needs_group { 1 } else { 0 }
+  for before in was {
+    after = now.first_where(line => line.id == before.id) else panic("none is lost")
+    (old_branch, new_branch) = (before.branch, after.branch)
+    expect (new_branch.name, new_branch.weight) == (old_branch.name, old_branch.weight)
+    expect new_branch.stock == old_branch.stock
+    expect new_branch.total_stock() == old_branch.total_stock()
+    expect in_lowest_terms(after.ideal()) == in_lowest_terms(before.ideal())
+
+    is_member = choice.chosen.has(before.id)
+    expect after.above.last() == if is_member { some(combined.score) } else { before.above.last() }
+
+    // The whole paper's score is the total, which is always given.
+    expect new_branch.is_reported
+      == if before.id == combined.score {
+        level > 0
+      } else {
+        old_branch.is_reported and not is_member
+      }
+  }
+
+  score = combined.exam.outline.find(combined.score) else panic("the score is in the outline")
+  expect score.parts.map(part => part.id) == members.map(member => member.id)
+  expect needs_group == (score.id != parent.id)
+  if needs_group {
+    expect score.is_reported and score.weight.units == weight and score.stock.total() == 0
+    expect combined.exam.outline.parent_of(score.id)?.id == parent.id
+  }
+}
+
+fn level_of(id: Id, exam: Exam) -> Int {
+  1 + level_of(exam.outline.parent_of(id)?.id else return 0, exam)
+}
+
+fn in_lowest_terms(fraction: Fraction) -> (i128, i128) {
+  var divisor = fraction.top, rest = fraction.bottom
+  while rest != 0 { (divisor, rest) = (rest, divisor % rest) }
+  (fraction.top / divisor, fraction.bottom / divisor)
+}
+
+test "a suggestion is enough for a score, unless all the siblings together aren't" (seed: u32) {
+  exam = ordinary_exam(seed)
+  lines = lines_of(exam)
+  for line in lines.filter(it => it.is_thin()) {
+    siblings = lines.filter(other => other.above == line.above)
+    verdict = line.verdict else panic("it's thin")
+    chosen = suggest_partners(verdict, siblings.filter_map(it => it.verdict))
+    members = siblings.filter(sibling => chosen.has(sibling.id))
+    expect chosen.has(line.id) and members.size == chosen.size
+    expect members.size == siblings.size
+      or members.sum(it => it.counts().sum()) >= exam.paper.score_minimum * exam.paper.versions
+  }
+}
+
+test "a full outline has no room for a new group" {
+  exam = exam_of(List.filled(300, scored("T", 0.33)))
+  expect combine(exam, 0, [1, 2]) fails Refusal.too_many_branches
 }

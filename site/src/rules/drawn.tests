@@ -3,7 +3,7 @@
 import random { Rng }
 import ./exam { Exam, max_branches, max_depth }
 import ./mix { Difficulty, Mix }
-import ./outline { Branch, Weight }
+import ./outline { Branch, Id, Weight }
 import ./paper { Paper, max_length, max_versions }
 import ./quota { supply_of }
 import ./samples { outline_of }
@@ -75,4 +75,16 @@ fn drawn_stock(edit rng: Rng, most: Int) -> Mix {
   }
 
   stock
+}
+
+// Some of one branch's parts, to be combined. There are at least two.
+pub data Choice { parent: Id, chosen: List<Id> }
+
+pub fn drawn_choice(outline: Branch, seed: u32) -> Choice? {
+  var rng = random.stream(seed, 1)
+  parents = outline.ids().filter(id => (outline.find(id)?.parts.size else 0) >= 2)
+  parent = try outline.find(try rng.choice(parents))
+  ids = parent.parts.map(part => part.id)
+  count = if rng.chance(0.2) { ids.size } else { min(2 + rng.below(3), ids.size) }
+  Choice { parent: parent.id, chosen: rng.sample(ids, count) }
 }
