@@ -1,9 +1,12 @@
-import test_tabs { css, open_blank_tab, open_tab }
+import test_tabs { BrowserTab, css, open_blank_tab, open_tab }
+import ./rules/drawn { ordinary_exam }
 import ./rules/exam { Exam, to_json }
+import ./rules/lines { Line, lines_of }
 import ./rules/mix { Mix }
-import ./rules/paper { Paper }
+import ./rules/paper { Paper, version_name }
 import ./rules/samples { group, outline_of, topic }
 import ./steps { enter, select, tiles }
+import ./words { column_figure }
 
 with test_tabs
 
@@ -44,4 +47,62 @@ test "the largest exam is drawn" {
 test "nothing that's clicked or typed at random breaks the page" {
   set_time_limit(120s)
   open_tab("/").run_random_steps(60)
+}
+
+// The examples' versions are so alike that two columns could be swapped unnoticed.
+test "every row and column shows its own branch's counts in its own version" {
+  set_time_limit(120s)
+  exam = ordinary_exam(each<u32>(5, 18))
+  lines = lines_of(exam)
+  expect lines.any(line => line.is_thin()) and lines.any(line => line.is_off_share())
+  expect lines.any(line => line.takes_turns())
+
+  tab = open_blank_tab()
+  tab.store(:local, "exam", to_json(exam))
+  tab.resize(1600, 4000)
+  tab.visit("/")
+  expect_picture(tab, lines)
+  expect_outline(tab, lines[1..])
+  tab.click("Blueprint")
+  expect_blueprint(tab, lines)
+}
+
+fn expect_picture(tab: BrowserTab, lines: [Line]) {
+  for version in 0..lines[0].versions().size {
+    strip = "[aria-label^='Version {version_name(version)}']"
+    for line in lines.filter(it => it.is_topic()) {
+      run = "{strip} [data-tip^='{line.branch.name}:']"
+      mix = line.versions()[version]
+      expect ["easy", "medium", "hard"].map(level => tab.count(css("{run} .{level}")))
+        == [mix.easy, mix.medium, mix.hard]
+    }
+  }
+}
+
+fn expect_outline(tab: BrowserTab, rows: [Line]) {
+  expect tab.texts(css(".branches .words")) == rows.map(row => row.branch.name)
+  expect tab.texts(css(".branches .ideal")) == rows.map(row => "ideal {column_figure(row.ideal())}")
+  expect tab.texts(css(".branches data")) == rows.flat_map(row => row.counts().map(it => "{it}"))
+
+  thin = rows.filter(row => row.is_thin()).map(row => row.branch.name)
+  off_share = rows.filter(row => row.is_off_share()).map(row => row.branch.name)
+  expect tab.texts(css(".branches .name:has(.warning) .words")) == thin
+  expect tab.texts(css(".branches .name:has(.danger) .words")) == off_share
+  expect tab.texts(css(".attention .link"))[..thin.size + off_share.size] == thin + off_share
+  expect not tab.is_visible("Every promise is kept")
+}
+
+fn expect_blueprint(tab: BrowserTab, lines: [Line]) {
+  versions = lines[0].versions().size
+  expect tab.texts(css("thead th"))[1..]
+    == List.filled_by(versions, it => "Version {version_name(it)}")
+  cells = (lines[1..] + lines[..1]).flat_map(line => {
+    counts = line.versions().map(mix => {
+      if mix.total() == 0 { "0" } else { "{mix.total()} {mix.easy} · {mix.medium} · {mix.hard}" }
+    })
+
+    [if line.is_whole() { "Whole paper" } else { line.branch.name }] + counts
+  })
+
+  expect tab.texts(css("tbody tr:has(> :nth-child(2)) > *")) == cells
 }
