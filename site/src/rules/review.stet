@@ -55,6 +55,14 @@ pub spec fn is_above(mix: Mix, quota: Quota) -> Bool {
     > quota.ideal.top
 }
 
+pub spec fn are_rounded(versions: [Mix], quota: Quota) -> Bool {
+  one_question = quota.paper.versions * quota.ideal.bottom
+  every mix in versions {
+    count = mix.easy + mix.medium + mix.hard
+    (count - 1) * one_question < quota.ideal.top < (count + 1) * one_question
+  }
+}
+
 // Versions that share questions each ask all of the branch's. Others ask them all between them.
 pub spec fn uses_every_question(versions: [Mix], branch: Branch, paper: Paper) -> Bool {
   if paper.reuses_questions {
@@ -96,6 +104,12 @@ pub fn review(outline: Branch, paper: Paper) -> List<Verdict>? {
     ) and every verdict in verdicts { verdict.quota.paper == paper }
   }
 
+  // Unless some branch has run out, every count is its ideal rounded up or down.
+  claim if result is some(verdicts) {
+    verdicts.any(it => has_run_out(it.quota.total, it.quota.supply, it.quota.ideal))
+      or every verdict in verdicts { are_rounded(verdict.versions, verdict.quota) }
+  }
+
   // A reason names only branches of this outline, whose own verdicts show that they ran out.
   claim if result is some(verdicts) {
     every verdict in verdicts {
@@ -109,6 +123,7 @@ pub fn review(outline: Branch, paper: Paper) -> List<Verdict>? {
   var verdicts = List<Verdict>()
   add_verdicts(edit verdicts, plan, [])
   proof follows_the_outline(plan)
+  proof rounded_if_none_ran_out(plan)
   prove every verdict in verdicts {
     every named in named_by(verdict) {
       any entry in branches_of(plan) { identical(entry.0, named) }

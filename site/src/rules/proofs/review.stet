@@ -57,3 +57,30 @@ proof fn first_parts_follow(plan: Plan, count: Int) {
 
   if count > 0 { first_parts_follow(plan, count - 1) }
 }
+
+spec fn none_ran_out(plan: Plan) -> Bool {
+  every entry in branches_of(plan) {
+    not has_run_out(entry.0.total, entry.0.supply, entry.0.ideal)
+  }
+}
+
+spec fn all_rounded(plan: Plan) -> Bool {
+  every entry in branches_of(plan) { are_rounded(entry.1, entry.0) }
+}
+
+proof fn rounded_if_none_ran_out(plan: Plan) {
+  require not is_over(plan.quota.total, plan.quota.ideal)
+  claim not none_ran_out(plan) or all_rounded(plan)
+
+  if none_ran_out(plan) {
+    prove every part in plan.parts { none_ran_out(part) }
+    prove every part in plan.parts {
+      not has_run_out(part.quota.total, part.quota.supply, part.quota.ideal)
+    }
+
+    prove every part in plan.parts { not is_over(part.quota.total, part.quota.ideal) }
+    prove every part in plan.parts { all_rounded(part) } by { rounded_if_none_ran_out(part) }
+    prove not has_run_out(plan.quota.total, plan.quota.supply, plan.quota.ideal)
+    prove are_rounded(plan.versions, plan.quota)
+  }
+}
