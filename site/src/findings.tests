@@ -1,3 +1,4 @@
+import ./rules/drawn { ordinary_exam }
 import ./rules/exam { Exam }
 import ./rules/lines { lines_of }
 import ./rules/mix { Mix }
@@ -52,4 +53,16 @@ test "weights may add up to 100 or to their parent's, and are mentioned otherwis
   ]
   expect said(:weights, parts, Paper {})
     == ["Short: Its topics' weights add up to 92.5%, so they're taken in proportion."]
+}
+
+test "the mix is mentioned just when a version is over one question from it" (seed: u32) {
+  exam = ordinary_exam(seed)
+  (lines, paper) = (lines_of(exam), exam.paper)
+  mentions = findings_in(lines, paper).filter(it => it.kind == :off_mix)
+  expect mentions.size <= 1 and mentions.all(it => it.branch == exam.outline.id)
+  for difficulty in Difficulty.all {
+    ideal = F64(paper.length * paper.mix.at(difficulty)) / 100.0
+    is_off = lines[0].versions().any(mix => (F64(mix.at(difficulty)) - ideal).abs() > 1.001)
+    expect mentions.any(it => it.detail.contains("{difficulty.name} in place of")) == is_off
+  }
 }

@@ -1,3 +1,4 @@
+import ./drawn { ordinary_exam }
 import ./samples { Sketch, group, outline_of, shape, topic }
 
 // The ids are Exam 0, S 1, A 2, B 3, T 4 and C 5.
@@ -57,4 +58,63 @@ test "moving and ungrouping lose no questions" (sketch: Sketch, moves: List<(u8,
     move(edit outline, id % 16, parent % 16, Id(before % 16))
     expect outline.total_stock() == stock and Set.of(outline.ids()).size == outline.ids().size
   }
+}
+
+test "ungrouping a reported group reports each of its parts" {
+  var outline = sample()
+  outline.parts[0].is_reported = true
+  ungroup(edit outline, 1)
+  ungroup(edit outline, 4)
+  expect shape(outline) == "A* 20, B* 40, C 40"
+}
+
+type Step = add(u8) | remove(u8) | move(u8, u8, u8) | ungroup(u8) | scale(u8)
+
+test "every topic keeps its own questions, whatever else is changed" (
+  seed: u32,
+  steps: List<Step>,
+) {
+  var outline = ordinary_exam(seed).outline
+  var expected = stocks_in(outline)
+  for step in steps {
+    ids = outline.ids()
+    match step {
+      :add(pick) => {
+        (parent, id) = (ids[pick % ids.size], unused_id(outline))
+        if expected.swap_remove(parent) is some(stock) { expected[id] = stock }
+        add_part(edit outline, parent, id, "New")
+        expect outline.parent_of(id)?.id == parent
+      }
+      :remove(pick) => {
+        id = ids[pick % ids.size]
+        gone = if id == outline.id { List<Id>() } else { outline.find(id)?.ids() else [] }
+        expected.retain((topic_id, _) => not gone.has(topic_id))
+        remove(edit outline, id)
+        expect outline.ids() == ids.filter(it => not gone.has(it))
+      }
+      :move(pick, parent, before) => {
+        move(edit outline, ids[pick % ids.size], ids[parent % ids.size], ids[before % ids.size])
+        expect outline.ids().sorted() == ids.sorted()
+      }
+      :ungroup(pick) => ungroup(edit outline, ids[pick % ids.size])
+      :scale(pick) => scale_to_100(edit outline, ids[pick % ids.size])
+    }
+
+    expect stocks_in(outline) == expected and Set.of(outline.ids()).size == outline.ids().size
+  }
+}
+
+// The stock of each topic that has any. No other branch may have some hidden away.
+fn stocks_in(branch: Branch) -> Map<Id, Mix> {
+  var stocks = Map<Id, Mix>()
+  if branch.stock.total() > 0 {
+    expect branch.is_topic()
+    stocks[branch.id] = branch.stock
+  }
+
+  for part in branch.parts {
+    for id, stock in stocks_in(part) { stocks[id] = stock }
+  }
+
+  stocks
 }

@@ -1,3 +1,4 @@
+import ./drawn { ordinary_exam }
 import ./lines { lines_of }
 import ./review { review }
 import ./samples { group, outline_of, topic }
@@ -27,4 +28,36 @@ test "an outline that's too deep or too large, or repeats an id, is refused" {
   expect blank.with_outline(outline_of(nested(6, 1))) fails Refusal.too_deep
   expect blank.with_outline(outline_of(nested(1, 301))) fails Refusal.too_many_branches
   expect blank.with_outline(group("Exam", 100, [topic("T", 1)])) fails Refusal.repeated_id
+}
+
+test "a saved exam reads back the same" (seed: u32) {
+  exam = ordinary_exam(seed)
+  expect json.try_decode<Exam>(to_json(exam)) == exam
+}
+
+// The claims take these limits for granted, so a file mustn't get round them.
+test "a saved exam that's past any limit isn't read" {
+  saved = to_json(blank.with_outline(outline_of(nested(1, 1))))
+  expect json.try_decode<Exam>(saved) is not none
+  (part, spoiled) = each(
+    (`"length":300`, `"length":301`),
+    (`"length":300`, `"length":0`),
+    (`"versions":8`, `"versions":9`),
+    (`"versions":8`, `"versions":0`),
+    (`"score_minimum":5`, `"score_minimum":0`),
+    (`"easy":30`, `"easy":31`),
+    (`"easy":999`, `"easy":10000`),
+    (`"easy":999`, `"easy":-1`),
+    (`"name":"T"`, `"name":" "`),
+    ("99.99", "0"),
+    ("99.99", "100.01"),
+  )
+  expect saved.contains(part) and json.try_decode<Exam>(saved.replace(part, spoiled)) is none
+}
+
+test "a saved outline is read at five levels, and not at six or at thousands" {
+  depth = each(5, 6, 20_000)
+  opening = List.filled_by(depth + 1, id => `{"name":"T","id":` + "{id}" + `,"parts":[`).join("")
+  saved = `{"paper":{},"outline":` + opening + "]}".repeat(depth + 1) + "}"
+  expect (json.try_decode<Exam>(saved) is not none) == (depth == 5)
 }
