@@ -30,6 +30,29 @@ test "a topic that's never asked is told why" {
   ]
 }
 
+test "a topic that's never asked is given its ideal in all the versions together" {
+  parts: List<Branch> = [topic("A", 99), topic("Tiny", 1)]
+  expect said(:never_asked, parts, Paper { length: 10, versions: 3 }) == [
+    "Tiny: Its ideal in all the versions together is 0.3 of a question, so it doesn't get a turn.",
+  ]
+}
+
+test "an empty topic that's off its share is mentioned only once" {
+  parts: List<Branch> = [topic("A", 80), topic("Bare", 20, stock: Mix {})]
+  paper = Paper { length: 10, versions: 3 }
+  expect said(:off_share, parts, paper).size == 2 and said(:never_asked, parts, paper).is_empty()
+}
+
+test "a subject that ran out counts the questions of all its topics" {
+  scarce: List<Branch> = [
+    topic("A", 50, stock: Mix { easy: 1, hard: 2 }),
+    topic("B", 50, stock: Mix { medium: 4 }),
+  ]
+  parts: List<Branch> = [group("S", 55, scarce), topic("C", 45)]
+  expect said(:off_share, parts, Paper { length: 10, versions: 2 })[0]
+    == "S: It gets 3–4 questions, where its ideal is 5.5. It has used all it has, which is 7, and its full share takes 11."
+}
+
 test "shared questions are counted once in what a full share takes" {
   parts: List<Branch> = [topic("A", 45, stock: Mix { easy: 2 }), topic("B", 55)]
   expect said(:off_share, parts, Paper { length: 10, versions: 3, reuses_questions: true }) == [
@@ -45,6 +68,8 @@ test "a long list of empty topics is shortened" {
     "E: It gets 0 questions, where its ideal is 2. It has none available, and its full share takes 2.",
   ]
 }
+
+test "four names are given in full" { expect some_of(["A", "B", "C", "D"]) == "A, B, C and D" }
 
 test "weights may add up to 100 or to their parent's, and are mentioned otherwise" {
   parts: List<Branch> = [

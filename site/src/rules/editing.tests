@@ -68,6 +68,13 @@ test "ungrouping a reported group reports each of its parts" {
   expect shape(outline) == "A* 20, B* 40, C 40"
 }
 
+test "a reported part is still reported once its group has gone" {
+  var outline = sample()
+  outline.parts[0].parts[1].is_reported = true
+  ungroup(edit outline, 1)
+  expect shape(outline) == "A 20, B* 40, T 40 (C 100)"
+}
+
 type Step = add(u8) | remove(u8) | move(u8, u8, u8) | ungroup(u8) | scale(u8)
 
 test "every topic keeps its own questions, whatever else is changed" (
