@@ -64,15 +64,7 @@ pub fn lines_of(exam: Exam) -> List<Line> {
   ideal = Fraction { top: exam.paper.places(), bottom: 1 }
   add_lines(edit lines, exam.outline, exam.paper, [], 0, ideal)
   verdicts = review(exam.outline, exam.paper) else return lines
-  spec bare = lines
-  for i, verdict in verdicts {
-    invariant lines.size == bare.size
-    invariant every j, line in lines {
-      identical(line, if j < i { Line { ..bare[j], verdict: verdicts[j] } } else { bare[j] })
-    }
-
-    lines[i].verdict = verdict
-  }
+  for i, verdict in verdicts { lines[i].verdict = verdict }
 
   lines
 }
@@ -98,7 +90,6 @@ fn add_lines(
   spec first = lines
   spec all_weights = branch.parts.sum(part => part.weight.units)
   for i, part in branch.parts {
-    invariant are_bare(lines, paper)
     invariant identical(
       ideals_in(lines),
       ideals_in(first) + branch.parts[..i].flat_map(

@@ -78,6 +78,7 @@ proof fn rounded_if_none_ran_out(plan: Plan) {
       not has_run_out(part.quota.total, part.quota.supply, part.quota.ideal)
     }
 
+    // A part is over only if its parent is, or a sibling has run out.
     prove every part in plan.parts { not is_over(part.quota.total, part.quota.ideal) }
     prove every part in plan.parts { all_rounded(part) } by { rounded_if_none_ran_out(part) }
     prove not has_run_out(plan.quota.total, plan.quota.supply, plan.quota.ideal)

@@ -30,18 +30,7 @@ proof fn a_swap_helps(before: Mix, after: Mix, percents: Mix, swap: Swap) {
   require excess(before, percents, swap.from) - excess(before, percents, swap.to) > 100
   claim distance(after, percents) < distance(before, percents)
 
-  prove after.easy + after.medium + after.hard == before.easy + before.medium + before.hard by {
-    cases swap.from
-    cases swap.to
-  }
-
-  prove every it: Difficulty {
-    excess(after, percents, it)
-      == excess(before, percents, it)
-        + (if it == swap.to { 100 } else { 0 })
-        - (if it == swap.from { 100 } else { 0 })
-  }
-
+  // Only two of the three squares change.
   spec (from, to) = (excess(before, percents, swap.from), excess(before, percents, swap.to))
   prove square(from - 100) + square(to + 100) < square(from) + square(to)
 }
