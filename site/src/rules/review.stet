@@ -215,4 +215,9 @@ pub fn Verdict.fewest(self) -> Size { @counts().min() else panic("there's a vers
 pub fn Verdict.most(self) -> Size { @counts().max() else panic("there's a version") }
 
 // The branch's ideal number of questions in one version.
-pub fn Verdict.ideal(self) -> Fraction { @quota.ideal.over(@versions.size) }
+pub fn Verdict.ideal(self) -> Fraction {
+  claim result.top == @quota.ideal.top
+  claim result.bottom == @quota.ideal.bottom * @quota.paper.versions
+
+  @quota.ideal.over(@versions.size)
+}
