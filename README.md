@@ -23,26 +23,42 @@ The browser keeps one exam, and changes to it can be undone. **Save** and **Open
 
 ## The rules that it keeps
 
-A *branch* is any subject or topic. These are **proved** of the allocation, for every outline and setting:
+A *branch* is any subject or topic. It has *run out* if it uses every question that it has and is still below its ideal share.
+
+These are **proved** of the allocation, for every outline and setting:
 
 - Every version has exactly the paper's length. In each version and at each difficulty, a branch's count is the sum of its parts'. All counts are whole.
 - No topic uses more easy, medium or hard questions than it has.
 - There's an allocation whenever the bank has enough questions to fill the versions, and none otherwise.
+- Unless some branch has run out, every count is its ideal rounded up or down.
 - A branch is flagged just when some version puts it more than one question from its ideal share, which is worked out in exact fractions.
-- The flag's reason is true. A branch that's under has used every question that it has. One that's over names at least one branch that has run out.
+- The flag's reason is true. If a branch is under, its versions' counts add up to all the questions that it has, or each version has them all if questions are shared. If it's over, it names at least one branch, and each that it names is in this outline and has run out.
 - Any two versions are within one question of each other in every branch, so no version gets a second question on a small topic while another has none.
 - A reported score is flagged as thin just when some version gives it fewer questions than the minimum.
+- Allocating never loops forever.
 
-The claims are on `Quota`, `Plan`, `Verdict`, `allocate` and `review`, in site/src/rules. They're about calls that return, so they don't rule out a crash or an endless loop.
+These are **proved** of the lists that the page draws from:
 
-These are **only tested**:
+- Each branch has one line, in the outline's order, with its own counts and flags.
+- A line's ideal is the exact one that its flag was judged by. Rounding gives the nearest hundredth, and a half goes up.
+- The list behind **Needs attention** has every branch that's off its share or thin, and calls no other branch so.
 
-- With plenty of questions, every count is its ideal rounded up or down.
-- The paper's mix of difficulties is the closest that the topics' counts allow, compared with trying every mix on small exams. The versions are within one question at each difficulty of each branch. The code that does this isn't proved, so its answer is checked against the rules above on every call, and a plainer allocation stands in if it's refused.
+The claims are on `Quota`, `Plan`, `Verdict`, `Line`, `Fraction`, `allocate`, `review` and `lines_of`, in site/src/rules, and on `findings_in`. They stop at those lists, so none says what a view draws or how a sentence is worded. Nor do they rule out a crash, such as an overflow, or say how long a call takes.
+
+These are **checked as the page runs**:
+
+- The code that balances the difficulties is proved only to end, and for evening out the versions that's because it stops after 100 rounds. So its answer is checked against the rules above on every call, and a plainer allocation stands in if it's refused.
+- An exam's limits are checked whenever it's edited, or read from a file or from storage.
+
+These are **only tested**. The generated exams are of three sizes: small, ordinary (up to 60 branches and 100 questions), and at the limits.
+
+- At all three sizes, the balancing doesn't crash and isn't refused. The versions are within one question at each difficulty of each branch, and the paper's mix is the closest that the topics' counts allow.
 - The branches that a reason names are the nearest ones that ran out.
-- Combining changes no topic's ideal, and moving or ungrouping loses no questions.
-- The largest exam is allocated without overflow.
-- All that's drawn, worded, saved or exported, including which row shows which counts.
+- The flags for the mix, for weights that don't add up and for topics that are never asked.
+- Combining changes no branch's exact ideal or stock, and changes which scores are reported only for the chosen branches and their group. The preview's counts, shifts and thin scores are those of the combined exam.
+- Each topic keeps its own questions when branches are added, moved, scaled or ungrouped.
+- The largest exam is allocated, and its figures rounded, without overflow.
+- All that's drawn, worded, saved or exported. Every count in the picture, the outline and the blueprint is read back for two ordinary exams, and in the CSV for generated ones.
 
 ## Where the brief was silent
 
@@ -56,7 +72,7 @@ These are **only tested**:
 
 ## The code
 
-site/src/rules has no vars or views. `quota` shares all the versions' questions down the outline, `deal` deals them to the versions like cards, `steer` and `even_out` balance the difficulties, and `review` flags the result. site/src/desk.stet has the state, and site/src/views draws it.
+site/src/rules has no vars or views. `quota` shares all the versions' questions down the outline, `deal` deals them to the versions like cards, `steer` and `even_out` balance the difficulties, `review` flags the result, and `lines` lists it for the page. site/src/desk.stet has the state, and site/src/views draws it.
 
 It uses Stet's look, tree view, data table and grid, undo, dialog, toasts, tabs, menus, tooltips, shortcuts, range slider, file button and icons. It leaves these:
 
