@@ -17,6 +17,23 @@ test "topics that are worth half a question take turns" {
   expect x.sorted() == [0, 0, 1, 1] and y == x.map(count => 1 - count)
 }
 
+test "the small topics of different subjects aren't all in one version" {
+  subject = group("S", 25, [topic("Big", 95), topic("Small", 5)])
+  plan = plan_for(List.filled(4, subject), Paper { length: 40, versions: 2 })
+  expect turns_in(plan) == [2, 2]
+}
+
+// How many of the topics that are too small for every version each version asks.
+fn turns_in(plan: Plan) -> List<Int> {
+  own = counts(plan)
+  if plan.parts.is_empty() {
+    return own.map(count => if own.has(0) { Int(count) } else { 0 })
+  }
+
+  inside = plan.parts.map(part => turns_in(part))
+  List.filled_by(own.size, version => inside.sum(turns => turns[version]))
+}
+
 test "a topic's questions follow the paper's mix" {
   plan = plan_for([topic("A", 100)], Paper { length: 10, versions: 2 })
   expect plan.versions == List.filled(2, Mix { easy: 3, medium: 5, hard: 2 })
