@@ -34,6 +34,31 @@ fn turns_in(plan: Plan) -> List<Int> {
   List.filled_by(own.size, version => inside.sum(turns => turns[version]))
 }
 
+fn gap_in_turns(outline: Branch, paper: Paper) -> Int {
+  turns = turns_in(allocate(outline, paper) else panic("there are enough questions")).sorted()
+  turns[turns.size - 1] - turns[0]
+}
+
+test "with one difficulty, no version asks two more small topics than another" (seed: u32) {
+  exam = ordinary_exam(seed)
+  var outline = copy exam.outline
+  for id in exam.outline.ids() {
+    outline.change(id, branch => branch.stock = Mix { medium: branch.stock.total() })
+  }
+
+  expect gap_in_turns(outline, exam.paper) <= 1
+}
+
+// Versions have to be equally hard too, which can keep two small topics together.
+test "with three difficulties, a version seldom asks two more small topics than another" {
+  gaps = List.filled_by(500, seed => {
+    exam = ordinary_exam(u32(seed))
+    gap_in_turns(exam.outline, exam.paper)
+  })
+
+  expect gaps.count(gap => gap > 1) <= 15 and gaps.all(gap => gap <= 2)
+}
+
 test "a topic's questions follow the paper's mix" {
   plan = plan_for([topic("A", 100)], Paper { length: 10, versions: 2 })
   expect plan.versions == List.filled(2, Mix { easy: 3, medium: 5, hard: 2 })
