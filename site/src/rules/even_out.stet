@@ -6,19 +6,28 @@
 // hard. Following partners by turns always leads round a loop of even length, so the questions can
 // go to one version and the other alternately, which parts every pair. Each split lowers the sum of
 // the counts' squares, so this comes to an end. The method is de Werra's, for coloring edges.
+//
+// Either half of a loop can go to either version. That choice is used to share out the small
+// topics, which would otherwise often be in the same version. Two versions that are alike already
+// are split again only if that narrows the gap in their small topics.
 import ./draft { Draft }
-import ./mix { Difficulty, Mix }
+import ./mix { Difficulty, Mix, add_up }
 
 // Each list has the numbers of the groups that the question is in, from the widest inward.
 data Question {
   topic: Size,
   difficulty: Difficulty,
+  // Whether its topic is too small to be in every version.
+  takes_turns: Bool,
   by_topic: List<Size>,
   by_difficulty: List<Size>,
 }
 
+// Questions that have been divided between two versions.
+data Split { first: List<Question> = [], second: List<Question> = [] }
+
 // The argument above isn't proved, so a limit makes sure that a slip can't hang the page. Of 22,000
-// generated exams, up to the largest, none took over 7 rounds.
+// generated exams, up to the largest, none took over 8 rounds.
 const max_rounds = 100
 
 pub fn even_out(take draft: Draft, versions: Size) -> Draft {
@@ -28,9 +37,8 @@ pub fn even_out(take draft: Draft, versions: Size) -> Draft {
     var is_even = true
     for later in 1..versions {
       for earlier in 0..later {
-        if are_alike(hands[earlier], hands[later], group_count) { continue }
-        pool = replace(edit hands[earlier], []) + replace(edit hands[later], [])
-        (hands[earlier], hands[later]) = split(pool, group_count)
+        better = better_split(hands[earlier], hands[later], group_count) else continue
+        (hands[earlier], hands[later]) = (better.first, better.second)
         is_even = false
       }
     }
@@ -52,16 +60,30 @@ pub fn even_out(take draft: Draft, versions: Size) -> Draft {
 fn questions_in(draft: Draft, version: Size) -> List<Question> {
   var questions = List<Question>()
   for at, topic in draft.topics {
+    takes_turns = add_up(topic.versions).total() < topic.versions.size
     for difficulty in Difficulty.all {
       for _ in 0..topic.versions[version].at(difficulty) {
         by_topic = topic.path.map(branch => Size(branch * 4))
         by_difficulty = by_topic[..1] + by_topic.map(group => Size(group + 1 + Int(difficulty)))
-        questions.push(Question { topic: at, difficulty, by_topic, by_difficulty })
+        questions.push(Question { topic: at, difficulty, takes_turns, by_topic, by_difficulty })
       }
     }
   }
 
   questions
+}
+
+// Returns none if splitting the two versions again would make them no more even.
+fn better_split(first: [Question], second: [Question], group_count: Size) -> Split? {
+  (is_alike, gap) = (are_alike(first, second, group_count), lean(first, second).abs())
+  if is_alike and gap <= 1 { return none }
+  split = joined(loops_in(first + second, group_count))
+  if is_alike and lean(split.first, split.second).abs() >= gap { none } else { split }
+}
+
+// How many more of the small topics the first has than the second.
+fn lean(first: [Question], second: [Question]) -> Int {
+  first.count(question => question.takes_turns) - second.count(question => question.takes_turns)
 }
 
 fn are_alike(first: [Question], second: [Question], group_count: Size) -> Bool {
@@ -83,25 +105,42 @@ fn group_sizes(questions: [Question], group_count: Size) -> List<Int> {
   sizes
 }
 
-fn split(pool: [Question], group_count: Size) -> (List<Question>, List<Question>) {
+// Takes the loops that lean most first, and turns each to lean against those before it.
+fn joined(loops: [Split]) -> Split {
+  var whole = Split {}, so_far = 0
+  for next in loops.sorted_by(it => -lean(it.first, it.second).abs()) {
+    own = lean(next.first, next.second)
+    is_turned = own * so_far > 0
+    whole.first.extend(if is_turned { next.second } else { next.first })
+    whole.second.extend(if is_turned { next.first } else { next.second })
+    so_far += if is_turned { -own } else { own }
+  }
+
+  whole
+}
+
+fn loops_in(pool: [Question], group_count: Size) -> List<Split> {
   topic_partners = pair_up(pool.map(question => question.by_topic), group_count)
   difficulty_partners = pair_up(pool.map(question => question.by_difficulty), group_count)
-  var first = List<Question>(), second = List<Question>()
+  var loops = List<Split>()
   var is_placed = List.filled(pool.size, false)
   for start in 0..pool.size {
-    var at = start
+    if is_placed[start] { continue }
+    var halves = Split {}, at = start
     while not is_placed[at] {
       decreases is_placed.count(it => not it)
 
       partner = topic_partners[at]
-      first.push(pool[at])
-      second.push(pool[partner])
+      halves.first.push(pool[at])
+      halves.second.push(pool[partner])
       (is_placed[at], is_placed[partner]) = (true, true)
       at = difficulty_partners[partner]
     }
+
+    loops.push(halves)
   }
 
-  (first, second)
+  loops
 }
 
 // Pairs questions in the narrowest groups first, so that no group has more than one question whose
