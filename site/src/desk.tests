@@ -42,6 +42,22 @@ test "two tabs keep each other's changes, and neither can undo the other's" {
   expect first.is_disabled("Undo") and first.count(css("dialog")) == 0
 }
 
+test "a tab that missed another's work doesn't save over it" {
+  tab = open_tab("/")
+  theirs = to_json(examples.driving())
+  tab.store(:local, "exam", theirs, is_heard: false)
+  enter(tab, "Versions", "2")
+  expect tab.stored(:local, "exam") == theirs
+  expect tab.value("Exam title") == "Driving theory test" and tab.value("Versions") == "6"
+  expect tab.is_visible(
+    "Another tab has changed the exam, so that wasn't done. This is the newest."
+  )
+
+  enter(tab, "Versions", "2")
+  tab.reload()
+  expect tiles(tab) == [50, 50]
+}
+
 test "saved text that can't be read gives way to the example" {
   tab = open_blank_tab()
   tab.store(:local, "exam", `{"outline":{"id":0,"name":"X"},"paper":{"versions":0}}`)
