@@ -58,6 +58,41 @@ test "a tab that missed another's work doesn't save over it" {
   expect tiles(tab) == [50, 50]
 }
 
+test "no kind of change saves over work that the tab hasn't shown" {
+  set_time_limit(120s)
+  clicks: List<Text> = each(
+    ["Versions may share questions"],
+    ["Add a subject"],
+    ["Stop reporting Ecology"],
+    ["Preview combining Ecology", "Combine"],
+    ["New", "Blank exam", "Replace"],
+    ["Undo"],
+    ["Redo"],
+  )
+
+  tab = open_tab("/")
+  for length in ["30", "35"] { enter(tab, "Questions", length) }
+  tab.click("Undo")
+  theirs = to_json(examples.driving())
+  tab.store(:local, "exam", theirs, is_heard: false)
+  for target in clicks { tab.click(target) }
+  expect tab.stored(:local, "exam") == theirs and tab.value("Exam title") == "Driving theory test"
+  expect tab.is_disabled("Undo") and tab.is_disabled("Redo") and tab.count(css(".inspector")) == 0
+}
+
+test "changes build up while storage is full, and are saved once there's room" {
+  tab = open_tab("/")
+  enter(tab, "Exam title", "Mock")
+  tab.set_storage_full(true)
+  enter(tab, "Versions", "2")
+  enter(tab, "Questions", "30")
+  expect tiles(tab) == [30, 30]
+  tab.set_storage_full(false)
+  enter(tab, "Questions", "20")
+  tab.reload()
+  expect tiles(tab) == [20, 20]
+}
+
 test "saved text that can't be read gives way to the example" {
   tab = open_blank_tab()
   tab.store(:local, "exam", `{"outline":{"id":0,"name":"X"},"paper":{"versions":0}}`)
