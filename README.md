@@ -19,7 +19,7 @@ It opens on an example, and **New** starts a blank one.
 4. Work through **Needs attention**. For a thin score, **Preview combining** shows what joining it to its siblings would do.
 5. **Blueprint** has the counts to hand on, and downloads them as CSV.
 
-The browser keeps one exam, and changes to it can be undone. **Save** and **Open** move it to and from a file.
+The browser keeps one exam, and changes to it can be undone. **Save** and **Open** move it to and from a file. If a tab finds that another has saved since it last heard, it shows the newer exam and refuses that one change.
 
 ## The rules that it keeps
 

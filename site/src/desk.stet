@@ -53,7 +53,8 @@ pub fn change_paper(make_change: fn(edit Paper)) {
   replace_exam(Exam { ..@exam, paper: changed })
 }
 
-// Returns false, and says why, if the change would take the outline past its limits.
+// Returns false, and says why, if the change is refused, as when it would pass the outline's
+// limits.
 pub fn change_outline(make_change: fn(edit Branch)) -> ignorable Bool {
   var changed = @exam.outline
   make_change(edit changed)
@@ -61,28 +62,41 @@ pub fn change_outline(make_change: fn(edit Branch)) -> ignorable Bool {
     toasts.show(refusal.message(), kind: :error)
     return false
   })
-
-  true
 }
 
 pub fn change_branch(id: Id, make_change: fn(edit Branch)) {
   change_outline(outline => outline.change(id, make_change))
 }
 
-pub fn replace_exam(take next: Exam) {
-  if next == @exam { return }
+pub fn replace_exam(take next: Exam) -> ignorable Bool {
+  if next == @exam { return true }
+  if not confirm_newest() { return false }
   @history.record(@exam)
   @saved.set(next)
+  true
 }
 
 pub fn step_back() {
   var earlier = copy @exam
-  if @history.undo(edit earlier) { @saved.set(earlier) }
+  if confirm_newest() and @history.undo(edit earlier) { @saved.set(earlier) }
 }
 
 pub fn step_forward() {
   var later = copy @exam
-  if @history.redo(edit later) { @saved.set(later) }
+  if confirm_newest() and @history.redo(edit later) { @saved.set(later) }
+}
+
+// A tab that's been frozen isn't told what the others saved, so this comes before every save. If it
+// finds a newer exam, it shows that and returns false, since the change was meant for the old one.
+fn confirm_newest() -> Bool {
+  shown = copy @exam
+  @saved.read_again()
+  if @exam == shown { return true }
+  toasts.show(
+    "Another tab has changed the exam, so that wasn't done. This is the newest.",
+    kind: :warning,
+  )
+  false
 }
 
 // Another tab has changed the exam, and Undo here would erase its work.

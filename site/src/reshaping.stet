@@ -16,7 +16,7 @@ pub fn add_part(parent: Id) {
 
 pub fn remove(id: Id) {
   name = copy (desk.line_for(id)?.branch.name else return)
-  desk.change_outline(outline => editing.remove(edit outline, id))
+  if not desk.change_outline(outline => editing.remove(edit outline, id)) { return }
   desk.select(none)
   toasts.show("Deleted {name}.")
 }
