@@ -99,3 +99,16 @@ test "saved text that can't be read gives way to the example" {
   tab.visit("/")
   expect tab.value("Exam title") == "Biology, Paper 1"
 }
+
+test "saved text that can't be read is reported, and can be downloaded" {
+  damaged = to_json(examples.driving()).replace(`"versions":6`, `"versions":9`)
+  tab = open_tab("/")
+  expect not tab.is_visible("Download what was kept")
+  tab.store(:local, "exam", damaged)
+  tab.reload()
+  expect tab.has_text(css("main"), "The exam that this browser kept can't be read")
+  tab.click("Download what was kept")
+  expect tab.downloads().map(file => file.text()) == [damaged]
+  enter(tab, "Versions", "2")
+  expect not tab.is_visible("Download what was kept")
+}
