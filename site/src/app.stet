@@ -3,6 +3,7 @@ import widgets/shortcuts { Command }
 import widgets/toasts
 import widgets/tooltips
 import ./desk
+import ./documents
 import ./views/attention { Attention }
 import ./views/combine { CombineDialog }
 import ./views/inspector { Inspector }
@@ -35,6 +36,7 @@ view Page() {
   <div class="page" on.keydown={press(event)}>
     <Masthead/>
     <main>
+      if desk.is_unreadable { <Unreadable/> }
       <section class="sheet" aria-label="The paper">
         <Settings/>
         <Papers/>
@@ -52,5 +54,12 @@ view Page() {
     <dialog.ConfirmDialog/>
     <toasts.ToastList/>
     <tooltips.Tooltips/>
+  </div>
+}
+
+view Unreadable() {
+  <div class="alert warning row" role="alert">
+    "The exam that this browser kept can't be read, so this is an example. Your next change replaces it."
+    <button class="small" on.click={documents.save_kept_text()}>"Download what was kept"</button>
   </div>
 }

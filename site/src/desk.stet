@@ -9,8 +9,14 @@ import ./rules/lines { Line, lines_of }
 import ./rules/outline { Branch, Id }
 import ./rules/paper { Paper }
 
-live saved =
-  storage.slot("exam", examples.biology(), to_text: to_json, on.outside_change: forget_history())
+const storage_key = "exam"
+
+live saved = storage.slot(
+  storage_key,
+  examples.biology(),
+  to_text: to_json,
+  on.outside_change: forget_history(),
+)
 
 var history = undo.History<Exam>.new(max_steps: 200)
 var selected_id: Id? = none
@@ -18,6 +24,7 @@ pub var reveals_selected = true
 var combining_id: Id? = none
 
 pub live exam = @saved.value
+pub live is_unreadable = @saved.is_unreadable
 pub live can_undo = @history.can_undo()
 pub live can_redo = @history.can_redo()
 pub live lines = lines_of(@exam)
@@ -26,6 +33,8 @@ pub live topics = @lines.filter(line => line.is_topic())
 pub live findings = findings_in(@lines, @exam.paper)
 pub live selected = line_for(@selected_id)
 pub live combining = line_for(@combining_id)
+
+pub fn kept_text() -> Text? { Storage.get(:local, storage_key) }
 
 pub fn line_for(id: Id?) -> Line? { @lines.first_where(line => line.id == id) }
 

@@ -47,6 +47,10 @@ pub fn save_file() {
   Files.download(File([to_json(desk.exam)], "{desk.exam.outline.name}.json"))
 }
 
+pub fn save_kept_text() {
+  if desk.kept_text() is some(text) { Files.download(File([text], "Unreadable exam.json")) }
+}
+
 pub fn save_blueprint() {
   Files.download(File([blueprint_csv(desk.lines, desk.findings)], "{desk.exam.outline.name}.csv"))
 }
