@@ -16,6 +16,13 @@ test "a new part takes the weight that's left, or else an average one" {
   expect shape(outline) == "S 60 (A 25, B 50, D 25), T 40 (C 100), U* 50"
 }
 
+test "no weight is left over where the parts add up to their parent's" {
+  var outline = outline_of([group("S", 13, [topic("A", 8), topic("B", 5)]), topic("T", 87)])
+  add_part(edit outline, 1, unused_id(outline), "C")
+  expect shape(outline) == "S 13 (A 8, B 5, C 6.5), T 87"
+  expect not weights_add_up(outline.parts[0])
+}
+
 test "a topic's first part takes over its questions" {
   var outline = sample()
   add_part(edit outline, 2, 6, "A1")
