@@ -31,6 +31,12 @@ pub fn add_part(edit outline: Branch, parent_id: Id, id: Id, name: Name) {
 
 // What's left of 100%, or else the siblings' average.
 fn spare_weight(parent: Branch) -> Weight {
+  // Where the weights were complete, a new part takes no more than an equal share from the others.
+  spec all_weights = parent.parts.sum(part => part.weight.units)
+  claim if all_weights == 10_000 or all_weights == parent.weight.units {
+    result.units * parent.parts.size <= all_weights
+  }
+
   used = parent.weight_inside()
   Weight.units(if used < whole_weight { whole_weight - used } else { used / parent.parts.size })
 }
