@@ -29,7 +29,7 @@ pub fn add_part(edit outline: Branch, parent_id: Id, id: Id, name: Name) {
   })
 }
 
-// What's left of 100%, or else the siblings' average.
+// What's left of 100%, or the siblings' average if they've reached that or their parent's weight.
 fn spare_weight(parent: Branch) -> Weight {
   // Where the weights were complete, a new part takes no more than an equal share from the others.
   spec all_weights = parent.parts.sum(part => part.weight.units)
@@ -38,7 +38,8 @@ fn spare_weight(parent: Branch) -> Weight {
   }
 
   used = parent.weight_inside()
-  Weight.units(if used < whole_weight { whole_weight - used } else { used / parent.parts.size })
+  has_room = used < whole_weight and used != parent.weight.units
+  Weight.units(if has_room { whole_weight - used } else { used / parent.parts.size })
 }
 
 pub fn remove(edit outline: Branch, id: Id) {
