@@ -51,6 +51,12 @@ test "weights are scaled to exactly 100" {
   expect weights_add_up(outline.parts[0])
 }
 
+test "a weight that's kept from rounding to nothing doesn't take the sum past 100" {
+  var outline = outline_of([topic("A", 100), topic("B", 100), topic("C", 0.01)])
+  scale_to_100(edit outline, 0)
+  expect shape(outline) == "A 49.99, B 50, C 0.01"
+}
+
 test "ungrouped parts keep their share of the paper" {
   var outline = sample()
   ungroup(edit outline, 1)
