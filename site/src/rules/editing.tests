@@ -57,6 +57,33 @@ test "a weight that's kept from rounding to nothing doesn't take the sum past 10
   expect shape(outline) == "A 49.99, B 50, C 0.01"
 }
 
+// Cubes make some weights far smaller than the others.
+type CubeRoot = Int where 1 <= it <= 21
+
+test "scaled and ungrouped weights keep their total, and stay near their shares" (
+  first: CubeRoot,
+  rest: List<CubeRoot>,
+  outer: CubeRoot,
+) {
+  parts = ([first] + rest).map(root => topic("T", Weight.units(root.pow(3))))
+  subject = group("S", Weight.units(outer.pow(3)), parts)
+  var scaled = outline_of([subject]), ungrouped = outline_of([subject])
+  scale_to_100(edit scaled, 1)
+  expect_shared(10_000, subject, scaled.parts[0])
+  ungroup(edit ungrouped, 1)
+  expect_shared(subject.weight.units, subject, ungrouped)
+}
+
+// No weight is under a hundredth, so each may take one from the others.
+fn expect_shared(total: Int, before: Branch, after: Branch) {
+  (count, whole) = (before.parts.size, before.weight_inside())
+  expect after.weight_inside() == max(total, count)
+  for i, part in before.parts {
+    surplus = after.parts[i].weight.units * whole - part.weight.units * total
+    expect -count * whole < surplus < whole
+  }
+}
+
 test "ungrouped parts keep their share of the paper" {
   var outline = sample()
   ungroup(edit outline, 1)
