@@ -86,10 +86,15 @@ pub fn ungroup(edit outline: Branch, id: Id) {
   })
 }
 
-// No weight is rounded down to nothing.
+// No weight is rounded down to nothing. The largest give way for that, if they can.
 fn scale(edit parts: List<Branch>, total: Percent) {
   if parts.is_empty() { return }
   shares =
     total.split_by_weights(parts.map(part => part.weight.units)) else panic("weights are positive")
   for i, edit part in parts { part.weight = Weight.units(max(shares[i].units, 1)) }
+  for _ in max(total.units, parts.size)..parts.sum(part => part.weight.units) {
+    most = parts.map(part => part.weight).max()
+    largest = parts.find_where(part => part.weight == most) else panic("there's a part")
+    parts[largest].weight -= 0.01
+  }
 }
