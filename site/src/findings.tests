@@ -61,6 +61,27 @@ test "shared questions are counted once in what a full share takes" {
   ]
 }
 
+test "an ideal that's nearly whole isn't given as whole in a reason" {
+  (nearly, bare) = (topic("A", 39.98), topic("B", 20.02, stock: Mix { easy: 1 }))
+  expect said(:off_share, [nearly, bare, topic("C", 40)], Paper { length: 10, versions: 1 })[0]
+    == "B: It gets 1 question, where its ideal is just over 2. It has used all it has, which is 1, and its full share takes 3."
+
+  empty = topic("B", 20, stock: Mix {})
+  expect said(:off_share, [nearly, empty, topic("C", 40.02)], Paper { length: 10, versions: 1 })[0]
+    == "A: It gets 5 questions, where its ideal is just under 4. It makes up for B, which ran out of questions."
+}
+
+test "a small figure in a reason isn't given as nothing" {
+  expect said(:never_asked, [topic("A", 99.99), topic("B", 0.01)], Paper { versions: 1 }) == [
+    "B: Its ideal in all the versions together is under 0.01 of a question, so it doesn't get a turn.",
+  ]
+
+  parts: List<Branch> = [Branch { ..topic("A", 80), is_reported: true }, topic("B", 20)]
+  (length, moves) = each((100, "1 point"), (300, "under 1 point"))
+  expect said(:thin, parts, Paper { length, score_minimum: 300 })[0]
+    .ends_with("one answer moves it by {moves} in 100.")
+}
+
 test "a long list of empty topics is shortened" {
   parts = [topic("Full", 50)] + List.filled(5, topic("E", 10, stock: Mix {}))
   expect said(:off_share, parts, Paper { length: 20, versions: 1 })[..2] == [
