@@ -2,8 +2,8 @@ import ./rules/drawn { ordinary_exam }
 import ./rules/exam { Exam }
 import ./rules/lines { lines_of }
 import ./rules/mix { Mix }
-import ./rules/outline { Branch }
-import ./rules/samples { group, outline_of, topic }
+import ./rules/outline { Branch, Weight }
+import ./rules/samples { Few, Small, group, outline_of, topic }
 
 fn said(kind: Kind, parts: List<Branch>, paper: Paper) -> List<Text> {
   found = findings_in(lines_of(Exam { outline: outline_of(parts), paper }), paper)
@@ -80,6 +80,40 @@ test "a small figure in a reason isn't given as nothing" {
   (length, moves) = each((100, "1 point"), (300, "under 1 point"))
   expect said(:thin, parts, Paper { length, score_minimum: 300 })[0]
     .ends_with("one answer moves it by {moves} in 100.")
+}
+
+type Nudge = Int where -9 <= it <= 9
+
+test "a reader can tell from a reason's own figures why it's flagged" (
+  tenths: Few,
+  nudge: Nudge,
+  stock: Few,
+  length: Small,
+) {
+  // The ideals are at or near whole numbers, where two places say least.
+  weight = Weight.units(max(tenths * 1000 + nudge, 1))
+  parts: List<Branch> = [
+    topic("Scarce", 20, stock: Mix { easy: stock }),
+    topic("Rest", Weight.units(8000 - weight.units)),
+    topic("Near", weight),
+  ]
+  paper = Paper { length, versions: 1 }
+  for reason in said(:off_share, parts, paper) {
+    (count, ideal) = (figure_in(reason, "gets ", " question"), figure_in(reason, "ideal is ", ". "))
+    expect (count - ideal).abs() > 1.0
+  }
+
+  for reason in said(:never_asked, parts, paper).filter(it => it.contains("ideal")) {
+    expect 0.0 < figure_in(reason, "together is ", " of a question") < 1.0
+  }
+}
+
+// The number that a reader would take from the words between two others.
+fn figure_in(sentence: Str, from: Str, to: Str) -> F64 {
+  words = (sentence.cut_text(from).1 else panic("it has no figure")).cut_text(to).0
+  number = words.split(' ').list().last()?.to_float() else panic("it ends in a number")
+  number
+    + if words.contains("over") { 0.001 } else if words.contains("under") { -0.001 } else { 0.0 }
 }
 
 test "a long list of empty topics is shortened" {
