@@ -1,11 +1,12 @@
 // Puts what needs the designer's attention into sentences.
 import ./rules/editing { weights_add_up }
+import ./rules/fraction { Fraction }
 import ./rules/lines { Line, strays }
 import ./rules/mix { Difficulty }
 import ./rules/outline { Id, weight_text }
 import ./rules/paper { Paper }
 import ./rules/review { Verdict }
-import ./words { figure, listed, range_of, spread }
+import ./words { careful_figure, figure, listed, range_of, spread }
 
 pub table Kind | label: Str    | tone: Literal {
   thin         | "Thin score"  | "warning"
@@ -61,8 +62,11 @@ fn thin_score(verdict: Verdict, paper: Paper) -> Text? {
   fewest = verdict.fewest()
   harm = if fewest == 0 {
     "With none, there's nothing to score."
+  } else if fewest > 100 {
+    "With {fewest}, one answer moves it by under 1 point in 100."
   } else {
-    "With {fewest}, one answer moves it by {(100.0 / F64(fewest)).to_fixed(0)} points in 100."
+    points = Fraction { top: 1, bottom: fewest }.hundredths()
+    "With {fewest}, one answer moves it by {points.with_noun("point", "points")} in 100."
   }
 
   "Its score rests on {spread(verdict.counts())}, and needs {paper.score_minimum}. {harm}"
@@ -75,7 +79,7 @@ fn off_share(verdict: Verdict, paper: Paper) -> Text? {
       "It makes up for {some_of(others.map(it => it.branch.name))}, which ran out of questions."
   }
 
-  "It gets {spread(verdict.counts())}, where its ideal is {figure(verdict.ideal())}. {why}"
+  "It gets {spread(verdict.counts())}, where its ideal is {careful_figure(verdict.ideal())}. {why}"
 }
 
 fn ran_out(verdict: Verdict, paper: Paper) -> Text {
@@ -111,7 +115,13 @@ fn off_mix(line: Line, paper: Paper) -> Text? {
 fn never_asked(line: Line) -> Text? {
   if not line.is_topic() or not line.is_never_asked() or line.is_off_share() { return none }
   if line.branch.stock.total() == 0 { return "It has no questions available." }
-  "Its ideal in all the versions together is {figure(line.ideal_in_all)} of a question, so it doesn't get a turn."
+  ideal: Text = match line.ideal_in_all.hundredths() {
+    0 => "under 0.01"
+    100 => "over 0.99"
+    else => figure(line.ideal_in_all)
+  }
+
+  "Its ideal in all the versions together is {ideal} of a question, so it doesn't get a turn."
 }
 
 fn odd_weights(line: Line) -> Text? {

@@ -7,6 +7,14 @@ import ./rules/paper { version_name }
 // A number to two places at most, such as "4.8" or "2.67".
 pub fn figure(number: Fraction) -> Text { weight_text(number.hundredths()) }
 
+// The same, but a number that only rounds to a whole one is given as, say, "just under 4".
+pub fn careful_figure(number: Fraction) -> Text {
+  hundredths = number.hundredths()
+  excess = 100 * number.top - hundredths * number.bottom
+  if hundredths % 100 != 0 or excess == 0 { return figure(number) }
+  if excess < 0 { "just under {figure(number)}" } else { "just over {figure(number)}" }
+}
+
 // A number to two places exactly, such as "4.80", so that a column lines up.
 pub fn column_figure(number: Fraction) -> Text {
   hundredths = number.hundredths()
