@@ -17,6 +17,16 @@ test "a mix that the bank can't give is explained" {
   ]
 }
 
+// Every version could have 4 easy, 5 medium and 1 hard, which is closer than 5, 4 and 1. The totals
+// of 16, 20 and 4 would then be further off.
+test "the mix is called the closest only for all the versions together" {
+  parts: List<Branch> = [topic("A", 100, stock: Mix { easy: 99, medium: 99, hard: 4 })]
+  mix = Mix { easy: 39, medium: 41, hard: 20 }
+  expect said(:off_mix, parts, Paper { length: 10, versions: 4, mix }) == [
+    "The whole paper: A version has 4–5 easy in place of 3.9. The topics' weights come first, and in all the versions together, the closest that their questions allow is 18 easy, 18 medium, 4 hard.",
+  ]
+}
+
 test "a mix that's within one question isn't mentioned" {
   parts: List<Branch> = [topic("A", 100, stock: Mix { easy: 6, medium: 99, hard: 2 })]
   expect said(:off_mix, parts, Paper { length: 10, versions: 2 }).is_empty()
