@@ -156,3 +156,17 @@ test "the mix is mentioned just when a version is over one question from it" (se
     expect mentions.any(it => it.detail.contains("{difficulty.name} in place of")) == is_off
   }
 }
+
+// The tests of allocating show that no total is closer. Nothing shows that of a single version.
+test "the mix that's called the closest is the versions' total" (seed: u32) {
+  exam = ordinary_exam(seed)
+  lines = lines_of(exam)
+  (easy, medium, hard) = (
+    lines[0].versions().sum(mix => mix.easy),
+    lines[0].versions().sum(mix => mix.medium),
+    lines[0].versions().sum(mix => mix.hard),
+  )
+  for finding in findings_in(lines, exam.paper).filter(it => it.kind == :off_mix) {
+    expect finding.detail.ends_with(" is {easy} easy, {medium} medium, {hard} hard.")
+  }
+}
