@@ -52,7 +52,7 @@ These are **checked as the page runs**:
 
 These are **only tested**. The generated exams are of three sizes: small, ordinary (up to 60 branches and 100 questions), and at the limits.
 
-- At all three sizes, the balancing doesn't crash and isn't refused. The versions are within one question at each difficulty of each branch, and the paper's mix is the closest that the topics' counts allow.
+- At all three sizes, the balancing doesn't crash and isn't refused. The versions are within one question at each difficulty of each branch, and the mix of all the versions together is the closest that the topics' counts allow.
 - The topics that are too small for every version are shared out among the versions. With one difficulty, no version asks two more of them than another. With three, the versions' difficulty comes first, and about one ordinary exam in fifty is left with a wider gap.
 - The branches that a reason names are the nearest ones that ran out.
 - The flags for the mix, for weights that don't add up and for topics that are never asked.

@@ -2,11 +2,11 @@
 import ./rules/editing { weights_add_up }
 import ./rules/fraction { Fraction }
 import ./rules/lines { Line, strays }
-import ./rules/mix { Difficulty }
+import ./rules/mix { Difficulty, add_up }
 import ./rules/outline { Id, weight_text }
 import ./rules/paper { Paper }
 import ./rules/review { Verdict }
-import ./words { careful_figure, figure, listed, range_of, spread }
+import ./words { careful_figure, figure, listed, mix_text, range_of, spread }
 
 pub table Kind | label: Str    | tone: Literal {
   thin         | "Thin score"  | "warning"
@@ -108,7 +108,8 @@ fn off_mix(line: Line, paper: Paper) -> Text? {
   })
 
   if gaps.is_empty() { return none }
-  "A version has {listed(gaps)}. The topics' weights come first, and their questions allow no closer mix."
+  total = mix_text(add_up(line.versions()))
+  "A version has {listed(gaps)}. The topics' weights come first, and in all the versions together, the closest that their questions allow is {total}."
 }
 
 // A topic that's off its share has been explained already.

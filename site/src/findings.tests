@@ -13,7 +13,7 @@ fn said(kind: Kind, parts: List<Branch>, paper: Paper) -> List<Text> {
 test "a mix that the bank can't give is explained" {
   parts: List<Branch> = [topic("A", 100, stock: Mix { easy: 6, medium: 99, hard: 1 })]
   expect said(:off_mix, parts, Paper { length: 10, versions: 2 }) == [
-    "The whole paper: A version has 6–7 medium in place of 5 and 0–1 hard in place of 2. The topics' weights come first, and their questions allow no closer mix.",
+    "The whole paper: A version has 6–7 medium in place of 5 and 0–1 hard in place of 2. The topics' weights come first, and in all the versions together, the closest that their questions allow is 6 easy, 13 medium, 1 hard.",
   ]
 }
 
