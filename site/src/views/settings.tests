@@ -1,4 +1,4 @@
-import test_tabs { css, open_tab }
+import test_tabs { css, open_tab, role, wait }
 import ../steps { enter, tiles }
 
 with test_tabs
@@ -24,6 +24,20 @@ test "the slider sets the mix of difficulties" {
   tab.press("tab")
   expect tab.texts(css(".mix p span")) == ["40% easy", "50% medium", "10% hard"]
   expect tab.texts(css(".tally span"))[..3] == ["16", "20", "4"]
+}
+
+test "a setting's explanation is shown to someone who reaches it by the keys" {
+  (before, explanation) = each(
+    ("Versions", "A reported score is too thin if any version gives it fewer questions than this."),
+    (
+      "Percent that are easy or medium",
+      "When this is off, every version needs questions of its own.",
+    ),
+  )
+  tab = open_tab("/")
+  tab.press_in(before, "tab")
+  wait(1s)
+  expect tab.texts(role(:tooltip)) == [explanation]
 }
 
 // The example has 259 questions.
