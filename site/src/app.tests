@@ -29,6 +29,18 @@ test "Escape closes the selected branch" {
   expect tab.count(css(".inspector")) == 0
 }
 
+// The tips in the picture and on the bank's bars repeat figures from the blueprint and the
+// selected branch's form.
+test "every other tip is on something that the keys can reach" {
+  tab = open_tab("/")
+  select(tab, "Kidneys")
+  mouse_only = "[data-tip]:not(button, input, .promise, .run, .usage):not(:has(input[data-tip]))"
+  for name in ["Question bank", "Scores", "Blueprint", "Outline"] {
+    tab.click(name)
+    expect tab.texts(css(mouse_only)).is_empty()
+  }
+}
+
 test "the largest exam is drawn" {
   set_time_limit(120s)
   topics = List.filled_by(19, i => topic("Topic {i}", 5, stock: Mix {
