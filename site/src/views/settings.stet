@@ -4,6 +4,12 @@ import ../desk
 import ../rules/mix { Mix }
 import ../rules/paper { max_length, max_versions }
 
+// Each is on its label for the pointer, and on its field for the keys.
+const minimum_tip =
+  "A reported score is too thin if any version gives it fewer questions than this."
+
+const reuse_tip = "When this is off, every version needs questions of its own."
+
 pub view Settings() {
   live settings = desk.exam.paper
 
@@ -34,21 +40,23 @@ pub view Settings() {
         on.change={desk.change_paper(it => it.versions = value)}
       />
     </label>
-    <label data-tip="A reported score is too thin if any version gives it fewer questions than this.">
+    <label data-tip={minimum_tip}>
       "Least per score"
       <input
         type="number"
         min="1"
         max={max_length}
+        data-tip={minimum_tip}
         value={@settings.score_minimum}
         on.change={desk.change_paper(it => it.score_minimum = value)}
       />
     </label>
     <MixSlider mix={@settings.mix}/>
-    <label class="reuse" data-tip="When this is off, every version needs questions of its own.">
+    <label class="reuse" data-tip={reuse_tip}>
       <input
         type="checkbox"
         role="switch"
+        data-tip={reuse_tip}
         checked={@settings.reuses_questions}
         on.change={desk.change_paper(it => it.reuses_questions = checked)}
       />
