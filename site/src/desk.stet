@@ -42,7 +42,7 @@ pub fn line_for(id: Id?) -> Line? { @lines.first_where(line => line.id == id) }
 pub fn siblings_of(line: Line) -> List<Line> { @lines.filter(other => other.above == line.above) }
 
 pub fn can_combine(id: Id) -> Bool {
-  line_for(id) is some(line) and line.verdict is not none and siblings_of(line).size > 1
+  @whole.verdict is not none and (@exam.outline.parent_of(id)?.parts.size else 0) > 1
 }
 
 // Opens the preview of combining a branch, or closes it.

@@ -1,5 +1,5 @@
 import test_tabs { css, open_tab }
-import ../steps { branch, enter, select }
+import ../steps { branch, choose, enter, select }
 
 with test_tabs
 
@@ -36,4 +36,15 @@ test "weights that don't add up can be scaled" {
   expect tab.value("Weight, %") == "80.00"
   expect tab.texts(css("{branch("Safety")} .weight")) == ["weight 20%"]
   expect not tab.is_visible("Scale to 100% in Lab skills")
+}
+
+test "combining is offered only to a thin score that has siblings" {
+  tab = open_tab("/")
+  select(tab, "Reading data")
+  tab.click("Report a score for it")
+  expect tab.is_visible("Preview combining Reading data")
+  select(tab, "Safety")
+  choose(tab, "Delete")
+  expect tab.is_visible("Stop reporting Reading data")
+  expect not tab.is_visible("Preview combining Reading data")
 }
