@@ -144,3 +144,10 @@ test "a full outline has no room for a new group" {
   exam = exam_of(List.filled(300, scored("T", 0.33)))
   expect combine(exam, 0, [1, 2]) fails Refusal.too_many_branches
 }
+
+test "topics at the deepest level have no room for a group of their own" {
+  var parts = List.filled(3, scored("T", 10))
+  for _ in 1..max_depth { parts = [group("G", 100, parts)] }
+  expect combine(exam_of(parts), 4, [5, 6]) fails Refusal.too_deep
+  expect combine(exam_of(parts), 4, [5, 6, 7])?.score == 4
+}
