@@ -80,9 +80,18 @@ test "no kind of change saves over work that the tab hasn't shown" {
   expect tab.is_disabled("Undo") and tab.is_disabled("Redo") and tab.count(css(".inspector")) == 0
 }
 
+test "the slider goes back if its change isn't made" {
+  tab = open_tab("/")
+  tab.store(:local, "exam", to_json(examples.blank()), is_heard: false)
+  tab.type("Percent that are easy", "10")
+  tab.press("tab")
+  expect tab.value("Exam title") == "Untitled exam"
+  expect tab.texts(css(".mix p span")) == ["30% easy", "50% medium", "20% hard"]
+}
+
 test "changes build up while storage is full, and are saved once there's room" {
   tab = open_tab("/")
-  enter(tab, "Exam title", "Mock")
+  if each(true, false) { enter(tab, "Exam title", "Mock") }
   tab.set_storage_full(true)
   enter(tab, "Versions", "2")
   enter(tab, "Questions", "30")
