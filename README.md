@@ -13,7 +13,7 @@ It runs in the browser, with no server. It's written in Stet, whose pages are ex
 
 The brief doesn't settle these. Each says what the page does today, and the alternative.
 
-1. **Should a shortage be made up equally, or by weight?** It's shared equally, which keeps the largest miss small. So if a 20% topic is empty, its siblings of 1% and 79% get about four more of 40 questions each, and the small one has ten times its share. By weight, the large one would take nearly all eight.
+1. **Should a shortage be made up equally, or by weight?** It's shared equally, which keeps the largest miss small. So if a 20% topic is empty, its siblings of 1% and 79% get about four more of 40 questions each, and the small one has over ten times its share. By weight, the large one would take nearly all eight.
 2. **Should the page give up some accuracy to avoid a flag?** It doesn't. It gets closest for all the versions together, and for subjects before their topics. So with ideals of 3.9 and 4.1 and one question a version to make up, the first gets 5 in some versions and is flagged, where 4 and 5 in every version would pass. The mix of difficulties is the same. A topic may also be flagged where rounding its subject the other way would have spared it.
 3. **Must every topic be asked in some version?** One that's worth under a question in all the versions together may never be, and is flagged. Giving it a turn would take a question from a topic with a better claim.
 4. **May weights be read in two ways?** Siblings may add up to 100 or to their parent's weight. So topics of 40 and 20 in a subject of 60 aren't flagged, even if a third was forgotten. Allowing only 100 would flag them, and every outline that's written in shares of the paper.
