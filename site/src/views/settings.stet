@@ -80,7 +80,13 @@ view MixSlider(mix: Mix) {
     @thumbs = thumbs_for(mix)
   }
 
-  <div class="mix" on.change={desk.change_paper(it => it.mix = @shown)}>
+  // The change may be refused, and then the thumbs go back.
+  fn let_go() {
+    desk.change_paper(it => it.mix = @shown)
+    @thumbs = thumbs_for(desk.exam.paper.mix)
+  }
+
+  <div class="mix" on.change={let_go()}>
     <p>
       <span>"{@shown.easy}% easy"</span>
       <span>"{@shown.medium}% medium"</span>
