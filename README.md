@@ -9,16 +9,6 @@ It runs in the browser, with no server. It's written in Stet, whose pages are ex
     stet prove          # proves the claims
     stet release        # writes the site to site/dist
 
-## Questions for the owner
-
-The brief doesn't settle these. Each says what the page does today, and the alternative.
-
-1. **Should a shortage be made up equally, or by weight?** It's shared equally, which keeps the largest miss small. So if a 20% topic is empty, its siblings of 1% and 79% get about four more of 40 questions each, and the small one has over ten times its share. By weight, the large one would take nearly all eight.
-2. **Should the page give up some accuracy to avoid a flag?** It doesn't. It gets closest for all the versions together, and for subjects before their topics. So with ideals of 3.9 and 4.1 and one question a version to make up, the first gets 5 in some versions and is flagged, where 4 and 5 in every version would pass. The mix of difficulties is the same. A topic may also be flagged where rounding its subject the other way would have spared it.
-3. **Must every topic be asked in some version?** One that's worth under a question in all the versions together may never be, and is flagged. Giving it a turn would take a question from a topic with a better claim.
-4. **May weights be read in two ways?** Siblings may add up to 100 or to their parent's weight. So topics of 40 and 20 in a subject of 60 aren't flagged, even if a third was forgotten. Allowing only 100 would flag them, and every outline that's written in shares of the paper.
-5. **Should the exam outlast a crash?** A browser that's killed can lose its last minute of changes. Stet's `:unsent` storage would keep them, but exams that are kept already would have to be moved there.
-
 ## Using it
 
 It opens on an example, and **New** starts a blank one.
@@ -74,15 +64,21 @@ These are **only tested**. The generated exams are of three sizes: small, ordina
 
 ## Where the brief was silent
 
+The owner has accepted these.
+
 - **Versions don't share questions,** unless that's switched on. Then each version by itself has to fit the bank.
-- **A weight is a share of the branch above.** Siblings may add up to 100, or to their parent's weight. Any other sum is taken in proportion, and the page says so.
+- **A weight is a share of the branch above, and siblings may add up to 100 or to their parent's weight.** So topics of 40 and 20 in a subject of 60 aren't flagged. Any other sum is taken in proportion, and the page says so.
 - **Subjects are rounded before their topics,** and a shortage is made up within its subject if it can be. A tie goes to the earlier branch.
+- **A shortage is made up equally,** and not by weight, which keeps the largest miss small.
+- **Accuracy isn't given up to avoid a flag.** The page gets closest for all the versions together, even where a looser allocation would have no flag.
+- **A very small topic may go unasked,** if it's worth under a question in all the versions together. It's flagged.
 - **Weights come before difficulty.** If the bank can't give both, the mix gives way, and is flagged once it's more than one question off.
 - **Only siblings are combined.** They go in a new reported group and stop being reported themselves. Ungrouping a reported group reports each of its parts.
 - **Scaling and ungrouping round weights to hundredths,** and none goes below 0.01. That can move a branch's ideal a little.
 - **A new branch gets what's left of 100%,** or its siblings' average if their weights add up already.
 - **Only a topic has questions.** If a file that was written by hand gives some to a branch that has parts, they don't count until its parts have gone.
 - **A score's ± is a rough guide.** It's one binomial standard error for a candidate who knows 70%, and takes no account of difficulty.
+- **A browser that's killed may lose its last minute** of changes.
 - **The limits** are 300 questions, 8 versions, 300 branches, 5 levels, and 9,999 questions of a difficulty in a topic. A weight is from 0.01 to 100.
 
 ## The code
