@@ -36,3 +36,16 @@ pub fn row(tab: BrowserTab, index: Int) -> List<Text> {
   width = tab.count(css("thead th"))
   tab.texts(css("tbody tr:has(> :nth-child(2)) > *"))[index * width..(index + 1) * width]
 }
+
+// A cell of the question bank. Its row is counted from 0.
+pub fn bank_cell(index: Int, heading: Str) -> Text {
+  column = ["Topic", "In", "Weight", "Easy", "Medium", "Hard", "Unused"].find(heading)
+    else panic("the bank has that column")
+  css("tbody tr[aria-rowindex='{index + 2}'] > :nth-child({column + 1})")
+}
+
+// Pastes rows as a spreadsheet gives them. They're written here with commas in place of tabs.
+pub fn paste_at(tab: BrowserTab, index: Int, heading: Str, rows: [Str]) {
+  tab.click(bank_cell(index, heading))
+  tab.paste(css("[role=grid]"), rows.map(cells => "{cells.replace(",", "\t")}\n").join(""))
+}

@@ -1,7 +1,14 @@
-import test_tabs { css, open_tab }
-import ../steps { row }
+import test_tabs { BrowserTab, css, open_tab }
+import ../steps { paste_at, row }
 
 with test_tabs
+
+fn open_bank() -> BrowserTab {
+  tab = open_tab("/")
+  tab.resize(1280, 800)
+  tab.click("Question bank")
+  tab
+}
 
 test "a row has a topic's stock, and how much of it is left" {
   tab = open_tab("/")
@@ -38,4 +45,12 @@ test "a topic's weight and name are edited in the grid" {
   tab.click(css("td", text: "55%"))
   for key in ["4", "5", "enter", "up", "home", "x", "enter"] { tab.press(key) }
   expect row(tab, 9)[..3] == ["x", "Genetics", "45%"]
+}
+
+test "a pasted weight may have a percent sign, and a count may not" {
+  tab = open_bank()
+  paste_at(tab, 0, "Weight", ["45%,10,14,6"])
+  expect row(tab, 0)[2..6] == ["45%", "10", "14", "6"]
+  paste_at(tab, 0, "Weight", ["50%,11%,14,6"])
+  expect row(tab, 0)[2..6] == ["45%", "10", "14", "6"]
 }

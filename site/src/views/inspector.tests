@@ -30,6 +30,16 @@ test "a new weight moves questions between siblings only" {
   expect counts(tab, "Reading data") == [1, 1, 1, 1] and counts(tab, "Safety") == [1, 1, 1, 1]
 }
 
+test "a weight may have a percent sign" {
+  tab = open_tab("/")
+  select(tab, "Kidneys")
+  enter(tab, "Weight, %", "7.50%")
+  expect tab.texts(css(".share")) == ["That's 2.2% of the paper, or 0.88 of its 40 questions."]
+  expect tab.texts(css(".attention li:last-child .link")) == ["Physiology"]
+  expect tab.texts(css(".attention li:last-child p"))
+    == ["Its topics' weights add up to 102.5%, so they're taken in proportion."]
+}
+
 test "a name, a weight or a stock that can't be is turned down" {
   tab = open_tab("/")
   select(tab, "Kidneys")
