@@ -3,27 +3,38 @@ import fields
 import extra/data_table
 import extra/data_table/grid
 import ../desk
+import ../entering
 import ../rules/lines { Line, names_above }
 import ../rules/mix { Difficulty, Mix }
 import ../rules/outline { Id, Name, StockCount, Weight, weight_text }
+import ../rules/reading { read_weight }
 
 data Entry {
   id: Id,
   topic: Name,
   within: Text,
-  weight: Weight,
+  // It's text, so that the grid leaves it to `read_weight`. Both its decimals are written, which
+  // makes it sort as a number.
+  weight: Text?,
   easy: StockCount,
   medium: StockCount,
   hard: StockCount,
   spare: Int,
+  has_decimal_comma: Bool,
 }
+  where read_weight(weight else "", has_decimal_comma) is not none,
+    "Weight: Enter a percentage from 0.01 to 100."
 
 Entry is fields.Fields
+
+fn weight_of(entry: Entry) -> Weight {
+  read_weight(entry.weight else "", entry.has_decimal_comma) else panic("an entry's weight reads")
+}
 
 const columns = [
   data_table.column("topic", "Topic", width: 190),
   data_table.column("within", "In", width: 140),
-  data_table.column("weight", "Weight", width: 90),
+  data_table.column("weight", "Weight", width: 90, numeric: true),
   data_table.column("easy", "Easy", width: 100),
   data_table.column("medium", "Medium", width: 100),
   data_table.column("hard", "Hard", width: 100),
@@ -53,7 +64,7 @@ pub view Bank() {
       if Difficulty.from_name(field) is some(difficulty) {
         if desk.line_for(entry.id) is some(line) { <Usage line={line} difficulty={difficulty}/> }
       } else if field == "weight" {
-        "{weight_text(entry.weight.units)}%"
+        "{weight_text(weight_of(entry).units)}%"
       } else {
         "{@table.cell_text(entry, field)}"
       }
@@ -67,11 +78,12 @@ fn entry_for(line: Line) -> Entry {
     id: line.id,
     topic: line.branch.name,
     within: names_above(desk.lines, line).join(" › "),
-    weight: line.branch.weight,
+    weight: line.branch.weight.text(),
     easy: stock.easy,
     medium: stock.medium,
     hard: stock.hard,
     spare: stock.total() - line.used().total(),
+    has_decimal_comma: entering.has_decimal_comma,
   }
 }
 
@@ -81,7 +93,7 @@ fn save(edits: [grid.Edit<Entry>]) {
     outline => for change in edits {
       entry = change.after
       outline.change(entry.id, topic => {
-        (topic.name, topic.weight) = (entry.topic, entry.weight)
+        (topic.name, topic.weight) = (entry.topic, weight_of(entry))
         topic.stock = Mix { easy: entry.easy, medium: entry.medium, hard: entry.hard }
       })
     }

@@ -54,3 +54,11 @@ test "a pasted weight may have a percent sign, and a count may not" {
   paste_at(tab, 0, "Weight", ["50%,11%,14,6"])
   expect row(tab, 0)[2..6] == ["45%", "10", "14", "6"]
 }
+
+test "weights are sorted as numbers" {
+  tab = open_bank()
+  paste_at(tab, 0, "Weight", ["100", "5.5%", "9", "5.25"])
+  tab.click("Weight")
+  expect List.filled_by(5, index => row(tab, index)[2]) == ["5%", "5.25%", "5.5%", "9%", "20%"]
+  expect row(tab, 15)[2] == "100%"
+}

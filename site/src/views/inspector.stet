@@ -2,12 +2,15 @@
 import browser
 import icons { Icon }
 import widgets/menus
+import widgets/toasts
 import ../desk
+import ../entering
 import ../reshaping
 import ../rules/editing { can_hold_parts }
 import ../rules/lines { Line }
 import ../rules/mix { Difficulty }
-import ../rules/outline { StockCount, max_stock }
+import ../rules/outline { Id, StockCount, max_stock }
+import ../rules/reading { read_weight, weight_rule }
 import ../words { figure }
 
 pub view Inspector(line: Line) {
@@ -36,8 +39,8 @@ pub view Inspector(line: Line) {
         "Weight, %"
         <input
           inputmode="decimal"
-          value={line.branch.weight}
-          on.change={desk.change_branch(line.id, it => it.weight = value)}
+          value={line.branch.weight.text()}
+          on.change={set_weight(line.id, value)}
         />
       </label>
     </div>
@@ -59,6 +62,15 @@ pub view Inspector(line: Line) {
     </label>
     <Actions line={line} parent={parent}/>
   </section>
+}
+
+fn set_weight(id: Id, text: Str) {
+  weight = read_weight(text, entering.has_decimal_comma) else {
+    toasts.show("Weight: {weight_rule}", kind: :error)
+    return
+  }
+
+  desk.change_branch(id, it => it.weight = weight)
 }
 
 // So that typing replaces a new branch's stand-in name.
