@@ -1,5 +1,5 @@
 import test_tabs { BrowserTab, css, open_tab }
-import ../steps { paste_at, row }
+import ../steps { bank_cell, paste_at, row }
 
 with test_tabs
 
@@ -61,4 +61,33 @@ test "weights are sorted as numbers" {
   tab.click("Weight")
   expect List.filled_by(5, index => row(tab, index)[2]) == ["5%", "5.25%", "5.5%", "9%", "20%"]
   expect row(tab, 15)[2] == "100%"
+}
+
+test "a blank count in a pasted block is 0" {
+  tab = open_bank()
+  paste_at(tab, 0, "Weight", ["45%,10,14,", "30 %,,12,9"])
+  expect row(tab, 0)[2..] == ["45%", "10", "14", "0", "2"]
+  expect row(tab, 1)[2..] == ["30%", "0", "12", "9", "7"]
+  expect row(tab, 2)[2..6] == ["20%", "6", "7", "2"]
+  tab.click("Undo")
+  expect row(tab, 0)[2..6] == ["40%", "9", "14", "6"]
+  expect row(tab, 1)[2..6] == ["35%", "8", "12", "7"] and tab.is_disabled("Undo")
+}
+
+test "a count that's cleared is 0" {
+  tab = open_bank()
+  tab.click(bank_cell(3, "Medium"))
+  keys: List<Text> = each(["delete"], ["backspace"], ["enter", "ctrl+a", "backspace", "enter"])
+  for key in keys { tab.press(key) }
+  expect row(tab, 3)[2..] == ["5%", "1", "0", "2", "1"]
+}
+
+test "a blank name or weight is refused" {
+  tab = open_bank()
+  (heading, cells) = each(("Weight", ",10,14,6"), ("Topic", ",Physiology,45"))
+  paste_at(tab, 0, heading, [cells])
+  expect tab.has_text(css(".grid-news"), "Nothing was changed. In Heart and lungs, {heading}:")
+  tab.press("delete")
+  expect row(tab, 0)[..6] == ["Heart and lungs", "Physiology", "40%", "9", "14", "6"]
+  expect tab.is_disabled("Undo")
 }
