@@ -1,3 +1,4 @@
+import random
 import test_tabs { BrowserTab, css, open_tab }
 import ../steps { bank_cell, paste_at, row }
 
@@ -90,4 +91,32 @@ test "a blank name or weight is refused" {
   tab.press("delete")
   expect row(tab, 0)[..6] == ["Heart and lungs", "Physiology", "40%", "9", "14", "6"]
   expect tab.is_disabled("Undo")
+}
+
+test "any block of counts and blanks lands on its own cells and no others, as one change" {
+  set_time_limit(120s)
+  tab = open_bank()
+  before = List.filled_by(5, index => row(tab, index)[3..6].list())
+  var rng = random.new(1)
+  for _ in 0..12 {
+    (top, left) = (rng.below(2), rng.below(3))
+    (height, width) = (1 + rng.below(3), 1 + rng.below(3 - left))
+    var expected = copy before, text = ""
+    for index in top..top + height {
+      for column in left..left + width {
+        count = if rng.chance(0.5) { 0 } else { 20 + rng.below(80) }
+        expected[index][column] = "{count}"
+        if column > left { text.add("\t") }
+        if count > 0 { text.add("{count}") }
+      }
+
+      text.add(if rng.chance(0.5) { "\n" } else { "\r\n" })
+    }
+
+    tab.click(bank_cell(top, ["Easy", "Medium", "Hard"][left]))
+    tab.paste(css("[role=grid]"), text)
+    expect List.filled_by(5, index => row(tab, index)[3..6].list()) == expected
+    tab.click("Undo")
+    expect tab.is_disabled("Undo")
+  }
 }
