@@ -19,7 +19,7 @@ It opens on an example, and **New** starts a blank one.
 4. Work through **Needs attention**. For a thin score, **Preview combining** shows what joining it to its siblings would do.
 5. **Blueprint** has the counts to hand on, and downloads them as CSV.
 
-Wherever a weight is typed or pasted, it may have one percent sign after it, with or without a space. That changes nothing, so `0.45` is 0.45%. It may have a decimal comma if the browser's language does. A count takes no percent sign.
+Wherever a weight is typed or pasted, it may have one percent sign after it, with or without a space. That changes nothing, so `0.45` is 0.45%. It may have a decimal comma if the browser's language does. A count takes no percent sign. In the bank, a blank count is 0, and a blank name or weight is refused.
 
 The browser keeps one exam, and the last 200 changes can be undone until the page is reloaded or another tab changes it. **Save** and **Open** move it to and from a file. If a tab finds that another has saved since it last heard, it shows the newer exam and refuses that one change. If the kept exam can't be read, the page says so and offers it as a download.
 

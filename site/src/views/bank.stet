@@ -16,9 +16,10 @@ data Entry {
   // It's text, so that the grid leaves it to `read_weight`. Both its decimals are written, which
   // makes it sort as a number.
   weight: Text?,
-  easy: StockCount,
-  medium: StockCount,
-  hard: StockCount,
+  // A blank count is none, and is saved as 0.
+  easy: StockCount?,
+  medium: StockCount?,
+  hard: StockCount?,
   spare: Int,
   has_decimal_comma: Bool,
 }
@@ -94,7 +95,11 @@ fn save(edits: [grid.Edit<Entry>]) {
       entry = change.after
       outline.change(entry.id, topic => {
         (topic.name, topic.weight) = (entry.topic, weight_of(entry))
-        topic.stock = Mix { easy: entry.easy, medium: entry.medium, hard: entry.hard }
+        topic.stock = Mix {
+          easy: entry.easy else 0,
+          medium: entry.medium else 0,
+          hard: entry.hard else 0,
+        }
       })
     }
   )
