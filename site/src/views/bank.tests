@@ -1,6 +1,6 @@
 import random
 import test_tabs { BrowserTab, css, open_tab }
-import ../steps { bank_cell, paste_at, row }
+import ../steps { bank_cell, notices_in_view, paste_at, row }
 
 with test_tabs
 
@@ -119,4 +119,13 @@ test "any block of counts and blanks lands on its own cells and no others, as on
     tab.click("Undo")
     expect tab.is_disabled("Undo")
   }
+}
+
+test "a refused paste's reason is in the window" {
+  tab = open_bank()
+  paste_at(tab, 0, "Weight", ["45%,10,14,6", "30%,8,12%,7"])
+  expect row(tab, 0)[2..6] == ["40%", "9", "14", "6"]
+    and row(tab, 1)[2..6] == ["35%", "8", "12", "7"]
+  expect notices_in_view(tab)
+    == ["Nothing was changed. In Nerves and hormones, Medium: This isn't in the right format."]
 }

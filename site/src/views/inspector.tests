@@ -1,5 +1,5 @@
 import test_tabs { css, open_tab, role }
-import ../steps { choose, counts, enter, names, select, tiles }
+import ../steps { choose, counts, enter, names, notices_in_view, select, tiles }
 
 with test_tabs
 
@@ -50,6 +50,15 @@ test "a name, a weight or a stock that can't be is turned down" {
   tab.click("Close")
   select(tab, "Kidneys")
   expect ["Name", "Weight, %", "Hard"].map(field => tab.value(field)) == ["Kidneys", "5.00", "2"]
+}
+
+test "a refused weight says what's allowed" {
+  tab = open_tab("/")
+  tab.resize(1280, 800)
+  select(tab, "Kidneys")
+  enter(tab, "Weight, %", "101")
+  expect notices_in_view(tab)
+    == ["Weight: Enter a percentage from 0.01 to 100, with two decimal places at most."]
 }
 
 test "a half-typed name goes to its own branch when another is selected" {
