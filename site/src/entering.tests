@@ -1,8 +1,8 @@
 // What holds of a weight in each of the places where it can be entered.
 import random
-import test_tabs { BrowserTab, css, open_blank_tab }
+import test_tabs { BrowserTab, css, open_blank_tab, wait }
 import ./rules/outline { weight_text }
-import ./steps { bank_cell, branch, enter, row, select }
+import ./steps { bank_cell, branch, enter, notices_in_view, row, select }
 
 with test_tabs
 
@@ -59,4 +59,18 @@ test "every place takes the digits and the decimal mark of the designer's langua
     ("en", "45,10", "5%"),
   )
   expect weight_after(open_at(place, language: language), place, text) == weight
+}
+
+test "every place refuses the same weights, and says what's allowed" {
+  set_time_limit(120s)
+  place = each(Place.all)
+  tab = open_at(place)
+  for text in ["0", "100.01%", "101", "12.345", "7%%", "%", "seven", "-5", ""] {
+    expect weight_after(tab, place, text) == "5%" and tab.is_disabled("Undo")
+    [notice] = notices_in_view(tab) else panic("there's one notice for {text}")
+    expect notice.ends_with(
+      "Weight: Enter a percentage from 0.01 to 100, with two decimal places at most."
+    )
+    wait(1m)
+  }
 }

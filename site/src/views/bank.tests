@@ -1,5 +1,8 @@
 import random
-import test_tabs { BrowserTab, css, open_tab }
+import test_tabs { BrowserTab, css, open_blank_tab, open_tab, wait }
+import ../rules/exam { Exam, to_json }
+import ../rules/paper { Paper }
+import ../rules/samples { group, outline_of, topic }
 import ../steps { bank_cell, notices_in_view, paste_at, row }
 
 with test_tabs
@@ -128,4 +131,60 @@ test "a refused paste's reason is in the window" {
     and row(tab, 1)[2..6] == ["35%", "8", "12", "7"]
   expect notices_in_view(tab)
     == ["Nothing was changed. In Nerves and hormones, Medium: This isn't in the right format."]
+}
+
+// The ways to be refused in the bank's second row.
+type Mistake = bad_paste | wide_paste | cleared_name | cleared_weight | entered | tabbed | abandoned
+
+fn make(tab: BrowserTab, mistake: Mistake) {
+  match mistake {
+    :bad_paste => paste_at(tab, 0, "Weight", ["45%,10,14,6", "30%,8,12%,7"])
+    :wide_paste => paste_at(tab, 1, "Hard", ["1,2,3"])
+    :cleared_name => press_at(tab, "Topic", ["delete"])
+    :cleared_weight => press_at(tab, "Weight", ["backspace"])
+    :entered => press_at(tab, "Hard", ["x", "enter", "escape"])
+    :tabbed => press_at(tab, "Hard", ["x", "tab", "escape"])
+    :abandoned => {
+      press_at(tab, "Weight", ["x"])
+      tab.click(bank_cell(0, "Easy"))
+    }
+  }
+}
+
+fn press_at(tab: BrowserTab, heading: Str, keys: [Str]) {
+  tab.click(bank_cell(1, heading))
+  for key in keys { tab.press(key) }
+}
+
+fn reason_for(mistake: Mistake) -> Text {
+  rule = "Enter a percentage from 0.01 to 100, with two decimal places at most."
+  match mistake {
+    :bad_paste => "Nothing was changed. In Topic 1, Medium: This isn't in the right format."
+    :wide_paste => "Nothing was pasted, since it doesn't fit here."
+    :cleared_name => "Nothing was changed. In Topic 1, Topic: This can't be blank."
+    :cleared_weight => "Nothing was changed. In Topic 1, Weight: {rule}"
+    :entered | :tabbed => "In Topic 1, Hard: This isn't in the right format."
+    :abandoned => "In Topic 1, Weight: “x” wasn't kept. {rule}"
+  }
+}
+
+test "every refusal's reason is in the window, each time, however long the bank is" {
+  set_time_limit(120s)
+  topics = List.filled_by(each(16, 200), index => topic("Topic {index}", 0.5))
+  exam = Exam { outline: outline_of([group("Subject", 100, topics)]), paper: Paper {} }
+  tab = open_blank_tab()
+  tab.store(:local, "exam", to_json(exam))
+  tab.resize(1280, 800)
+  tab.visit("/")
+  tab.click("Question bank")
+  for mistake in Mistake.all {
+    for _ in 0..2 {
+      make(tab, mistake)
+      expect notices_in_view(tab) == [reason_for(mistake)] and tab.is_disabled("Undo")
+      wait(1m)
+    }
+  }
+
+  paste_at(tab, 0, "Weight", ["45%,10,14,6"])
+  expect notices_in_view(tab).is_empty() and tab.is_enabled("Undo")
 }
