@@ -3,7 +3,7 @@ import unicode
 import ./outline { Percent, Weight }
 
 // The bank's `Entry` has these words too, since a `where` can't name a constant for its message.
-pub const weight_rule = "Enter a percentage from 0.01 to 100."
+pub const weight_rule = "Enter a percentage from 0.01 to 100, with two decimal places at most."
 
 const digits = ascii_set("0123456789")
 

@@ -7,7 +7,7 @@ import ../entering
 import ../rules/lines { Line, names_above }
 import ../rules/mix { Difficulty, Mix }
 import ../rules/outline { Id, Name, StockCount, Weight, weight_text }
-import ../rules/reading { read_weight }
+import ../rules/reading { read_weight, weight_rule }
 
 data Entry {
   id: Id,
@@ -24,7 +24,7 @@ data Entry {
   has_decimal_comma: Bool,
 }
   where read_weight(weight else "", has_decimal_comma) is not none,
-    "Weight: Enter a percentage from 0.01 to 100."
+    "Weight: Enter a percentage from 0.01 to 100, with two decimal places at most."
 
 Entry is fields.Fields
 
@@ -51,6 +51,26 @@ pub view Bank() {
     on.edit: save(value),
   )
 
+  var last_edit: grid.Editing<Entry>? = none
+
+  // A refusal that's repeated leaves the grid's news as it was, so this tells the two apart.
+  var attempts = 0
+
+  task remember_the_edit {
+    restart on @cursor.editing
+
+    if @cursor.editing is not none { @last_edit = @cursor.editing }
+  }
+
+  // The grid gives its news under its last row, which may be off the screen.
+  task show_refusal {
+    restart on @cursor.news, @attempts
+
+    if refusal_in(@cursor.news, @cursor.editing, @last_edit) is some(reason) {
+      entering.refuse(reason)
+    }
+  }
+
   <p class="hint">
     "How many questions each topic has. Click a cell and type, or paste a block from a spreadsheet. The bars show how many are used."
   </p>
@@ -60,6 +80,8 @@ pub view Bank() {
     label="Question bank"
     empty="There are no topics yet."
     class="bank pin-first"
+    on.paste={@attempts += 1}
+    on.keyup={if event.key is "Enter" | "Delete" | "Backspace" { @attempts += 1 }}
   >
     view cell(entry, field) {
       if Difficulty.from_name(field) is some(difficulty) {
@@ -90,6 +112,7 @@ fn entry_for(line: Line) -> Entry {
 
 // A paste is one change, however many rows it covers.
 fn save(edits: [grid.Edit<Entry>]) {
+  entering.withdraw_refusal()
   desk.change_outline(
     outline => for change in edits {
       entry = change.after
@@ -103,6 +126,16 @@ fn save(edits: [grid.Edit<Entry>]) {
       })
     }
   )
+}
+
+// The grid only tells a refusal from its other news by its words.
+fn refusal_in(news: Str, editing: grid.Editing<Entry>?, last_edit: grid.Editing<Entry>?) -> Text? {
+  if news.starts_with("Nothing was") { return news }
+  if editing is some(open) and open.problem is not none { return "In {open.record.topic}, {news}" }
+  if not news.ends_with("wasn't kept.") { return none }
+  dropped = try last_edit
+  reason = "In {dropped.record.topic}, {dropped.column.label}: {news}"
+  if dropped.column.field == "weight" { "{reason} {weight_rule}" } else { reason }
 }
 
 view Usage(line: Line, difficulty: Difficulty) {

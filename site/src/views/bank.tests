@@ -185,6 +185,7 @@ test "every refusal's reason is in the window, each time, however long the bank 
     }
   }
 
+  make(tab, :bad_paste)
   paste_at(tab, 0, "Weight", ["45%,10,14,6"])
   expect notices_in_view(tab).is_empty() and tab.is_enabled("Undo")
 }

@@ -2,7 +2,6 @@
 import browser
 import icons { Icon }
 import widgets/menus
-import widgets/toasts
 import ../desk
 import ../entering
 import ../reshaping
@@ -66,10 +65,11 @@ pub view Inspector(line: Line) {
 
 fn set_weight(id: Id, text: Str) {
   weight = read_weight(text, entering.has_decimal_comma) else {
-    toasts.show("Weight: {weight_rule}", kind: :error)
+    entering.refuse("Weight: {weight_rule}")
     return
   }
 
+  entering.withdraw_refusal()
   desk.change_branch(id, it => it.weight = weight)
 }
 
