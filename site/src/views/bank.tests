@@ -189,3 +189,11 @@ test "every refusal's reason is in the window, each time, however long the bank 
   paste_at(tab, 0, "Weight", ["45%,10,14,6"])
   expect notices_in_view(tab).is_empty() and tab.is_enabled("Undo")
 }
+
+test "a row that's pasted one column too far isn't taken in part" {
+  tab = open_bank()
+  paste_at(tab, 0, "Easy", ["45,10,14,6"])
+  expect row(tab, 0)[2..6] == ["40%", "9", "14", "6"] and tab.is_disabled("Undo")
+  expect notices_in_view(tab)
+    == ["Nothing was changed. In Heart and lungs, Unused: This column can't be edited."]
+}
