@@ -37,10 +37,11 @@ pub fn row(tab: BrowserTab, index: Int) -> List<Text> {
   tab.texts(css("tbody tr:has(> :nth-child(2)) > *"))[index * width..(index + 1) * width]
 }
 
+pub const bank_headings: List<Text> = ["Topic", "In", "Weight", "Easy", "Medium", "Hard", "Unused"]
+
 // A cell of the question bank. Its row is counted from 0.
 pub fn bank_cell(index: Int, heading: Str) -> Text {
-  column = ["Topic", "In", "Weight", "Easy", "Medium", "Hard", "Unused"].find(heading)
-    else panic("the bank has that column")
+  column = bank_headings.find(heading) else panic("the bank has that column")
   css("tbody tr[aria-rowindex='{index + 2}'] > :nth-child({column + 1})")
 }
 

@@ -3,7 +3,7 @@ import test_tabs { BrowserTab, css, open_blank_tab, open_tab, wait }
 import ../rules/exam { Exam, to_json }
 import ../rules/paper { Paper }
 import ../rules/samples { group, outline_of, topic }
-import ../steps { bank_cell, notices_in_view, paste_at, row }
+import ../steps { bank_cell, bank_headings, notices_in_view, paste_at, row }
 
 with test_tabs
 
@@ -196,4 +196,53 @@ test "a row that's pasted one column too far isn't taken in part" {
   expect row(tab, 0)[2..6] == ["40%", "9", "14", "6"] and tab.is_disabled("Undo")
   expect notices_in_view(tab)
     == ["Nothing was changed. In Heart and lungs, Unused: This column can't be edited."]
+}
+
+test "wherever a block is pasted, all of it shows, or nothing changes and the window says why" {
+  set_time_limit(120s)
+  tab = open_bank()
+  before = [row(tab, 0), row(tab, 1)]
+  for left, heading in bank_headings {
+    // The widest goes past the last column.
+    for width in 1..=8 - left {
+      cells = List.filled_by(width, column => "{70 + column}")
+      paste_at(tab, 0, heading, ["71", cells.join(",")])
+      if tab.is_enabled("Undo") {
+        expect row(tab, 0)[left].replace("%", "") == "71"
+        expect row(tab, 1)[left..left + width].map(text => text.replace("%", "")) == cells
+        tab.click("Undo")
+      } else {
+        expect notices_in_view(tab).size == 1
+        tab.click("OK")
+      }
+
+      expect [row(tab, 0), row(tab, 1)] == before and tab.is_disabled("Undo")
+    }
+  }
+}
+
+test "a paste may pass over In and Unused if it loses nothing there" {
+  tab = open_bank()
+  cells = each("Heart,Physiology,45%,10,14,6,10", "Heart,,45%,10,14,6,")
+  paste_at(tab, 0, "Topic", [cells])
+  expect row(tab, 0)[..6] == ["Heart", "Physiology", "45%", "10", "14", "6"]
+}
+
+test "one figure fills the selected block, unless that takes in Unused" {
+  tab = open_bank()
+  tab.click(bank_cell(0, "Medium"))
+  for key in ["shift+down", "shift+right", "shift+right"] { tab.press(key) }
+  tab.paste(css("[role=grid]"), "20\n")
+  expect notices_in_view(tab).size == 1 and tab.is_disabled("Undo")
+  tab.press("shift+left")
+  tab.paste(css("[role=grid]"), "20\n")
+  expect row(tab, 0)[3..6] == ["9", "20", "20"] and row(tab, 1)[3..6] == ["8", "20", "20"]
+}
+
+test "a paste that has no text says so" {
+  tab = open_bank()
+  tab.click(bank_cell(0, "Easy"))
+  tab.paste(css("[role=grid]"), "")
+  expect notices_in_view(tab) == ["Nothing was pasted, since the clipboard has no text."]
+  expect tab.is_disabled("Undo")
 }
