@@ -19,7 +19,9 @@ It opens on an example, and **New** starts a blank one.
 4. Work through **Needs attention**. For a thin score, **Preview combining** shows what joining it to its siblings would do.
 5. **Blueprint** has the counts to hand on, and downloads them as CSV.
 
-Wherever a weight is typed or pasted, it may have one percent sign after it, with or without a space. That changes nothing, so `0.45` is 0.45%. It may have a decimal comma if the browser's language does. A count takes no percent sign. In the bank, a blank count is 0, and a blank name or weight is refused. A refusal's reason appears in the window's corner, and in the bank it names the topic and the column.
+Wherever a weight is typed or pasted, it may have one percent sign after it, with or without a space. That changes nothing, so `0.45` is 0.45%. It may have a decimal comma if the browser's language does. A count takes no percent sign. In the bank, a blank count is 0, and a blank name or weight is refused.
+
+A paste is taken whole, as one change, or not at all. So one that reaches **In** or **Unused** is refused, unless it's blank there or matches what they show. A refusal's reason appears in the window's corner, and names the topic and the column of a cell that's at fault.
 
 The browser keeps one exam, and the last 200 changes can be undone until the page is reloaded or another tab changes it. **Save** and **Open** move it to and from a file. If a tab finds that another has saved since it last heard, it shows the newer exam and refuses that one change. If the kept exam can't be read, the page says so and offers it as a download.
 
@@ -62,7 +64,7 @@ These are **only tested**. The generated exams are of three sizes: small, ordina
 - Each topic keeps its own questions when branches are added, moved, scaled or ungrouped. Scaled and ungrouped weights keep their total, if it's enough for 0.01 each.
 - No change is saved over another tab's work that this one hasn't shown. Two saves within a few milliseconds aren't covered.
 - A weight means the same in the branch form and in the bank, with or without its percent sign. One that's refused is told what's allowed.
-- The reason for a refusal in the bank is within the window, for 16 topics and for 200.
+- A paste is taken whole or changes nothing. The reason for a refusal in the bank is within the window, for 16 topics and for 200.
 - The largest exam is allocated, and its figures rounded, without overflow.
 - All that's drawn, worded, saved or exported. Every count in the picture, the outline and the blueprint is read back for two ordinary exams, and in the CSV for generated ones.
 

@@ -1,6 +1,9 @@
 // Every topic's weight and stock in one grid, for entering many at once.
+import browser
 import fields
 import extra/data_table
+import extra/data_table/cells
+import extra/data_table/clipboard_text
 import extra/data_table/grid
 import ../desk
 import ../entering
@@ -47,7 +50,7 @@ pub view Bank() {
   live table = data_table.table(@entries, entry => "{entry.id}", columns, is_paged: false)
   live cursor = grid.cursor(
     @table,
-    can_edit: (_, field) => field is not "within" | "spare",
+    can_edit: (entry, field) => fixed_text(entry, field) is none,
     on.edit: save(value),
   )
 
@@ -71,6 +74,17 @@ pub view Bank() {
     }
   }
 
+  // The grid would skip the cells that can't be edited and take the rest, so this hears it first.
+  fn screen_pastes(box: HTMLElement) {
+    box.on_paste(paste => {
+      if @cursor.editing is not none { return }
+      text = paste.clipboard_data?.get_data("text/plain") else ""
+      reason = loss_in(text, @cursor.block else return, @table.matching_rows()) else return
+      paste.stop_propagation()
+      entering.refuse(reason)
+    }, capture: true)
+  }
+
   <p class="hint">
     "How many questions each topic has. Click a cell and type, or paste a block from a spreadsheet. The bars show how many are used."
   </p>
@@ -80,6 +94,7 @@ pub view Bank() {
     label="Question bank"
     empty="There are no topics yet."
     class="bank pin-first"
+    on.mount={screen_pastes(element)}
     on.paste={@attempts += 1}
     on.keyup={if event.key is "Enter" | "Delete" | "Backspace" { @attempts += 1 }}
   >
@@ -126,6 +141,43 @@ fn save(edits: [grid.Edit<Entry>]) {
       })
     }
   )
+}
+
+// Says why a paste wouldn't be taken whole. It may pass over a column that can't be edited if it's
+// blank there or agrees with it, as rows that were copied from the bank do.
+fn loss_in(text: Str, block: cells.Block, entries: [Entry]) -> Text? {
+  if text.is_empty() {
+    return "Nothing was pasted, since the clipboard has no text."
+  }
+
+  rows = try cells.paste(
+    clipboard_text.read(text),
+    List.filled_by(entries.size - block.top, it => block.top + it),
+    columns.size - block.left,
+    block.bottom - block.top + 1,
+    block.right - block.left + 1,
+  )
+
+  for pasted in rows {
+    entry = entries[pasted.row]
+    for i, cell in pasted.texts {
+      column = columns[block.left + i]
+      fixed = fixed_text(entry, column.field) else continue
+      if cell.is_blank() or cell.trim() == fixed.trim() { continue }
+      return "Nothing was changed. In {entry.topic}, {column.label}: This column can't be edited."
+    }
+  }
+
+  none
+}
+
+// What's in a cell that can't be edited, or none for any other.
+fn fixed_text(entry: Entry, field: Str) -> Text? {
+  match field {
+    "within" => entry.within
+    "spare" => "{entry.spare}"
+    else => none
+  }
 }
 
 // The grid only tells a refusal from its other news by its words.

@@ -246,3 +246,13 @@ test "a paste that has no text says so" {
   expect notices_in_view(tab) == ["Nothing was pasted, since the clipboard has no text."]
   expect tab.is_disabled("Undo")
 }
+
+test "rows that are copied from a sorted bank can be pasted back" {
+  tab = open_bank()
+  tab.click("Weight")
+  tab.click(bank_cell(1, "Topic"))
+  for key in ["shift+down", "shift+end", "ctrl+c"] { tab.press(key) }
+  copied = tab.copied() else panic("the rows are on the clipboard")
+  tab.paste(css("[role=grid]"), copied.replace("Microscopy", "Lenses"))
+  expect row(tab, 1) == ["Lenses", "Cells", "5%", "3", "2", "0", "3"]
+}
