@@ -256,3 +256,20 @@ test "rows that are copied from a sorted bank can be pasted back" {
   tab.paste(css("[role=grid]"), copied.replace("Microscopy", "Lenses"))
   expect row(tab, 1) == ["Lenses", "Cells", "5%", "3", "2", "0", "3"]
 }
+
+fn is_whole_across(tab: BrowserTab, target: Str, window_width: Int) -> Bool {
+  (bank, box) = (tab.bounding_box(css(".bank")), tab.bounding_box(target))
+  right = min(bank.x + bank.width, F64(window_width))
+  bank.x <= box.x and box.x + box.width <= right + 0.5 and not tab.overflows_horizontally(target)
+}
+
+test "the Unused column is in view" {
+  tab = open_bank()
+  width = each(1024, 1100, 1200, 1280, 1366)
+  tab.resize(width, 800)
+  expect is_whole_across(tab, css("thead th", text: "Unused"), width)
+  for index, unused in ["10", "10", "5", "4"] {
+    expect tab.texts(bank_cell(index, "Unused")) == [unused]
+    expect is_whole_across(tab, bank_cell(index, "Unused"), width)
+  }
+}
