@@ -1,6 +1,8 @@
 import random
 import test_tabs { BrowserTab, css, open_blank_tab, open_tab, wait }
 import ../rules/exam { Exam, to_json }
+import ../rules/mix { Mix }
+import ../rules/outline { Branch }
 import ../rules/paper { Paper }
 import ../rules/samples { group, outline_of, topic }
 import ../steps { bank_cell, bank_headings, notices_in_view, paste_at, row }
@@ -10,6 +12,16 @@ with test_tabs
 fn open_bank() -> BrowserTab {
   tab = open_tab("/")
   tab.resize(1280, 800)
+  tab.click("Question bank")
+  tab
+}
+
+fn open_bank_of(topics: List<Branch>) -> BrowserTab {
+  exam = Exam { outline: outline_of([group("Subject", 100, topics)]), paper: Paper {} }
+  tab = open_blank_tab()
+  tab.store(:local, "exam", to_json(exam))
+  tab.resize(1280, 800)
+  tab.visit("/")
   tab.click("Question bank")
   tab
 }
@@ -170,13 +182,7 @@ fn reason_for(mistake: Mistake) -> Text {
 
 test "every refusal's reason is in the window, each time, however long the bank is" {
   set_time_limit(120s)
-  topics = List.filled_by(each(16, 200), index => topic("Topic {index}", 0.5))
-  exam = Exam { outline: outline_of([group("Subject", 100, topics)]), paper: Paper {} }
-  tab = open_blank_tab()
-  tab.store(:local, "exam", to_json(exam))
-  tab.resize(1280, 800)
-  tab.visit("/")
-  tab.click("Question bank")
+  tab = open_bank_of(List.filled_by(each(16, 200), index => topic("Topic {index}", 0.5)))
   for mistake in Mistake.all {
     for _ in 0..2 {
       make(tab, mistake)
@@ -271,5 +277,26 @@ test "the Unused column is in view" {
   for index, unused in ["10", "10", "5", "4"] {
     expect tab.texts(bank_cell(index, "Unused")) == [unused]
     expect is_whole_across(tab, bank_cell(index, "Unused"), width)
+  }
+}
+
+test "from 1024 pixels up, no column of the bank is cut off, and nothing scrolls sideways" {
+  set_time_limit(120s)
+  most = Mix { easy: 9999, medium: 9999, hard: 9999 }
+  widest = List.filled_by(40, index => topic("Topic {index}", 88.88, stock: most))
+  tab = if each(true, false) { open_bank() } else { open_bank_of(widest) }
+
+  // The side column comes in at 1060, which leaves the bank the least room.
+  for width in [1059, 1060, 1920] + List.filled_by(20, step => 1024 + 19 * step) {
+    tab.resize(width, 800)
+    expect not tab.overflows_horizontally(css("html, aside, .bank, .bank :is(th, td)"))
+    expect is_whole_across(tab, css("[role=grid]"), width)
+  }
+
+  // A heading has an arrow while the rows are sorted by it.
+  tab.resize(1060, 800)
+  for heading in bank_headings {
+    tab.click(heading)
+    expect not tab.overflows_horizontally(css(".bank th, .bank th *"))
   }
 }
