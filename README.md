@@ -65,6 +65,7 @@ These are **only tested**. The generated exams are of three sizes: small, ordina
 - No change is saved over another tab's work that this one hasn't shown. Two saves within a few milliseconds aren't covered.
 - A weight means the same in the branch form and in the bank, with or without its percent sign. One that's refused is told what's allowed.
 - A paste is taken whole or changes nothing. The reason for a refusal in the bank is within the window, for 16 topics and for 200.
+- From 1024 pixels up, the bank's columns all fit without scrolling sideways. A long name still ends in "…".
 - The largest exam is allocated, and its figures rounded, without overflow.
 - All that's drawn, worded, saved or exported. Every count in the picture, the outline and the blueprint is read back for two ordinary exams, and in the CSV for generated ones.
 

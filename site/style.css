@@ -39,6 +39,8 @@ main { display: grid; grid-template-columns: minmax(0, 1fr); gap: 18px; }
 aside { display: grid; grid-template-columns: minmax(0, 1fr); gap: 18px; }
 
 @media screen and (width >= 1060px) {
+  /* The side column gives way to a table. This is the bank's columns, a scroll bar and padding. */
+  .workbench:has(.data-table) { grid-template-columns: minmax(714px, 1fr) minmax(0, 23.5rem); }
   aside { position: sticky; top: 12px; max-height: calc(100dvh - 24px); overflow: auto; scrollbar-width: thin; }
 }
 

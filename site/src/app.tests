@@ -21,6 +21,13 @@ test "every tab fits a phone, even with eight versions" {
   }
 }
 
+test "the example's other tables are whole where the side column leaves the least room" {
+  tab = open_tab("/")
+  tab.resize(1060, 800)
+  tab.click(each("Scores", "Blueprint"))
+  expect not tab.overflows_horizontally(css("html, .data-table"))
+}
+
 test "Escape closes the selected branch" {
   tab = open_tab("/")
   select(tab, "Kidneys")

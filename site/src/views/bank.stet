@@ -35,14 +35,15 @@ fn weight_of(entry: Entry) -> Weight {
   read_weight(entry.weight else "", entry.has_decimal_comma) else panic("an entry's weight reads")
 }
 
+// These are the least widths. style.css keeps room for them beside the side column.
 const columns = [
-  data_table.column("topic", "Topic", width: 190),
-  data_table.column("within", "In", width: 140),
-  data_table.column("weight", "Weight", width: 90, numeric: true),
-  data_table.column("easy", "Easy", width: 100),
-  data_table.column("medium", "Medium", width: 100),
-  data_table.column("hard", "Hard", width: 100),
-  data_table.column("spare", "Unused", width: 100),
+  data_table.column("topic", "Topic", width: 160),
+  data_table.column("within", "In", width: 90),
+  data_table.column("weight", "Weight", width: 78, numeric: true),
+  data_table.column("easy", "Easy", width: 76),
+  data_table.column("medium", "Medium", width: 86),
+  data_table.column("hard", "Hard", width: 76),
+  data_table.column("spare", "Unused", width: 84),
 ]
 
 pub view Bank() {
