@@ -28,6 +28,15 @@ test "once everything is mended, the page says so" {
   expect tab.is_visible("Every promise is kept")
 }
 
+test "an exam with no subjects opens, and doesn't get the all-clear" {
+  tab = open_tab("/")
+  file = `{"outline":{"id":0,"name":"X","stock":{"easy":48,"medium":80,"hard":32},"parts":[]},"paper":{}}`
+  tab.add_file("bare.json", "application/json", file.bytes)
+  tab.type(css("input[type=file]"), "bare.json")
+  expect tab.value("Exam title") == "X" and tab.is_visible("Begin with a subject")
+  expect not tab.is_visible("Every promise is kept") and tab.count(css(".attention")) == 0
+}
+
 test "weights that don't add up can be scaled" {
   tab = open_tab("/")
   select(tab, "Reading data")
