@@ -40,6 +40,18 @@ pub fn findings_in(lines: [Line], paper: Paper) -> List<Finding> {
   }))
 }
 
+// Whether the page may say that every promise is kept. `whole` is the whole paper's line.
+pub fn is_all_clear(whole: Line, findings: [Finding]) -> Bool {
+  // It's never said of an exam that promises nothing, can't be filled or has something to mend.
+  claim if whole.branch.parts.is_empty() { not result }
+  claim if whole.verdict is none or findings.size > 0 { not result }
+
+  // Nor is it kept from any other.
+  claim result or whole.branch.parts.is_empty() or whole.verdict is none or findings.size > 0
+
+  whole.verdict is not none and findings.is_empty()
+}
+
 spec fn is_listed(kind: Kind, line: Line, findings: [Finding]) -> Bool {
   any finding in findings { finding.kind == kind and finding.branch == line.id }
 }

@@ -59,7 +59,9 @@ pub fn notices_in_view(tab: BrowserTab) -> List<Text> {
   for i, text in tab.texts(notices) {
     box = tab.bounding_boxes(notices)[i]
     is_across = 0.0 <= box.x <= 1280.0 - box.width
-    if is_across and 0.0 <= box.y <= 800.0 - box.height { seen.push(text.replace(" ×", "").cut_text(" OK").0) }
+    if is_across and 0.0 <= box.y <= 800.0 - box.height {
+      seen.push(text.replace(" ×", "").cut_text(" OK").0)
+    }
   }
 
   seen

@@ -1,11 +1,11 @@
 // The list of what needs attention, with the ways to mend each thing.
 import icons { Icon }
 import ../desk
-import ../findings { Finding }
+import ../findings { Finding, is_all_clear }
 import ../reshaping
 
 pub view Attention() {
-  if desk.findings.is_empty() and desk.whole.verdict is none { return }
+  if desk.findings.is_empty() and not is_all_clear(desk.whole, desk.findings) { return }
   <section class="sheet attention" aria-label="Needs attention" tabindex="-1">
     if desk.findings.is_empty() {
       <h2 class="all-clear"><Icon name={icons.circle_check}/>"Every promise is kept"</h2>
