@@ -46,8 +46,9 @@ These are **proved** of the lists that the page draws from:
 - Each branch has one line, in the outline's order, with its own counts and flags.
 - A line's ideal is the exact one that its flag was judged by. Rounding gives the nearest hundredth, and a half goes up.
 - The list behind **Needs attention** has every branch that's off its share or thin, and calls no other branch so.
+- An exam earns "Every promise is kept" just when it has a subject, the bank can fill it, and that list is empty.
 
-The claims are on `Quota`, `Plan`, `Verdict`, `Line`, `Fraction`, `allocate`, `review` and `lines_of`, in site/src/rules, and on `findings_in`. They stop at those lists, so none says what a view draws or how a sentence is worded. Nor do they rule out a crash, such as an overflow, or say how long a call takes.
+The claims are on `Quota`, `Plan`, `Verdict`, `Line`, `Fraction`, `allocate`, `review` and `lines_of`, in site/src/rules, and on `findings_in` and `is_all_clear`. They stop at those lists, so none says what a view draws or how a sentence is worded. Nor do they rule out a crash, such as an overflow, or say how long a call takes.
 
 These are **checked as the page runs**:
 
@@ -90,7 +91,7 @@ The owner has accepted these.
 
 ## The code
 
-site/src/rules has no vars or views. `quota` shares all the versions' questions down the outline, `deal` deals them to the versions like cards, `steer` and `even_out` balance the difficulties, `review` flags the result, and `lines` lists it for the page. site/src/desk.stet has the state, and site/src/views draws it.
+site/src/rules has no vars or views. `quota` shares all the versions' questions down the outline, `deal` deals them to the versions like cards, `steer` and `even_out` balance the difficulties, `review` flags the result, `lines` lists it for the page, and `reading` reads a weight that's entered. site/src/desk.stet has the state, entering.stet shows refusals, and site/src/views draws it.
 
 It uses Stet's look, tree view, data table and grid, undo, dialog, toasts, tabs, menus, tooltips, shortcuts, range slider, file button and icons. It leaves these:
 

@@ -49,7 +49,7 @@ pub fn is_all_clear(whole: Line, findings: [Finding]) -> Bool {
   // Nor is it kept from any other.
   claim result or whole.branch.parts.is_empty() or whole.verdict is none or findings.size > 0
 
-  whole.verdict is not none and findings.is_empty()
+  not whole.branch.is_topic() and whole.verdict is not none and findings.is_empty()
 }
 
 spec fn is_listed(kind: Kind, line: Line, findings: [Finding]) -> Bool {

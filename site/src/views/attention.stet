@@ -5,9 +5,11 @@ import ../findings { Finding, is_all_clear }
 import ../reshaping
 
 pub view Attention() {
-  if desk.findings.is_empty() and not is_all_clear(desk.whole, desk.findings) { return }
+  live is_clear = is_all_clear(desk.whole, desk.findings)
+
+  if desk.findings.is_empty() and not @is_clear { return }
   <section class="sheet attention" aria-label="Needs attention" tabindex="-1">
-    if desk.findings.is_empty() {
+    if @is_clear {
       <h2 class="all-clear"><Icon name={icons.circle_check}/>"Every promise is kept"</h2>
       <p>
         "Each branch is within one question of its share, and each reported score has enough behind it."
