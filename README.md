@@ -21,7 +21,7 @@ It opens on an example, and **New** starts a blank one.
 
 Wherever a weight is typed or pasted, it may have one percent sign after it, with or without a space. That changes nothing, so `0.45` is 0.45%. It may have a decimal comma if the browser's language does. A count takes no percent sign. In the bank, a blank count is 0, and a blank name or weight is refused.
 
-A paste is taken whole, as one change, or not at all. So one that reaches **In** or **Unused** is refused, unless it's blank there or matches what they show. A refusal's reason appears in the window's corner, and names the topic and the column of a cell that's at fault.
+A paste is taken whole, as one change, or not at all. So one that reaches **In** or **Unused** is refused, unless it's blank there or matches what they show. The bank's reason for a refusal appears in the window's corner, and names the topic and the column of a cell that's at fault.
 
 The browser keeps one exam, and the last 200 changes can be undone until the page is reloaded or another tab changes it. **Save** and **Open** move it to and from a file. If a tab finds that another has saved since it last heard, it shows the newer exam and refuses that one change. If the kept exam can't be read, the page says so and offers it as a download.
 
@@ -46,7 +46,7 @@ These are **proved** of the lists that the page draws from:
 - Each branch has one line, in the outline's order, with its own counts and flags.
 - A line's ideal is the exact one that its flag was judged by. Rounding gives the nearest hundredth, and a half goes up.
 - The list behind **Needs attention** has every branch that's off its share or thin, and calls no other branch so.
-- An exam earns "Every promise is kept" just when it has a subject, the bank can fill it, and that list is empty.
+- An exam earns "Every promise is kept" just when it has a subject, the bank can fill it, and that list is empty. That the page then shows it is only tested.
 
 The claims are on `Quota`, `Plan`, `Verdict`, `Line`, `Fraction`, `allocate`, `review` and `lines_of`, in site/src/rules, and on `findings_in` and `is_all_clear`. They stop at those lists, so none says what a view draws or how a sentence is worded. Nor do they rule out a crash, such as an overflow, or say how long a call takes.
 
