@@ -14,9 +14,9 @@ It runs in the browser, with no server. It's written in Stet, whose pages are ex
 It opens on an example, and **New** starts a blank one.
 
 1. Set the paper's length, its versions, its mix of difficulties and the fewest questions that a score needs.
-2. In **Outline**, nest subjects and topics. Select one to weight it and to say whether it's reported. Drag it, or press Alt, Shift and an arrow, to move it.
+2. In **Outline**, nest subjects and topics. Select one to weight it, to guarantee it **At least** or **At most** so many questions, and to say whether it's reported. Drag it, or press Alt, Shift and an arrow, to move it.
 3. In **Question bank**, type or paste how many easy, medium and hard questions each topic has.
-4. Work through **Needs attention**. For a thin score, **Preview combining** shows what joining it to its siblings would do.
+4. Work through **Needs attention**. For a thin score, **Preview combining** shows what joining it to its siblings would do, and **Preview a guarantee** what giving it the least per score would.
 5. **Blueprint** has the counts to hand on, and downloads them as CSV.
 
 Wherever a weight is typed or pasted, it may have one percent sign after it, with or without a space. That changes nothing, so `0.45` is 0.45%. It may have a decimal comma if the browser's language does. A count takes no percent sign. In the bank, a blank count is 0, and a blank name or weight is refused.
@@ -24,6 +24,15 @@ Wherever a weight is typed or pasted, it may have one percent sign after it, wit
 A paste is taken whole, as one change, or not at all. So one that reaches **In** or **Unused** is refused, unless it's blank there or matches what they show. The bank's reason for a refusal appears in the window's corner, and names the topic and the column of a cell that's at fault.
 
 The browser keeps one exam, and the last 200 changes can be undone until the page is reloaded or another tab changes it. **Save** and **Open** move it to and from a file. If a tab finds that another has saved since it last heard, it shows the newer exam and refuses that one change. If the kept exam can't be read, the page says so and offers it as a download.
+
+## Guarantees
+
+A branch's *least* and *most* are for its questions in each version. Each is a whole number from 0 to 300, or blank for none, and the least can't be above the most. They outrank weights and difficulty, and change no ideal.
+
+- **Allocating** counts all the versions together. A branch's *need* is its least or its parts' needs added up, whichever is greater. Its *room* is its most or its parts' rooms added up, whichever is less, and a topic has no room beyond its bank. Each part starts at its need, and each further question goes to the part furthest below its ideal that has room.
+- **A clash** is a branch that needs more than it has room for, or subjects that can't make exactly the paper's length. There's then no allocation. The page names each clash that has none inside it, with its two figures and where they come from.
+- **A reason** names the nearest branches that ran out, were raised by their least or were held down by their most. A least is blamed only if it's above its branch's ideal, a most only if it's below, and either only if every version has exactly that many. A topic that's never asked gets such a reason too, if its most is 0 or it's worth a whole question in all the versions together.
+- **A guarantee stays on its branch** when that's moved, split or combined. A new group has none. Ungrouping drops the group's own, and says so.
 
 ## The rules that it keeps
 
