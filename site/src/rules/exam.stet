@@ -10,7 +10,10 @@ pub const max_branches = 300
 pub type Refusal = too_deep | too_many_branches | repeated_id | too_heavy
 
 // The outline's root stands for the whole paper, and its name is the exam's title.
-pub data Exam { outline: Branch, paper: Paper } where fault_in(outline) is none
+// It has no form, so a guarantee on it could never be taken off.
+pub data Exam { outline: Branch, paper: Paper }
+  where fault_in(outline) is none and outline.guarantee.is_blank()
+
 pub Exam is Json
 
 fn fault_in(outline: Branch) -> Refusal? {

@@ -1,7 +1,7 @@
 import ./drawn { ordinary_exam }
 import ./lines { lines_of }
 import ./review { review }
-import ./samples { group, outline_of, topic }
+import ./samples { group, guaranteed, outline_of, topic }
 
 fn nested(depth: Int, width: Int) -> List<Branch> {
   var parts = List.filled(width, topic("T", 99.99))
@@ -60,4 +60,36 @@ test "a saved outline is read at five levels, and not at six or at thousands" {
   opening = List.filled_by(depth + 1, id => `{"name":"T","id":` + "{id}" + `,"parts":[`).join("")
   saved = `{"paper":{},"outline":` + opening + "]}".repeat(depth + 1) + "}"
   expect (json.try_decode<Exam>(saved) is not none) == (depth == 5)
+}
+
+test "guarantees are saved, and a least of 0 isn't taken for none" {
+  exam = blank.with_outline(outline_of([
+    guaranteed(group("S", 50, [guaranteed(topic("A", 100), most: 0)]), least: 0),
+    guaranteed(topic("B", 50), least: 300, most: 300),
+  ]))
+  expect json.try_decode<Exam>(to_json(exam)) == exam
+}
+
+test "an exam that was saved before there were guarantees has none" {
+  saved = `{"outline":{"id":0,"name":"Exam","weight":100.00,"is_reported":false,"stock":{"easy":0,"medium":0,"hard":0},"parts":[{"id":1,"name":"T","weight":99.99,"is_reported":false,"stock":{"easy":999,"medium":999,"hard":999},"parts":[]}]},"paper":{"length":300,"versions":8,"mix":{"easy":30,"medium":50,"hard":20},"reuses_questions":false,"score_minimum":5}}`
+  exam = json.try_decode<Exam>(saved) else panic("it opens")
+  expect exam == blank.with_outline(outline_of(nested(1, 1)))
+  expect exam.outline.parts[0].guarantee.is_blank()
+}
+
+test "a saved guarantee that the form would refuse isn't read" {
+  saved = to_json(blank.with_outline(outline_of([guaranteed(topic("T", 1), least: 4, most: 6)])))
+  (part, spoiled) = each(
+    (`"least":4`, `"least":-1`),
+    (`"least":4`, `"least":4.5`),
+    (`"least":4`, `"least":7`),
+    (`"most":6`, `"most":301`),
+  )
+  expect saved.contains(part) and json.try_decode<Exam>(saved.replace(part, spoiled)) is none
+}
+
+test "a file can't put a guarantee on the whole paper" {
+  saved = `{"paper":{},"outline":{"id":0,"name":"X","guarantee":{"most":3}}}`
+  expect json.try_decode<Exam>(saved) is none
+  expect json.try_decode<Exam>(saved.replace(`"most":3`, "")) is not none
 }

@@ -1,5 +1,6 @@
 // The outline of subjects and topics. A topic is a branch that has no parts.
 import json { Json }
+import ./guarantee { Guarantee }
 import ./mix { Mix, add_up }
 
 pub const max_name_length = 80
@@ -25,6 +26,7 @@ pub data Branch {
   is_reported: Bool = false,
   // The questions that are available. Only a topic's count.
   stock: Stock = Mix {},
+  guarantee: Guarantee = Guarantee {},
   parts: List<Branch> = [],
 }
 

@@ -1,4 +1,5 @@
 // Helpers that build outlines for the tests of the rules.
+import ./guarantee { Bound, Guarantee }
 import ./mix { Mix }
 import ./outline { Branch, Weight, weight_text }
 import ./paper { Paper, VersionCount }
@@ -11,6 +12,10 @@ pub fn topic(name: Str, weight: Weight, stock: Mix = plenty) -> Branch {
 
 pub fn group(name: Str, weight: Weight, parts: List<Branch>) -> Branch {
   Branch { id: 0, name, weight, parts }
+}
+
+pub fn guaranteed(branch: Branch, least: Bound? = none, most: Bound? = none) -> Branch {
+  Branch { ..branch, guarantee: Guarantee { least, most } }
 }
 
 // An outline whose branches are numbered from 0, in reading order.
