@@ -4,13 +4,15 @@ import ./even_out { even_out }
 import ./outline { Branch }
 import ./paper { Paper }
 import ./plan { Plan }
-import ./quota { Quota, exact_supply }
+import ./quota { Quota }
+import ./room { can_take }
 import ./steer { steer }
 
-// Returns none only if the outline has too few questions to fill every version.
+// Returns none only if the outline has too few questions to fill every version, or its guarantees
+// clash.
 pub fn allocate(outline: Branch, paper: Paper) -> Plan? {
   claim terminates
-  claim (result is none) == (exact_supply(outline, paper) < paper.length * paper.versions)
+  claim (result is not none) == can_take(outline, paper, paper.length * paper.versions)
   claim if result is some(plan) {
     identical(plan.quota.branch, outline)
       and plan.quota.paper == paper

@@ -1,5 +1,7 @@
-import ./drawn { large_exam, ordinary_exam }
+import random
+import ./drawn { large_exam, ordinary_exam, with_guarantees }
 import ./exam { Exam }
+import ./guarantee { Guarantee }
 import ./mix { Difficulty, Mix, add_up }
 import ./samples { Sketch, group, outline_of, topic }
 
@@ -192,6 +194,42 @@ test "an exam at the limits is balanced" (seed: u32) {
   set_time_limit(120s)
   expect_balanced(large_exam(seed))
 }
+
+test "an exam with guarantees is balanced, and every version keeps them" (seed: u32) {
+  set_time_limit(120s)
+  exam = with_guarantees(ordinary_exam(seed), seed)
+  expect_balanced(exam)
+  for plan in plans_in(exam) {
+    guarantee = plan.quota.branch.guarantee
+    expect counts(plan).all(count => (guarantee.least else 0) <= count <= (guarantee.most else 300))
+  }
+}
+
+test "guarantees that are already met change no count" (seed: u32) {
+  set_time_limit(120s)
+  plain = ordinary_exam(seed)
+  var rng = random.stream(seed, 3)
+  for exam in [plain, with_guarantees(plain, seed)] {
+    before = plans_in(exam)
+    var outline = copy exam.outline
+    for plan in before[1..] {
+      if not plan.quota.branch.guarantee.is_blank() or rng.chance(0.3) { continue }
+      own = counts(plan).sorted()
+      (least, most) = (max(own[0] - rng.below(2), 0), own[own.size - 1] + rng.below(2))
+      outline.change(plan.quota.branch.id, it => it.guarantee = Guarantee { least, most })
+    }
+
+    expect plans_in(Exam { ..exam, outline }).map(it => it.versions)
+      == before.map(it => it.versions)
+  }
+}
+
+// Each branch's plan, in reading order.
+fn plans_in(exam: Exam) -> List<Plan> {
+  plans_from(allocate(exam.outline, exam.paper) else panic("it can be filled"))
+}
+
+fn plans_from(plan: Plan) -> List<Plan> { [plan] + plan.parts.flat_map(part => plans_from(part)) }
 
 fn expect_balanced(exam: Exam) {
   quota = Quota.of(exam.outline, exam.paper) else panic("a drawn exam has enough questions")

@@ -1,5 +1,5 @@
 fn in_tenths(ideals: [Int], supplies: [Size]) -> List<Demand> {
-  List.filled_by(ideals.size, i => Demand { ideal: ideals[i], supply: supplies[i] })
+  List.filled_by(ideals.size, i => Demand { ideal: ideals[i], room: supplies[i] })
 }
 
 test "the largest remainders are rounded up" {
@@ -16,3 +16,10 @@ test "what one part can't supply is spread over the others" {
 }
 
 test "there may be nothing to share" { expect apportion(0, [], 1).is_empty() }
+
+test "a part starts at its need, and the others give way equally" {
+  var demands = in_tenths([60, 40, 20], [99, 99, 99])
+  demands[2].need = 6
+  expect apportion(12, demands, 10) == [4, 2, 6]
+  expect apportion(6, demands, 10) == [0, 0, 6]
+}

@@ -2,10 +2,12 @@
 // its paper, but often only just, and many of its topics lack a difficulty or have nothing.
 import random { Rng }
 import ./exam { Exam, max_branches, max_depth }
+import ./guarantee { Guarantee }
+import ./lines { lines_of }
 import ./mix { Difficulty, Mix }
 import ./outline { Branch, Id, Weight }
 import ./paper { Paper, max_length, max_versions }
-import ./quota { supply_of }
+import ./room { can_fill, supply_of }
 import ./samples { outline_of }
 
 // It has 10 to 60 branches, and 20 to 100 questions.
@@ -75,6 +77,47 @@ fn drawn_stock(edit rng: Rng, most: Int) -> Mix {
   }
 
   stock
+}
+
+// Gives some branches guarantees that are near what they get without any. They often clash.
+pub fn with_any_guarantees(exam: Exam, seed: u32) -> Exam {
+  var outline = copy exam.outline
+  for (id, guarantee) in drawn_guarantees(exam, seed) {
+    outline.change(id, branch => branch.guarantee = guarantee)
+  }
+
+  Exam { ..exam, outline }
+}
+
+// The same, but leaves out each guarantee that would make a clash.
+pub fn with_guarantees(exam: Exam, seed: u32) -> Exam {
+  var outline = copy exam.outline
+  for (id, guarantee) in drawn_guarantees(exam, seed) {
+    outline.change(id, branch => branch.guarantee = guarantee)
+    if not can_fill(outline, exam.paper) {
+      outline.change(id, branch => branch.guarantee = Guarantee {})
+    }
+  }
+
+  Exam { ..exam, outline }
+}
+
+fn drawn_guarantees(exam: Exam, seed: u32) -> List<(Id, Guarantee)> {
+  var rng = random.stream(seed, 2), drawn = List<(Id, Guarantee)>()
+  density = rng.float() * 0.6
+  for line in lines_of(exam)[1..] {
+    if not rng.chance(density) { continue }
+    near = line.counts().first() else 1
+    [least, most] = List.filled_by(2, _ => (near + rng.below(7) - 3).clamp(0, max_length)).sorted()
+      else panic("there are two")
+    drawn.push((line.id, match rng.below(3) {
+      0 => Guarantee { least: most }
+      1 => Guarantee { most: least }
+      else => Guarantee { least, most }
+    }))
+  }
+
+  drawn
 }
 
 // Some of one branch's parts, to be combined. There are at least two.

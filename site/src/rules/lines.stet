@@ -4,8 +4,9 @@ import ./fraction { Fraction }
 import ./mix { Difficulty, Mix, add_up }
 import ./outline { Branch, Id }
 import ./paper { Paper }
-import ./quota { exact_supply, ideal_of, ideals_from }
+import ./quota { ideal_of, ideals_from }
 import ./review { Verdict, review }
+import ./room { can_take }
 
 pub type Line {
   pub readonly key id: Id,
@@ -17,7 +18,7 @@ pub type Line {
   pub readonly paper: Paper,
   // Its ideal number of questions in all the versions together.
   pub readonly ideal_in_all: Fraction,
-  // There's none while the bank is too small to fill the paper.
+  // There's none while the bank is too small to fill the paper, or the guarantees clash.
   pub readonly verdict: Verdict? = none,
 }
   claim @id == @branch.id
@@ -50,9 +51,9 @@ pub fn lines_of(exam: Exam) -> List<Line> {
   claim paths_in(result) == paths_from(outline, [])
   claim every line in result { line.paper == paper }
 
-  // The lines have the review's verdicts just when the bank can fill the paper.
+  // The lines have the review's verdicts just when the bank and the guarantees permit an allocation.
   claim every line in result {
-    (line.verdict is none) == (exact_supply(outline, paper) < paper.length * paper.versions)
+    (line.verdict is not none) == can_take(outline, paper, paper.length * paper.versions)
   }
 
   claim if review(outline, paper) is some(verdicts) {

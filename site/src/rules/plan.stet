@@ -2,6 +2,7 @@
 // on its type hold for every branch in it, however the plan was made.
 import ./apportion { Demand, apportion }
 import ./deal { a_run_is_dealt_evenly, a_run_is_dealt_in_full, deal, dealt, is_even_share }
+import ./guarantee { Guarantee }
 import ./mix { Mix, add_up }
 import ./paper { Paper }
 import ./quota { Quota }
@@ -22,6 +23,15 @@ pub type Plan {
   claim every mix in @versions {
     is_even_share(mix.easy + mix.medium + mix.hard, @quota.total, @versions.size)
   }
+  // Every version keeps the branch's guarantee.
+  claim keeps(@versions, @quota.branch.guarantee)
+
+pub spec fn keeps(versions: [Mix], guarantee: Guarantee) -> Bool {
+  every mix in versions {
+    count = mix.easy + mix.medium + mix.hard
+    (guarantee.least else 0) <= count and if guarantee.most is some(most) { count <= most }
+  }
+}
 
 pub spec fn is_sum_of(versions: [Mix], parts: [Plan]) -> Bool {
   every v, mix in versions {
@@ -144,9 +154,9 @@ fn closest_mix(topic: Quota) -> Mix {
 
   (paper, available) = (topic.paper, topic.branch.stock)
   demands = [
-    Demand { ideal: topic.total * paper.mix.easy, supply: paper.reach(available.easy) },
-    Demand { ideal: topic.total * paper.mix.medium, supply: paper.reach(available.medium) },
-    Demand { ideal: topic.total * paper.mix.hard, supply: paper.reach(available.hard) },
+    Demand { ideal: topic.total * paper.mix.easy, room: paper.reach(available.easy) },
+    Demand { ideal: topic.total * paper.mix.medium, room: paper.reach(available.medium) },
+    Demand { ideal: topic.total * paper.mix.hard, room: paper.reach(available.hard) },
   ]
   counts = apportion(topic.total, demands, 100)
   Mix { easy: counts[0], medium: counts[1], hard: counts[2] }

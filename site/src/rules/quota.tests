@@ -1,5 +1,7 @@
+import ./drawn { ordinary_exam, with_any_guarantees, with_guarantees }
+import ./exam { Exam }
 import ./mix { Mix }
-import ./samples { group, outline_of, topic }
+import ./samples { Sketch, group, guaranteed, outline_of, topic }
 
 fn totals(quota: Quota) -> List<Size> { quota.parts.map(part => part.total) }
 
@@ -34,4 +36,90 @@ test "there is no quota when the questions can't fill the versions" {
   expect Quota.of(outline, Paper { length: 12, versions: 2 }) is none
   expect Quota.of(outline, Paper { length: 12, versions: 2, reuses_questions: true }) is not none
   expect Quota.of(outline_of([]), Paper {}) is none
+}
+
+test "a topic's least raises its subject, and a topic's most can hold it down" {
+  paper = Paper { length: 10, versions: 2 }
+  raised = group("S", 20, [guaranteed(topic("A", 50), least: 4), topic("B", 50)])
+  quota = quota_for([raised, topic("C", 80)], paper)
+  expect totals(quota) == [8, 12] and totals(quota.parts[0]) == [8, 0]
+
+  held =
+    group("S", 80, [guaranteed(topic("A", 50), most: 1), topic("B", 50, stock: Mix { hard: 3 })])
+  expect totals(quota_for([held, topic("C", 20)], paper)) == [5, 15]
+}
+
+test "there's a quota just when some choice of counts would do" (sketch: Sketch, seed: u32) {
+  exam = with_any_guarantees(Exam { outline: sketch.outline(), paper: sketch.paper() }, seed)
+  expect (Quota.of(exam.outline, exam.paper) is not none)
+    == possible_totals(exam.outline, exam.paper).has(exam.paper.places())
+}
+
+// Every total that a branch could have, found by trying them all.
+pub fn possible_totals(branch: Branch, paper: Paper) -> List<Int> {
+  var sums: List<Int> = if branch.parts.is_empty() {
+    List.filled_by(plain_bank(branch, paper) + 1, it => it)
+  } else {
+    [0]
+  }
+
+  for part in branch.parts {
+    choices = possible_totals(part, paper)
+    found = Set.of(sums.flat_map(sum => choices.map(choice => sum + choice)))
+    sums = []
+    for sum in found { sums.push(sum) }
+  }
+
+  (least, most) = (branch.guarantee.least else 0, branch.guarantee.most else 1_000_000)
+  sums.filter(sum => least * paper.versions <= sum <= most * paper.versions)
+}
+
+fn plain_bank(topic: Branch, paper: Paper) -> Int {
+  topic.stock.total() * if paper.reuses_questions { paper.versions } else { 1 }
+}
+
+test "the totals are those that the rule gives, a question at a time" (seed: u32) {
+  set_time_limit(120s)
+  plain = ordinary_exam(seed)
+  for exam in [plain, with_guarantees(plain, seed)] {
+    quota = Quota.of(exam.outline, exam.paper) else panic("a drawn exam can be filled")
+    places = exam.paper.length * exam.paper.versions
+    expect all_totals(quota) == plain_totals(exam.outline, exam.paper, places, places, 1)
+  }
+}
+
+fn all_totals(quota: Quota) -> List<Int> {
+  [Int(quota.total)] + quota.parts.flat_map(part => all_totals(part))
+}
+
+// The branch's ideal is `top` over `bottom`.
+fn plain_totals(branch: Branch, paper: Paper, total: Int, top: i128, bottom: i128) -> List<Int> {
+  if branch.parts.is_empty() { return [total] }
+  unit = bottom * branch.parts.sum(part => part.weight.units)
+  tops = branch.parts.map(part => top * part.weight.units)
+  rooms = branch.parts.map(part => plain_room(part, paper))
+  var counts = branch.parts.map(part => plain_need(part, paper))
+  while counts.sum() < total {
+    open = List.filled_by(counts.size, i => i).filter(i => counts[i] < rooms[i])
+    next = open.min_by(i => (counts[i] * unit - tops[i], i)) else panic("there's room")
+    counts[next] += 1
+  }
+
+  var found: List<Int> = [total]
+  for i, part in branch.parts {
+    found.append(plain_totals(part, paper, counts[i], tops[i], unit))
+  }
+
+  found
+}
+
+pub fn plain_need(branch: Branch, paper: Paper) -> Int {
+  own = (branch.guarantee.least else 0) * paper.versions
+  max(own, branch.parts.sum(part => plain_need(part, paper)))
+}
+
+pub fn plain_room(branch: Branch, paper: Paper) -> Int {
+  own = (branch.guarantee.most else 1_000_000) * paper.versions
+  if branch.parts.is_empty() { return min(own, plain_bank(branch, paper)) }
+  min(own, branch.parts.sum(part => plain_room(part, paper)))
 }

@@ -5,7 +5,7 @@ import ./mix { Mix }
 import ./outline { Branch, questions_under }
 import ./paper { Paper }
 import ./plan { Plan, fits }
-import ./quota { Quota, exact_supply, has_run_out, ideals_from, is_over, supply_follows_the_stock }
+import ./quota { Quota, has_run_out, ideals_from, is_over, supply_follows_the_stock }
 
 part proofs/review
 

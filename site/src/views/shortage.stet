@@ -1,7 +1,7 @@
 // Says why there's no allocation, and offers the changes that would allow one.
 import ../desk
 import ../rules/paper { Paper }
-import ../rules/quota { supply_of }
+import ../rules/room { supply_of }
 import ../words { questions }
 
 data Remedy { key label: Text, paper: Paper }

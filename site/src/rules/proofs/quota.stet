@@ -3,49 +3,60 @@ part of quota
 proof fn demands_add_up(parts: [Branch], demands: [Demand], paper: Paper, top: i128) {
   require demands.size == parts.size
   require every i, part in parts {
-    demands[i].ideal == top * part.weight.units and demands[i].supply == exact_supply(part, paper)
+    demands[i].ideal == top * part.weight.units
+      and demands[i].need == exact_need(part, paper)
+      and demands[i].room == exact_room(part, paper)
   }
 
   claim demands.sum(demand => demand.ideal) == top * parts.sum(part => part.weight.units)
-  claim demands.sum(demand => demand.supply) == parts.sum(part => exact_supply(part, paper))
+  claim demands.sum(demand => demand.need) == parts.sum(part => exact_need(part, paper))
+  claim demands.sum(demand => demand.room) == parts.sum(part => exact_room(part, paper))
   claim parts.sum(part => part.weight.units) >= parts.size
 
   if parts.size > 0 { demands_add_up(parts[1..], demands[1..], paper, top) }
 }
 
-// If a part with questions left is a whole question short, then no part is over its ideal, and so
-// the parts are a whole question short together.
-proof fn short_only_if_spent(counts: [Size], demands: [Demand], unit: i128, at: Int) {
+// If a part with room is a whole question short and none is held up, then no part is over its
+// ideal, and so the parts are a whole question short together.
+proof fn short_only_to_give_way(counts: [Size], demands: [Demand], unit: i128, at: Int) {
   require unit > 0 and counts.size == demands.size and 0 <= at < counts.size
-  require every i in 0..counts.size { counts[i] <= demands[i].supply and demands[i].ideal >= 0 }
+  require every i in 0..counts.size { demands[i].need <= counts[i] <= demands[i].room }
   require is_closest(counts, demands, unit)
-  claim if counts[at] < demands[at].supply and (counts[at] + 1) * unit <= demands[at].ideal {
-    (counts.sum() + 1) * unit <= demands.sum(demand => demand.ideal)
-      and counts.sum() < demands.sum(demand => demand.supply)
+
+  spec none_held_up = every i in 0..counts.size {
+    counts[i] > demands[i].need or counts[i] * unit <= demands[i].ideal
   }
 
-  if counts[at] < demands[at].supply and (counts[at] + 1) * unit <= demands[at].ideal {
+  spec is_short_with_room =
+    counts[at] < demands[at].room and (counts[at] + 1) * unit <= demands[at].ideal
+  claim if none_held_up and is_short_with_room {
+    (counts.sum() + 1) * unit <= demands.sum(demand => demand.ideal)
+  }
+
+  if none_held_up and is_short_with_room {
     all_under(counts[..at], demands[..at], unit)
     all_under(counts[at + 1..], demands[at + 1..], unit)
   }
 }
 
-// If a part is a whole question over and none has run out, then no part is under its ideal, and so
-// the parts are a whole question over together.
+// If a part that's past its need is a whole question over and none is held down, then no part is
+// under its ideal, and so the parts are a whole question over together.
 proof fn over_only_to_cover(counts: [Size], demands: [Demand], unit: i128, at: Int) {
   require unit > 0 and counts.size == demands.size and 0 <= at < counts.size
-  require every i in 0..counts.size { counts[i] <= demands[i].supply and demands[i].ideal >= 0 }
+  require every i in 0..counts.size { demands[i].need <= counts[i] <= demands[i].room }
   require is_closest(counts, demands, unit)
 
-  spec none_ran_out = every i in 0..counts.size {
-    counts[i] < demands[i].supply or counts[i] * unit >= demands[i].ideal
+  spec none_held_down = every i in 0..counts.size {
+    counts[i] < demands[i].room or counts[i] * unit >= demands[i].ideal
   }
 
-  claim if none_ran_out and (counts[at] - 1) * unit >= demands[at].ideal {
+  spec is_over_past_need =
+    counts[at] > demands[at].need and (counts[at] - 1) * unit >= demands[at].ideal
+  claim if none_held_down and is_over_past_need {
     (counts.sum() - 1) * unit >= demands.sum(demand => demand.ideal)
   }
 
-  if none_ran_out and (counts[at] - 1) * unit >= demands[at].ideal {
+  if none_held_down and is_over_past_need {
     all_over(counts[..at], demands[..at], unit)
     all_over(counts[at + 1..], demands[at + 1..], unit)
   }
@@ -53,12 +64,8 @@ proof fn over_only_to_cover(counts: [Size], demands: [Demand], unit: i128, at: I
 
 proof fn all_under(counts: [Size], demands: [Demand], unit: i128) {
   require counts.size == demands.size
-  require every i in 0..counts.size {
-    counts[i] * unit <= demands[i].ideal and counts[i] <= demands[i].supply
-  }
-
+  require every i in 0..counts.size { counts[i] * unit <= demands[i].ideal }
   claim counts.sum() * unit <= demands.sum(demand => demand.ideal)
-  claim counts.sum() <= demands.sum(demand => demand.supply)
 
   if counts.size > 0 { all_under(counts[1..], demands[1..], unit) }
 }
