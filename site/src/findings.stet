@@ -1,4 +1,5 @@
 // Puts what needs the designer's attention into sentences.
+import ./reasons { reason_for }
 import ./rules/editing { weights_add_up }
 import ./rules/fraction { Fraction }
 import ./rules/lines { Line, strays }
@@ -62,7 +63,7 @@ fn detail_of(kind: Kind, line: Line, paper: Paper) -> Text? {
 
   match kind {
     :thin => thin_score(try line.verdict, paper)
-    :off_share => off_share(try line.verdict, paper)
+    :off_share => off_share(try line.verdict)
     :off_mix => off_mix(line, paper)
     :never_asked => never_asked(line)
     :weights => odd_weights(line)
@@ -84,30 +85,10 @@ fn thin_score(verdict: Verdict, paper: Paper) -> Text? {
   "Its score rests on {spread(verdict.counts())}, and needs {paper.score_minimum}. {harm}"
 }
 
-fn off_share(verdict: Verdict, paper: Paper) -> Text? {
-  why = match try verdict.off_share {
-    :ran_out => ran_out(verdict, paper)
-    :covers_for(others) =>
-      "It makes up for {some_of(others.map(it => it.branch.name))}, which ran out of questions."
-  }
-
+fn off_share(verdict: Verdict) -> Text? {
+  if not verdict.is_off_share { return none }
+  why = reason_for(verdict)
   "It gets {spread(verdict.counts())}, where its ideal is {careful_figure(verdict.ideal())}. {why}"
-}
-
-fn ran_out(verdict: Verdict, paper: Paper) -> Text {
-  stock = verdict.branch().total_stock().total()
-  ideal = verdict.quota.ideal
-  one_question = ideal.bottom * paper.reach(1)
-  needed = (ideal.top + one_question - 1) / one_question
-  if stock == 0 {
-    return "It has none available, and its full share takes {needed}."
-  }
-
-  "It has used all it has, which is {stock}, and its full share takes {needed}."
-}
-
-fn some_of(names: [Text]) -> Text {
-  if names.size <= 4 { listed(names) } else { listed(names[..3] + ["{names.size - 3} others"]) }
 }
 
 fn off_mix(line: Line, paper: Paper) -> Text? {
@@ -121,13 +102,18 @@ fn off_mix(line: Line, paper: Paper) -> Text? {
 
   if gaps.is_empty() { return none }
   total = mix_text(add_up(line.versions()))
-  "A version has {listed(gaps)}. The topics' weights come first, and in all the versions together, the closest that their questions allow is {total}."
+  first = if line.branch.has_guarantees() { "guarantees and weights" } else { "weights" }
+  "A version has {listed(gaps)}. The topics' {first} come first, and in all the versions together, the closest that their questions allow is {total}."
 }
 
 // A topic that's off its share has been explained already.
 fn never_asked(line: Line) -> Text? {
   if not line.is_topic() or not line.is_never_asked() or line.is_off_share() { return none }
-  if line.branch.stock.total() == 0 { return "It has no questions available." }
+  if line.branch.stock.total() == 0 and line.branch.guarantee.most != 0 {
+    return "It has no questions available."
+  }
+
+  if line.verdict is some(verdict) and not verdict.causes.is_empty() { return reason_for(verdict) }
   ideal: Text = match line.ideal_in_all.hundredths() {
     0 => "under 0.01"
     100 => "over 0.99"

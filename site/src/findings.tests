@@ -3,7 +3,7 @@ import ./rules/exam { Exam }
 import ./rules/lines { lines_of }
 import ./rules/mix { Mix }
 import ./rules/outline { Branch, Weight }
-import ./rules/samples { Few, Small, group, outline_of, topic }
+import ./rules/samples { Few, Small, group, guaranteed, outline_of, topic }
 
 fn said(kind: Kind, parts: List<Branch>, paper: Paper) -> List<Text> {
   found = findings_in(lines_of(Exam { outline: outline_of(parts), paper }), paper)
@@ -25,6 +25,14 @@ test "the mix is called the closest only for all the versions together" {
   expect said(:off_mix, parts, Paper { length: 10, versions: 4, mix }) == [
     "The whole paper: A version has 4–5 easy in place of 3.9. The topics' weights come first, and in all the versions together, the closest that their questions allow is 18 easy, 18 medium, 4 hard.",
   ]
+}
+
+test "a mix that a guarantee spoils isn't put down to the weights alone" {
+  (hard, rest) = (topic("Hard", 20, stock: Mix { hard: 9 }), topic("Rest", 80))
+  paper = Paper { length: 10, versions: 1 }
+  expect said(:off_mix, [hard, rest], paper).is_empty()
+  expect said(:off_mix, [guaranteed(hard, least: 6), rest], paper)[0]
+    .contains("6 hard in place of 2. The topics' guarantees and weights come first")
 }
 
 test "a mix that's within one question isn't mentioned" {
@@ -133,8 +141,6 @@ test "a long list of empty topics is shortened" {
     "E: It gets 0 questions, where its ideal is 2. It has none available, and its full share takes 2.",
   ]
 }
-
-test "four names are given in full" { expect some_of(["A", "B", "C", "D"]) == "A, B, C and D" }
 
 test "weights may add up to 100 or to their parent's, and are mentioned otherwise" {
   parts: List<Branch> = [

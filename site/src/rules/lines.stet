@@ -51,7 +51,8 @@ pub fn lines_of(exam: Exam) -> List<Line> {
   claim paths_in(result) == paths_from(outline, [])
   claim every line in result { line.paper == paper }
 
-  // The lines have the review's verdicts just when the bank and the guarantees permit an allocation.
+  // The lines have the review's verdicts just when the bank and the guarantees permit an
+  // allocation.
   claim every line in result {
     (line.verdict is not none) == can_take(outline, paper, paper.length * paper.versions)
   }
@@ -186,7 +187,7 @@ pub spec fn strays(line: Line) -> Bool {
 pub fn Line.is_off_share(self) -> Bool {
   claim result == strays(self)
 
-  @verdict is some(verdict) and verdict.off_share is not none
+  @verdict?.is_off_share else false
 }
 
 // Whether it's in some versions and not in others.

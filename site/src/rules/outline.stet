@@ -50,6 +50,11 @@ pub fn Branch.total_stock(self) -> Mix {
   if @is_topic() { @stock } else { add_up(@parts.map(part => part.total_stock())) }
 }
 
+// Whether it, or any branch under it, has a guarantee.
+pub fn Branch.has_guarantees(self) -> Bool {
+  not @guarantee.is_blank() or @parts.any(part => part.has_guarantees())
+}
+
 // Its own id, and those of every branch under it.
 pub fn Branch.ids(self) -> List<Id> {
   var ids: List<Id> = [@id]

@@ -63,11 +63,11 @@ pub spec fn is_over(total: Size, ideal: Fraction) -> Bool {
   (total - 1) * ideal.bottom >= ideal.top
 }
 
-pub spec fn is_held_up(total: Size, need: Size, ideal: Fraction) -> Bool {
+pub spec fn is_held_up(total: Size, need: Int, ideal: Fraction) -> Bool {
   total == need and total * ideal.bottom > ideal.top
 }
 
-pub spec fn is_held_down(total: Size, room: Size, ideal: Fraction) -> Bool {
+pub spec fn is_held_down(total: Size, room: Int, ideal: Fraction) -> Bool {
   total == room and total * ideal.bottom < ideal.top
 }
 

@@ -1,44 +1,50 @@
 // Looks over every branch of a plan, and flags those that are off their share or too thin to score.
 import ./allocate { allocate }
+import ./causes {
+  Cause, Pressures, accounts_for, can_blame, causes_of, has_cause, pressures_inside,
+}
 import ./fraction { Fraction }
+import ./guarantee { Bound }
 import ./mix { Mix }
 import ./outline { Branch, questions_under }
 import ./paper { Paper }
-import ./plan { Plan, fits }
-import ./quota { Quota, has_run_out, ideals_from, is_over, supply_follows_the_stock }
+import ./plan { Plan, fits, keeps }
+import ./quota { Quota, has_run_out, ideals_from, is_short, supply_follows_the_stock }
 
 part proofs/review
-
-// Why a branch is more than one question from its ideal share.
-pub type Reason = ran_out | covers_for(List<Quota>)
 
 pub type Verdict {
   pub readonly quota: Quota,
   pub readonly versions: List<Mix>,
-  pub readonly off_share: Reason?,
+  pub readonly is_off_share: Bool,
+  // Why it doesn't have its ideal, nearest first. There are none if that's only from rounding.
+  pub readonly causes: List<Cause>,
   pub readonly is_thin: Bool,
 }
   claim @versions.size == @quota.paper.versions
   claim @versions.sum(mix => mix.easy + mix.medium + mix.hard) == @quota.total
   claim not @quota.branch.parts.is_empty() or fits(@versions, @quota.branch.stock, @quota.paper)
+  claim keeps(@versions, @quota.branch.guarantee)
   // No version asks two more of a branch's questions than another does.
   claim every mix in @versions {
     every other in @versions {
       mix.easy + mix.medium + mix.hard <= other.easy + other.medium + other.hard + 1
     }
   }
-  // A branch has a reason just when some version is more than one question from its ideal.
-  claim (@off_share is not none)
-    == any mix in @versions { is_under(mix, @quota) or is_above(mix, @quota) }
-  // The reason is true, both of the quota and of the counts that are shown.
-  claim (@off_share is some(:ran_out)) == any mix in @versions { is_under(mix, @quota) }
-  claim if has_run_out(@quota.total, @quota.supply, @quota.ideal) {
-    uses_every_question(@versions, @quota.branch, @quota.paper)
+  // A branch is flagged just when some version is more than one question from its ideal.
+  claim @is_off_share == any mix in @versions { is_under(mix, @quota) or is_above(mix, @quota) }
+  // It has a reason if it's flagged, or goes unasked with a most of 0 or a whole question's worth.
+  claim if @is_off_share { not @causes.is_empty() }
+  claim if @quota.total == 0 and is_short(0, @quota.ideal) { not @causes.is_empty() }
+  claim if @quota.branch.guarantee.most == 0 and @quota.ideal.top > 0 { not @causes.is_empty() }
+  // One that has run out is told so.
+  claim if can_blame(@quota, :bank) {
+    any cause in @causes { identical(cause.quota, @quota) and cause.limit == :bank }
   }
-  claim if @off_share is some(:ran_out) { has_run_out(@quota.total, @quota.supply, @quota.ideal) }
-  claim if @off_share is some(:covers_for(others)) {
-    is_over(@quota.total, @quota.ideal) and not others.is_empty() and have_run_out(others)
-  }
+  // What a reason can say of this branch is true of the counts that are shown.
+  claim if can_blame(@quota, :bank) { uses_every_question(@versions, @quota.branch, @quota.paper) }
+  claim if can_blame(@quota, :most) { has_exactly(@versions, @quota.branch.guarantee.most) }
+  claim if can_blame(@quota, :least) { has_exactly(@versions, @quota.branch.guarantee.least) }
   claim @is_thin
     == (@quota.branch.is_reported and any mix in @versions {
       mix.easy + mix.medium + mix.hard < @quota.paper.score_minimum
@@ -72,8 +78,12 @@ pub spec fn uses_every_question(versions: [Mix], branch: Branch, paper: Paper) -
   }
 }
 
-pub spec fn have_run_out(quotas: [Quota]) -> Bool {
-  every quota in quotas { has_run_out(quota.total, quota.supply, quota.ideal) }
+pub spec fn has_exactly(versions: [Mix], bound: Bound?) -> Bool {
+  bound is some(count) and every mix in versions { mix.easy + mix.medium + mix.hard == count }
+}
+
+pub spec fn is_blameless(quota: Quota) -> Bool {
+  not can_blame(quota, :bank) and not can_blame(quota, :most) and not can_blame(quota, :least)
 }
 
 // Each branch's quota and counts, in reading order.
@@ -81,13 +91,8 @@ pub spec fn branches_of(plan: Plan) -> [(Quota, List<Mix>)] {
   [(plan.quota, plan.versions)] + plan.parts.flat_map(part => branches_of(part))
 }
 
-// The branches that a verdict's reason names.
-pub spec fn named_by(verdict: Verdict) -> [Quota] {
-  if verdict.off_share is some(:covers_for(others)) { others } else { [] }
-}
-
 // Returns a verdict for each branch in reading order, beginning with the whole paper, or none if
-// the outline has too few questions.
+// there's no allocation.
 pub fn review(outline: Branch, paper: Paper) -> List<Verdict>? {
   claim terminates
   claim match allocate(outline, paper) {
@@ -104,106 +109,59 @@ pub fn review(outline: Branch, paper: Paper) -> List<Verdict>? {
     ) and every verdict in verdicts { verdict.quota.paper == paper }
   }
 
-  // Unless some branch has run out, every count is its ideal rounded up or down.
+  // Unless something ran out or a guarantee can be blamed, every count is its ideal rounded.
   claim if result is some(verdicts) {
-    verdicts.any(it => has_run_out(it.quota.total, it.quota.supply, it.quota.ideal))
+    verdicts.any(it => not is_blameless(it.quota))
       or every verdict in verdicts { are_rounded(verdict.versions, verdict.quota) }
   }
 
-  // A reason names only branches of this outline, whose own verdicts show that they ran out.
+  // A reason names only branches of this outline, whose own verdicts show that it's true.
   claim if result is some(verdicts) {
     every verdict in verdicts {
-      every named in named_by(verdict) {
-        any other in verdicts { identical(other.quota, named) }
+      every cause in verdict.causes {
+        any other in verdicts { identical(other.quota, cause.quota) }
       }
     }
   }
 
   plan = try allocate(outline, paper)
   var verdicts = List<Verdict>()
-  add_verdicts(edit verdicts, plan, [])
+  add_verdicts(edit verdicts, plan, Pressures {})
   proof follows_the_outline(plan)
-  proof rounded_if_none_ran_out(plan)
-  prove every verdict in verdicts {
-    every named in named_by(verdict) {
-      any entry in branches_of(plan) { identical(entry.0, named) }
-    }
-  } by {
-    is_listed(named, plan)
-  }
-
   verdicts
 }
 
-// If the branch is over its share, `spent` has the branches that it's making up for.
-fn add_verdicts(edit verdicts: List<Verdict>, plan: Plan, spent: List<Quota>) {
-  proved require have_run_out(spent)
-  proved require not is_over(plan.quota.total, plan.quota.ideal) or not spent.is_empty()
+fn add_verdicts(edit verdicts: List<Verdict>, plan: Plan, around: Pressures) {
+  proved require accounts_for(around, plan.quota)
   spec before = (old verdicts).map(it => (it.quota, it.versions))
   claim identical(verdicts.map(it => (it.quota, it.versions)), before + branches_of(plan))
-  claim every i, verdict in verdicts {
-    if i < (old verdicts).size {
-      identical(verdict, (old verdicts)[i])
-    } else {
-      names_only(verdict, spent, plan)
-    }
-  }
 
-  verdicts.push(verdict_on(plan, spent))
-  spent_inside = spent_around_parts(plan.quota, spent)
+  verdict = verdict_on(plan, around)
+  inside = pressures_inside(plan.quota, verdict.causes)
+  verdicts.push(verdict)
   for i, part in plan.parts {
     invariant identical(
       verdicts.map(it => (it.quota, it.versions)),
       before + [(plan.quota, plan.versions)] + plan.parts[..i].flat_map(done => branches_of(done)),
     )
 
-    invariant every j, verdict in verdicts {
-      if j < (old verdicts).size {
-        identical(verdict, (old verdicts)[j])
-      } else {
-        names_only(verdict, spent, plan)
-      }
-    }
-
-    add_verdicts(edit verdicts, part, spent_inside)
+    add_verdicts(edit verdicts, part, inside)
   }
 }
 
-// A part makes up for its siblings that have run out, and for whatever its parent makes up for.
-fn spent_around_parts(parent: Quota, spent: List<Quota>) -> List<Quota> {
-  proved require have_run_out(spent)
-  proved require not is_over(parent.total, parent.ideal) or not spent.is_empty()
-  claim have_run_out(result)
-  claim every named in result { is_among(named, spent) or is_among(named, parent.parts) }
-  claim every part in parent.parts { not is_over(part.total, part.ideal) or not result.is_empty() }
-
-  siblings = parent.parts.filter(
-    part => part.total == part.supply and part.total * part.ideal.bottom < part.ideal.top
-  )
-  is_parent_over = (parent.total - 1) * parent.ideal.bottom >= parent.ideal.top
-  if is_parent_over { siblings + spent } else { siblings }
-}
-
-fn verdict_on(plan: Plan, spent: List<Quota>) -> Verdict {
-  proved require have_run_out(spent)
-  proved require not is_over(plan.quota.total, plan.quota.ideal) or not spent.is_empty()
+fn verdict_on(plan: Plan, around: Pressures) -> Verdict {
+  proved require accounts_for(around, plan.quota)
   claim identical(result.quota, plan.quota) and result.versions == plan.versions
-  claim every named in named_by(result) { is_among(named, spent) }
+  claim result.causes.is_empty() == not has_cause(plan.quota)
 
   (quota, versions) = (plan.quota, plan.versions)
   one_question = quota.ideal.bottom * quota.paper.versions
-  off_share: Reason? = if versions.any(mix => (mix.total() + 1) * one_question < quota.ideal.top) {
-    :ran_out
-  } else if versions.any(mix => (mix.total() - 1) * one_question > quota.ideal.top) {
-    :covers_for(spent)
-  } else {
-    none
-  }
-
+  is_off_share =
+    versions.any(mix => (mix.total() * one_question - quota.ideal.top).abs() > one_question)
   is_thin =
     quota.branch.is_reported and versions.any(mix => mix.total() < quota.paper.score_minimum)
   proof supply_follows_the_stock(quota.branch, quota.paper)
-  Verdict { quota, versions, off_share, is_thin }
+  Verdict { quota, versions, is_off_share, causes: causes_of(quota, around), is_thin }
 }
 
 pub fn Verdict.branch(self) -> read Branch { @quota.branch }

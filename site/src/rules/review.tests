@@ -1,14 +1,15 @@
-import ./drawn { ordinary_exam }
+import ./drawn { ordinary_exam, with_guarantees }
 import ./outline { Id }
+import ./room { Limit }
 import ./samples { Sketch, group, outline_of, plenty, topic }
 
 // A line such as "B covers for A" for each branch that's off its share.
 fn flags(parts: List<Branch>, paper: Paper) -> List<Text> {
   verdicts = review(outline_of(parts), paper) else panic("there are enough questions")
-  verdicts.filter_map(verdict => match try verdict.off_share {
-    :ran_out => "{verdict.branch().name} ran out"
-    :covers_for(others) =>
-      "{verdict.branch().name} covers for {others.map(it => it.branch.name).join(", ")}"
+  verdicts.filter(verdict => verdict.is_off_share).map(verdict => {
+    expect verdict.causes.all(cause => cause.limit == :bank)
+    (name, names) = (verdict.branch().name, verdict.causes.map(it => it.quota.branch.name))
+    if names == [name] { "{name} ran out" } else { "{name} covers for {names.join(", ")}" }
   })
 }
 
@@ -59,7 +60,7 @@ test "with plenty of questions, every count is its ideal rounded up or down" (sk
   ideals = plain_ideals(outline, F64(sketch.length))
   expect verdicts.size == ideals.size
   for i, verdict in verdicts {
-    expect verdict.off_share is none and (verdict.ideal().to_float() - ideals[i]).abs() < 1e-9
+    expect not verdict.is_off_share and (verdict.ideal().to_float() - ideals[i]).abs() < 1e-9
     expect verdict.counts().all(count => (F64(count) - ideals[i]).abs() < 1.0 - 1e-9)
   }
 }
@@ -75,23 +76,71 @@ fn plain_ideals(branch: Branch, ideal: F64) -> List<F64> {
     + branch.parts.flat_map(part => plain_ideals(part, ideal * F64(part.weight.units) / whole))
 }
 
-test "a reason names the nearest branches that ran out" (seed: u32) {
-  exam = ordinary_exam(seed)
-  verdicts = review(exam.outline, exam.paper) else panic("a drawn exam has enough questions")
-  for verdict in verdicts {
-    some(:covers_for(others)) = verdict.off_share else continue
-    expect others.map(it => it.branch.id) == plain_causes(verdict.branch().id, verdicts)
+test "a reason names the nearest branches that are responsible" (seed: u32) {
+  set_time_limit(120s)
+  plain = ordinary_exam(seed)
+  for exam in [plain, with_guarantees(plain, seed)] {
+    verdicts = review(exam.outline, exam.paper) else panic("a drawn exam can be filled")
+    for verdict in verdicts {
+      expect verdict.causes.map(it => (it.quota.branch.id, it.limit))
+        == plain_causes(verdict, verdicts)
+    }
   }
 }
 
-// A branch's siblings that ran out, and then its parent's causes if that's a whole question over.
-fn plain_causes(id: Id, verdicts: [Verdict]) -> List<Id> {
-  parent = verdicts.first_where(it => it.branch().parts.any(part => part.id == id)) else return []
-  siblings = verdicts.filter(it => parent.branch().parts.any(part => part.id == it.branch().id))
-  ran_out = siblings.filter(it => it.quota.total == it.quota.supply and surplus(it) < 0)
-  is_parent_over = surplus(parent) >= parent.quota.ideal.bottom
-  ran_out.map(it => it.branch().id)
-    + if is_parent_over { plain_causes(parent.branch().id, verdicts) } else { [] }
+test "without guarantees, a branch is under its share only if it ran out" (seed: u32) {
+  exam = ordinary_exam(seed)
+  verdicts = review(exam.outline, exam.paper) else panic("a drawn exam has enough questions")
+  for verdict in verdicts.filter(it => it.is_off_share and surplus(it) < 0) {
+    expect verdict.causes.map(it => (it.quota.branch.id, it.limit))
+      == [(verdict.branch().id, :bank)]
+  }
+}
+
+// A branch's own limits, or else the siblings that are stuck on the other side of their ideals, and
+// then its parent's causes if that's a whole question out the same way.
+fn plain_causes(verdict: Verdict, verdicts: [Verdict]) -> List<(Id, Limit)> {
+  way = sign(surplus(verdict))
+  own = stuck(verdict, way, verdicts)
+  if not own.is_empty() or surplus(verdict).abs() < verdict.quota.ideal.bottom { return own }
+  parent = verdicts.first_where(it => it.branch().parts.any(part => part.id == verdict.branch().id))
+    else panic("the whole paper has its ideal")
+  is_parent_out = surplus(parent) * way >= parent.quota.ideal.bottom
+  parts_of(parent, verdicts).flat_map(sibling => stuck(sibling, -way, verdicts))
+    + if is_parent_out { plain_causes(parent, verdicts) } else { [] }
+}
+
+// The limits that keep a branch above its ideal, if `way` is 1, or below it, if `way` is -1.
+fn stuck(verdict: Verdict, way: Int, verdicts: [Verdict]) -> List<(Id, Limit)> {
+  if way == 0 or sign(surplus(verdict)) != way or can_move(verdict, way, verdicts) { return [] }
+  own = limits_reached(verdict, way).map(limit => (verdict.branch().id, limit))
+  if not own.is_empty() { return own }
+  parts_of(verdict, verdicts).flat_map(part => stuck(part, way, verdicts))
+}
+
+// Whether it could give up a question, if `way` is 1, or take one more, if `way` is -1.
+fn can_move(verdict: Verdict, way: Int, verdicts: [Verdict]) -> Bool {
+  if not limits_reached(verdict, way).is_empty() { return false }
+  if verdict.branch().is_topic() { return way < 0 or verdict.counts().sum() > 0 }
+  parts_of(verdict, verdicts).any(part => can_move(part, way, verdicts))
+}
+
+fn limits_reached(verdict: Verdict, way: Int) -> List<Limit> {
+  (branch, counts) = (verdict.branch(), verdict.counts())
+  uses = if verdict.quota.paper.reuses_questions { counts.size } else { 1 }
+  Limit.all.filter(limit => match limit {
+    :bank => way < 0 and counts.sum() == branch.total_stock().total() * uses
+    :most => way < 0 and counts.all(count => branch.guarantee.most == count)
+    :least => way > 0 and counts.all(count => branch.guarantee.least == count)
+  })
+}
+
+fn parts_of(parent: Verdict, verdicts: [Verdict]) -> List<Verdict> {
+  verdicts.filter(it => parent.branch().parts.any(part => part.id == it.branch().id))
+}
+
+fn sign(number: i128) -> Int {
+  if number < 0 { -1 } else if number > 0 { 1 } else { 0 }
 }
 
 // How far its counts are over its ideal, in the fractions of a question that the ideal is in.

@@ -2,6 +2,9 @@
 import ./outline { Branch }
 import ./paper { Paper }
 
+// What can stop a branch from having more questions, or fewer.
+pub type Limit = bank | most | least
+
 // How many places the questions under a branch could fill.
 pub spec fn exact_supply(branch: Branch, paper: Paper) -> Int {
   if not branch.parts.is_empty() { return branch.parts.sum(part => exact_supply(part, paper)) }
