@@ -66,3 +66,31 @@ pub fn notices_in_view(tab: BrowserTab) -> List<Text> {
 
   seen
 }
+
+// Selects a branch, and enters its "At least" or its "At most".
+pub fn give(tab: BrowserTab, name: Str, field: Str, text: Str) {
+  select(tab, name)
+  enter(tab, field, text)
+}
+
+// Each branch's questions in all the versions together.
+pub fn totals(tab: BrowserTab, branches: [Str]) -> List<Int> {
+  branches.map(name => counts(tab, name).sum())
+}
+
+// The opening example's subjects, and the topics in the first of them.
+pub const subjects: List<Str> =
+  ["Physiology", "Cells", "Genetics", "Ecology", "Evolution", "Lab skills"]
+
+pub const physiology: List<Str> = ["Heart and lungs", "Nerves and hormones", "Digestion", "Kidneys"]
+
+// The branches that Needs attention lists with a badge, such as "Off share", and what it says of each.
+pub fn flagged(tab: BrowserTab, badge: Str) -> Map<Text, Text> {
+  (titles, details) = (tab.texts(css(".attention .link")), tab.texts(css(".attention li p")))
+  var found = Map<Text, Text>()
+  for i, label in tab.texts(css(".attention li .badge")) {
+    if label == badge { found[titles[i]] = details[i] }
+  }
+
+  found
+}

@@ -1,5 +1,6 @@
-// Reads a weight as a person or a spreadsheet writes it.
+// Reads a weight, or a guarantee, as a person or a spreadsheet writes it.
 import unicode
+import ./guarantee { Bound }
 import ./outline { Percent, Weight }
 
 // The bank's `Entry` has these words too, since a `where` can't name a constant for its message.
@@ -16,6 +17,11 @@ pub fn read_weight(text: Str, has_decimal_comma: Bool) -> Weight? {
   // A third place is refused even if it's 0, since "1.000" is a thousand in some languages.
   if number.cut('.') is (_, some(places)) and places.bytes.skip(0, digits) > 2 { return none }
   Weight.of(try Percent.read(number))
+}
+
+pub fn read_bound(text: Str) -> Bound? {
+  plain = respelled(text, false)
+  Bound.of(try unicode.trim(plain).parse_digits(10))
 }
 
 // The same text with ASCII's digits and signs, and without any marks that can't be seen.

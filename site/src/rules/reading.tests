@@ -48,3 +48,10 @@ test "a percent sign changes nothing about any text that has none" (
   sign = each("%", " %")
   expect read_weight("{text}{sign}", has_decimal_comma) == read_weight(text, has_decimal_comma)
 }
+
+test "a least or a most is a whole number from 0 to 300" {
+  expect ["0", "300", " 7 ", "007", "٧"].map(text => read_bound(text)) == [0, 300, 7, 7, 7]
+  for text in ["", "-1", "301", "5.5", "5,5", "5%", "1e2", "five", "9".repeat(30)] {
+    expect read_bound(text) is none
+  }
+}

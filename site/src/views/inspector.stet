@@ -1,15 +1,18 @@
 // The form for the branch that's selected.
 import browser
 import icons { Icon }
+import unicode
 import widgets/menus
 import ../desk
 import ../entering
 import ../reshaping
 import ../rules/editing { can_hold_parts }
+import ../rules/guarantee { Guarantee }
 import ../rules/lines { Line }
 import ../rules/mix { Difficulty }
 import ../rules/outline { Id, StockCount, max_stock }
-import ../rules/reading { read_weight, weight_rule }
+import ../rules/paper { max_length }
+import ../rules/reading { read_bound, read_weight, weight_rule }
 import ../words { figure }
 
 pub view Inspector(line: Line) {
@@ -49,6 +52,7 @@ pub view Inspector(line: Line) {
     for finding in desk.findings.filter(it => it.branch == line.id) key finding.kind {
       <p class="note"><b>"{finding.kind.label}. "</b>{finding.detail}</p>
     }
+    <Guarantees line={line}/>
     if line.is_topic() { <Stock line={line}/> }
     <label>
       <input
@@ -77,6 +81,52 @@ fn set_weight(id: Id, text: Str) {
 fn select_text(focus: EventHandle) {
   field = browser.event_of(focus)?.target?.as<HTMLInputElement>() else return
   field.select()
+}
+
+table End | label: Str {
+  least   | "At least"
+  most    | "At most"
+}
+
+view Guarantees(line: Line) {
+  <fieldset class="guarantee">
+    <legend>"Questions in each version"</legend>
+    for end in End.all {
+      bound = if end == :least { line.branch.guarantee.least } else { line.branch.guarantee.most }
+      <label>
+        {end.label}
+        <input
+          inputmode="numeric"
+          placeholder="Any"
+          value={bound.map(it => "{it}") else ""}
+          on.change={set_bound(line.id, end, value)}
+        />
+      </label>
+    }
+  </fieldset>
+}
+
+fn set_bound(id: Id, end: End, text: Str) {
+  was = copy (desk.line_for(id)?.branch.guarantee else return)
+  bound = read_bound(text)
+  (least, most) = if end == :least { (bound, was.most) } else { (was.least, bound) }
+  is_misread = bound is none and not unicode.trim(text).is_empty()
+  if is_misread or (least else 0) > (most else max_length) {
+    entering.refuse("{end.label}: {bound_rule(end, was)}")
+    return
+  }
+
+  entering.withdraw_refusal()
+  desk.change_branch(id, it => it.guarantee = Guarantee { least, most })
+}
+
+fn bound_rule(end: End, guarantee: Guarantee) -> Text {
+  rule = "Enter a whole number from 0 to {max_length}, or leave it blank."
+  match (end, guarantee.least, guarantee.most) {
+    (:least, _, some(most)) => "{rule} It can't be above this branch's most, which is {most}."
+    (:most, some(least), _) => "{rule} It can't be below this branch's least, which is {least}."
+    else => rule
+  }
 }
 
 view Stock(line: Line) {

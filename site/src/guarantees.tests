@@ -1,0 +1,114 @@
+// The cases of the ticket that brought in guarantees.
+import test_tabs { BrowserTab, css, open_tab, wait }
+import ./steps {
+  counts, flagged, give, names, notices_in_view, physiology, select, subjects, totals,
+}
+
+with test_tabs
+
+fn open_example() -> BrowserTab {
+  tab = open_tab("/")
+  tab.resize(1280, 1600)
+  expect totals(tab, subjects) == [48, 40, 32, 19, 13, 8]
+  tab
+}
+
+fn blueprint(tab: BrowserTab) -> List<Text> {
+  tab.click("Blueprint")
+  cells = tab.texts(css(".blueprint .cell"))
+  tab.click("Outline")
+  cells
+}
+
+test "a least puts a small topic in every version, and guarantees that are met change nothing" {
+  tab = open_example()
+  others = names(tab).filter(name => not physiology.has(name))
+  before = others.map(name => counts(tab, name).sum())
+  give(tab, "Kidneys", "At least", "1")
+  expect counts(tab, "Kidneys") == [1, 1, 1, 1] and totals(tab, physiology) == [19, 16, 9, 4]
+  expect others.map(name => counts(tab, name).sum()) == before
+  expect flagged(tab, "Off share").keys() == ["Inheritance", "DNA and proteins"]
+
+  cells = blueprint(tab)
+  give(tab, "Physiology", "At least", "10")
+  give(tab, "Physiology", "At most", "14")
+  expect (tab.value("At least"), tab.value("At most")) == ("10", "14")
+  expect cells.size == 23 * 4 and blueprint(tab) == cells
+}
+
+test "a subject's least is the reason for all that it puts off share" {
+  tab = open_example()
+  give(tab, "Lab skills", "At least", "4")
+  expect totals(tab, subjects) == [47, 38, 30, 18, 11, 16]
+  expect totals(tab, ["Reading data", "Safety"]) == [10, 6]
+  off_share = flagged(tab, "Off share")
+  expect off_share.keys().filter(name => name != "Inheritance" and name != "DNA and proteins")
+    == ["Evolution", "Lab skills", "Reading data", "Safety"]
+  expect off_share["Lab skills"]
+    == "It gets 4 questions, where its ideal is 2. It was raised by its least of 4."
+  for name in ["Evolution", "Reading data", "Safety"] {
+    expect off_share[name].ends_with(" Lab skills, which was raised by its least of 4.")
+  }
+
+  expect flagged(tab, "Thin score").has("Lab skills")
+}
+
+test "a subject's most is the reason for all that it puts off share, or leaves unasked" {
+  tab = open_example()
+  give(tab, "Physiology", "At most", "8")
+  expect totals(tab, subjects) == [32, 43, 35, 23, 16, 11]
+  expect totals(tab, physiology) == [15, 12, 5, 0]
+  (off_share, held) = (flagged(tab, "Off share"), "was held down by its most of 8.")
+  expect off_share["Physiology"].ends_with("It {held}")
+  expect off_share["Heart and lungs"].ends_with("It's part of Physiology, which {held}")
+  expect off_share["Ecology"].ends_with("It makes up for Physiology, which {held}")
+  expect flagged(tab, "Never asked").map((name, why) => "{name}: {why}")
+    == ["Kidneys: It's part of Physiology, which {held}"]
+
+  for name, why in off_share {
+    expect why.contains("used all it has") == (name == "DNA and proteins")
+    expect not why.replace("for DNA and proteins, which ran out", "").contains("ran out")
+  }
+}
+
+test "a subject is raised by its topics' leasts" {
+  tab = open_example()
+  give(tab, "Natural selection", "At least", "4")
+  give(tab, "Fossils", "At least", "1")
+  expect totals(tab, subjects) == [47, 39, 30, 18, 20, 6]
+  expect not flagged(tab, "Thin score").has("Evolution")
+  expect flagged(tab, "Off share")["Evolution"]
+    .ends_with("It includes Natural selection and Fossils, which were each raised by their least.")
+}
+
+test "a most that can't be is refused with a reason in view, and changes nothing" {
+  tab = open_tab("/")
+  tab.resize(1280, 800)
+  give(tab, "Ecology", "At least", "5")
+  for text in ["4", "-1", "5.5", "301"] {
+    give(tab, "Ecology", "At most", text)
+    expect notices_in_view(tab) == [
+      "At most: Enter a whole number from 0 to 300, or leave it blank. It can't be below this branch's least, which is 5.",
+    ]
+    expect tab.value("At most") == "" and counts(tab, "Ecology") == [5, 5, 5, 5]
+    wait(1m)
+  }
+
+  tab.click("Undo")
+  expect tab.value("At least") == "" and tab.is_disabled("Undo")
+}
+
+test "a least may equal its most but not pass it, and a blank takes either off" {
+  tab = open_tab("/")
+  tab.resize(1280, 800)
+  give(tab, "Kidneys", "At most", "0")
+  give(tab, "Kidneys", "At least", "1")
+  expect notices_in_view(tab)[0].ends_with("It can't be above this branch's most, which is 0.")
+  give(tab, "Kidneys", "At least", "0")
+  expect notices_in_view(tab).is_empty() and counts(tab, "Kidneys") == [0, 0, 0, 0]
+  tab.reload()
+  select(tab, "Kidneys")
+  expect (tab.value("At least"), tab.value("At most")) == ("0", "0")
+  give(tab, "Kidneys", "At most", " ")
+  expect totals(tab, ["Kidneys"]) == [2] and tab.value("At least") == "0"
+}
