@@ -5,6 +5,7 @@ import widgets/tooltips
 import ./desk
 import ./documents
 import ./views/attention { Attention }
+import ./views/clashes { Clashes }
 import ./views/combine { CombineDialog }
 import ./views/inspector { Inspector }
 import ./views/masthead { Masthead }
@@ -41,6 +42,7 @@ view Page() {
         <Settings/>
         <Papers/>
         <Shortage/>
+        <Clashes/>
       </section>
       <div class="workbench">
         <Workbench/>

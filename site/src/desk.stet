@@ -4,6 +4,7 @@ import extra/undo
 import widgets/toasts
 import ./examples
 import ./findings { findings_in }
+import ./rules/clashes { clashes_in }
 import ./rules/exam { Exam, to_json }
 import ./rules/lines { Line, lines_of }
 import ./rules/outline { Branch, Id }
@@ -31,8 +32,13 @@ pub live lines = lines_of(@exam)
 pub live whole = @lines[0]
 pub live topics = @lines.filter(line => line.is_topic())
 pub live findings = findings_in(@lines, @exam.paper)
+pub live clashes = clashes_in(@exam)
 pub live selected = line_for(@selected_id)
 pub live combining = line_for(@combining_id)
+
+// What has to be so before there's an allocation, for a table that's empty without one.
+pub live awaited: Text =
+  if @clashes.is_empty() { "the bank can fill the paper" } else { "the guarantees stop clashing" }
 
 pub fn kept_text() -> Text? { Storage.get(:local, storage_key) }
 

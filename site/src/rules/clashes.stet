@@ -31,6 +31,8 @@ pub type Clash {
       @need == @paper.length * @paper.versions and @room == room_inside(@branch, @paper)
   }
 
+pub fn Clash.is_of_the_paper(self) -> Bool { @conflict is :need_over_length | :length_over_room }
+
 pub spec fn need_inside(branch: Branch, paper: Paper) -> Int {
   branch.parts.sum(part => exact_need(part, paper))
 }

@@ -27,7 +27,7 @@ pub view Blueprint() {
   <data_table.Table
     table={@table}
     label="Questions by version"
-    empty="There's no blueprint until the bank can fill the paper."
+    empty="There's no blueprint until {desk.awaited}."
     cards={false}
     class="blueprint pin-first"
   >

@@ -26,7 +26,7 @@ pub view Scores() {
   <data_table.Table
     table={@table}
     label="Scores"
-    empty="There are no scores until the bank can fill the paper."
+    empty="There are no scores until {desk.awaited}."
   >
     view cell(score, field) {
       match field {

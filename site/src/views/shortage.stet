@@ -1,17 +1,16 @@
-// Says why there's no allocation, and offers the changes that would allow one.
+// Says if the bank is too small for the paper, and offers the changes that would allow an allocation.
 import ../desk
 import ../rules/paper { Paper }
-import ../rules/room { supply_of }
+import ../rules/room { can_fill }
 import ../words { questions }
 
 data Remedy { key label: Text, paper: Paper }
 
 pub view Shortage() {
-  if desk.whole.verdict is not none or desk.topics.is_empty() { return }
-
   settings = desk.exam.paper
   stock = desk.exam.outline.total_stock().total()
   needed = if settings.reuses_questions { settings.length } else { settings.places() }
+  if stock >= needed or desk.topics.is_empty() { return }
 
   <div class="shortage" role="status">
     <h2>"The bank is {questions(needed - stock)} short"</h2>
@@ -25,7 +24,7 @@ pub view Shortage() {
     </p>
     <div class="row">
       for remedy in remedies(settings, stock) {
-        if supply_of(desk.exam.outline, remedy.paper) < remedy.paper.places() { continue }
+        if not can_fill(desk.exam.outline, remedy.paper) { continue }
         <button on.click={desk.change_paper(it => it = remedy.paper)}>{remedy.label}</button>
       }
     </div>

@@ -1,0 +1,26 @@
+// Stands in for the versions while the guarantees can't all be kept.
+import ../clash_words { clash_detail, clash_title }
+import ../desk
+
+pub view Clashes() {
+  if desk.clashes.is_empty() { return }
+  <div class="clashes" role="status">
+    <h2>"The guarantees can't all be kept"</h2>
+    <ul>
+      for clash in desk.clashes key clash.branch.id {
+        <li>
+          <h3>
+            if clash.is_of_the_paper() {
+              {clash_title(clash)}
+            } else {
+              <button class="link" on.click={desk.select(clash.branch.id)}>
+                {clash_title(clash)}
+              </button>
+            }
+          </h3>
+          <p>{clash_detail(clash)}</p>
+        </li>
+      }
+    </ul>
+  </div>
+}
