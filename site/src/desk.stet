@@ -37,8 +37,11 @@ pub live selected = line_for(@selected_id)
 pub live combining = line_for(@combining_id)
 
 // What has to be so before there's an allocation, for a table that's empty without one.
-pub live awaited: Text =
-  if @clashes.is_empty() { "the bank can fill the paper" } else { "the guarantees stop clashing" }
+pub live awaited: Text = if @clashes.is_empty() {
+  "the bank can fill the paper"
+} else {
+  "the guarantees stop clashing"
+}
 
 pub fn kept_text() -> Text? { Storage.get(:local, storage_key) }
 

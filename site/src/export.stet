@@ -4,7 +4,7 @@ import ./findings { Finding }
 import ./rules/lines { Line, names_above }
 import ./rules/mix { Difficulty }
 import ./rules/paper { version_name }
-import ./words { figure }
+import ./words { bound_text, figure }
 
 // There's a row for each branch, and four columns for each version.
 pub fn blueprint_csv(lines: [Line], findings: [Finding]) -> Text {
@@ -14,6 +14,8 @@ pub fn blueprint_csv(lines: [Line], findings: [Finding]) -> Text {
     path = names_above(lines, line) + [line.branch.name]
     sheet.write_cell(if line.is_whole() { "Whole paper" } else { path.join(" > ") })
     for cell in [figure(line.percent()), figure(line.ideal())] { sheet.write_cell(cell) }
+    guarantee = line.branch.guarantee
+    for bound in [guarantee.least, guarantee.most] { sheet.write_cell(bound_text(bound)) }
     for mix in line.versions() {
       for count in [mix.total(), mix.easy, mix.medium, mix.hard] { sheet.write_cell("{count}") }
     }
@@ -28,7 +30,7 @@ pub fn blueprint_csv(lines: [Line], findings: [Finding]) -> Text {
 }
 
 fn headings(versions: Size) -> List<Text> {
-  var names: List<Text> = ["Branch", "Percent of paper", "Ideal"]
+  var names: List<Text> = ["Branch", "Percent of paper", "Ideal", "At least", "At most"]
   for version in 0..versions {
     names.push("{version_name(version)} total")
     for difficulty in Difficulty.all { names.push("{version_name(version)} {difficulty.name}") }

@@ -79,12 +79,14 @@ pub fn totals(tab: BrowserTab, branches: [Str]) -> List<Int> {
 }
 
 // The opening example's subjects, and the topics in the first of them.
-pub const subjects: List<Str> =
-  ["Physiology", "Cells", "Genetics", "Ecology", "Evolution", "Lab skills"]
+pub const subjects: List<Str> = [
+  "Physiology", "Cells", "Genetics", "Ecology", "Evolution", "Lab skills",
+]
 
 pub const physiology: List<Str> = ["Heart and lungs", "Nerves and hormones", "Digestion", "Kidneys"]
 
-// The branches that Needs attention lists with a badge, such as "Off share", and what it says of each.
+// The branches that Needs attention lists with a badge, such as "Off share", and what it says of
+// each.
 pub fn flagged(tab: BrowserTab, badge: Str) -> Map<Text, Text> {
   (titles, details) = (tab.texts(css(".attention .link")), tab.texts(css(".attention li p")))
   var found = Map<Text, Text>()

@@ -1,5 +1,6 @@
 // How figures are put into words.
 import ./rules/fraction { Fraction }
+import ./rules/guarantee { Bound, Guarantee }
 import ./rules/mix { Mix }
 import ./rules/outline { weight_text }
 import ./rules/paper { version_name }
@@ -52,3 +53,16 @@ pub fn spread(counts: [Size]) -> Text {
   range = range_of(counts)
   if range == "1" { "1 question" } else { "{range} questions" }
 }
+
+// Such as "at least 5" or "at least 10, at most 14".
+pub fn guarantee_text(guarantee: Guarantee) -> Text? {
+  match (guarantee.least, guarantee.most) {
+    (some(least), some(most)) => "at least {least}, at most {most}"
+    (some(least), none) => "at least {least}"
+    (none, some(most)) => "at most {most}"
+    (none, none) => none
+  }
+}
+
+// What's in a field or a cell for a least or a most.
+pub fn bound_text(bound: Bound?) -> Text { bound.map(count => "{count}") else "" }

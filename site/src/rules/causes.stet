@@ -79,7 +79,8 @@ fn holding_down(quota: Quota) -> List<Cause> {
   causes
 }
 
-// If a branch is above its ideal and has only what it needs, that's its own doing or else its parts'.
+// If a branch is above its ideal and has only what it needs, that's its own doing or else its
+// parts'.
 fn holding_up(quota: Quota) -> List<Cause> {
   claim result.is_empty() == not is_held_up(quota.total, quota.need, quota.ideal)
 

@@ -110,11 +110,16 @@ fn drawn_guarantees(exam: Exam, seed: u32) -> List<(Id, Guarantee)> {
     near = line.counts().first() else 1
     [least, most] = List.filled_by(2, _ => (near + rng.below(7) - 3).clamp(0, max_length)).sorted()
       else panic("there are two")
-    drawn.push((line.id, match rng.below(3) {
-      0 => Guarantee { least: most }
-      1 => Guarantee { most: least }
-      else => Guarantee { least, most }
-    }))
+    drawn.push(
+      (
+        line.id,
+        match rng.below(3) {
+          0 => Guarantee { least: most }
+          1 => Guarantee { most: least }
+          else => Guarantee { least, most }
+        },
+      )
+    )
   }
 
   drawn

@@ -18,7 +18,8 @@ pub spec fn exact_need(branch: Branch, paper: Paper) -> Int {
   max((branch.guarantee.least else 0) * paper.versions, inside)
 }
 
-// Its own most or its parts' rooms added up, whichever is less. A topic has no room beyond its bank.
+// Its own most or its parts' rooms added up, whichever is less. A topic has no room beyond its
+// bank.
 pub spec fn exact_room(branch: Branch, paper: Paper) -> Int {
   inside = if branch.parts.is_empty() {
     exact_supply(branch, paper)

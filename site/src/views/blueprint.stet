@@ -9,6 +9,7 @@ import ../rules/lines { Line }
 import ../rules/mix { Mix }
 import ../rules/outline { Id }
 import ../rules/paper { version_name }
+import ../words { guarantee_text }
 
 data Entry { id: Id, name: Text }
 Entry is fields.Fields
@@ -37,10 +38,14 @@ pub view Blueprint() {
         if line.versions().get(version) is some(mix) { <Cell line={line} mix={mix}/> }
       } else {
         <span
+          class="label"
           class.group={not line.is_topic()}
           style.padding-inline-start="{max(line.above.size - 1, 0)}rem"
         >
-          {entry.name}
+          <span>{entry.name}</span>
+          if guarantee_text(line.branch.guarantee) is some(text) {
+            " " <small class="guarantee">{text}</small>
+          }
         </span>
       }
     }

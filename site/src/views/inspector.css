@@ -9,6 +9,7 @@ input:not([type="checkbox"]) { width: 100%; min-width: 0; }
 .note { margin: 0; padding: 8px 10px; border-radius: 6px; background: var(--warning-soft); font-size: 0.85rem; line-height: 1.4; }
 
 fieldset { display: grid; grid-template-columns: repeat(3, minmax(0, 1fr)); gap: 0 10px; }
+fieldset.guarantee { grid-template-columns: repeat(2, minmax(0, 1fr)); }
 legend { margin-bottom: 4px; }
 fieldset label { color: var(--muted-foreground); font-size: 0.82rem; font-weight: 400; }
 fieldset input { color: var(--foreground); }

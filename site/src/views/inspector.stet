@@ -13,7 +13,7 @@ import ../rules/mix { Difficulty }
 import ../rules/outline { Id, StockCount, max_stock }
 import ../rules/paper { max_length }
 import ../rules/reading { read_bound, read_weight, weight_rule }
-import ../words { figure }
+import ../words { bound_text, figure }
 
 pub view Inspector(line: Line) {
   parent = desk.line_for(line.above.last()) else return
@@ -98,7 +98,7 @@ view Guarantees(line: Line) {
         <input
           inputmode="numeric"
           placeholder="Any"
-          value={bound.map(it => "{it}") else ""}
+          value={bound_text(bound)}
           on.change={set_bound(line.id, end, value)}
         />
       </label>

@@ -14,6 +14,11 @@
 .name .badge { flex: none; }
 .scored { background: var(--wash); color: var(--ink); }
 
+/* A row that has no room for its guarantee grows, so that its name isn't lost. */
+.guarantee { color: var(--ink); font-size: 0.8rem; white-space: normal; }
+.name:has(.guarantee) { flex-wrap: wrap; row-gap: 0; padding-block: 2px; }
+.branches :global([role="treeitem"]:has(.guarantee)) { height: auto; min-height: 28px; }
+
 .weight, .ideal { flex: none; width: 3.4rem; color: var(--muted-foreground); text-align: end; }
 
 .counts { display: flex; gap: 3px; margin-inline-start: 8px; }

@@ -9,7 +9,7 @@ import ../rules/editing { can_hold_parts }
 import ../rules/lines { Line }
 import ../rules/outline { Branch, Id, weight_text }
 import ../rules/paper { version_name }
-import ../words { column_figure }
+import ../words { column_figure, guarantee_text }
 
 pub view OutlineTree() {
   live content = trees.from_items(desk.exam.outline.parts.map(subject_item))
@@ -109,6 +109,9 @@ view Figures(line: Line) {
         <span class="badge scored">"Scored"</span>
       }
       if line.is_off_share() { <span class="badge danger">"Off share"</span> }
+      if guarantee_text(line.branch.guarantee) is some(text) {
+        <span class="guarantee">{text}</span>
+      }
     </span>
     <span class="weight">
       <span class="sr-only">"weight "</span>"{weight_text(line.branch.weight.units)}%"

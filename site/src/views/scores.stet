@@ -23,11 +23,7 @@ pub view Scores() {
   <p class="hint">
     "A score needs {questions(desk.exam.paper.score_minimum)} in every version. Select a branch in the outline to report it."
   </p>
-  <data_table.Table
-    table={@table}
-    label="Scores"
-    empty="There are no scores until {desk.awaited}."
-  >
+  <data_table.Table table={@table} label="Scores" empty="There are no scores until {desk.awaited}.">
     view cell(score, field) {
       match field {
         "name" => <b>{score.name}</b>

@@ -1,4 +1,5 @@
-// Says if the bank is too small for the paper, and offers the changes that would allow an allocation.
+// Says if the bank is too small for the paper, and offers the changes that would allow an
+// allocation.
 import ../desk
 import ../rules/paper { Paper }
 import ../rules/room { can_fill }
@@ -10,6 +11,7 @@ pub view Shortage() {
   settings = desk.exam.paper
   stock = desk.exam.outline.total_stock().total()
   needed = if settings.reuses_questions { settings.length } else { settings.places() }
+
   if stock >= needed or desk.topics.is_empty() { return }
 
   <div class="shortage" role="status">
