@@ -7,6 +7,7 @@ import ./documents
 import ./views/attention { Attention }
 import ./views/clashes { Clashes }
 import ./views/combine { CombineDialog }
+import ./views/guarantee { GuaranteeDialog }
 import ./views/inspector { Inspector }
 import ./views/masthead { Masthead }
 import ./views/papers { Papers }
@@ -53,6 +54,7 @@ view Page() {
       </div>
     </main>
     if desk.combining is some(line) { <CombineDialog key={line.id} line={line}/> }
+    if desk.guaranteeing is some(line) { <GuaranteeDialog key={line.id} line={line}/> }
     <dialog.ConfirmDialog/>
     <toasts.ToastList/>
     <tooltips.Tooltips/>

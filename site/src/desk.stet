@@ -23,6 +23,7 @@ var history = undo.History<Exam>.new(max_steps: 200)
 var selected_id: Id? = none
 pub var reveals_selected = true
 var combining_id: Id? = none
+var guaranteeing_id: Id? = none
 
 pub live exam = @saved.value
 pub live is_unreadable = @saved.is_unreadable
@@ -35,6 +36,7 @@ pub live findings = findings_in(@lines, @exam.paper)
 pub live clashes = clashes_in(@exam)
 pub live selected = line_for(@selected_id)
 pub live combining = line_for(@combining_id)
+pub live guaranteeing = line_for(@guaranteeing_id)
 
 // What has to be so before there's an allocation, for a table that's empty without one.
 pub live awaited: Text = if @clashes.is_empty() {
@@ -56,6 +58,9 @@ pub fn can_combine(id: Id) -> Bool {
 
 // Opens the preview of combining a branch, or closes it.
 pub fn preview_combining(id: Id?) { @combining_id = id }
+
+// Opens the preview of guaranteeing a thin score, or closes it.
+pub fn preview_guarantee(id: Id?) { @guaranteeing_id = id }
 
 pub fn select(id: Id?) { (@selected_id, @reveals_selected) = (id, true) }
 
@@ -120,5 +125,5 @@ fn confirm_newest() -> Bool {
 // Another tab has changed the exam, and Undo here would erase its work.
 fn forget_history() {
   @history.clear()
-  @combining_id = none
+  (@combining_id, @guaranteeing_id) = (none, none)
 }

@@ -48,6 +48,15 @@ view Remedies(finding: Finding) {
           <Icon name={icons.merge}/>"Preview combining"
         </button>
       }
+      if finding.branch != desk.whole.id {
+        <button
+          class="small"
+          aria-label="Preview a guarantee for {finding.title}"
+          on.click={desk.preview_guarantee(finding.branch)}
+        >
+          <Icon name={icons.shield_check}/>"Preview a guarantee"
+        </button>
+      }
       <button
         class="small ghost"
         aria-label="Stop reporting {finding.title}"
