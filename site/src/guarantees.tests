@@ -1,7 +1,7 @@
 // The cases of the ticket that brought in guarantees.
-import test_tabs { BrowserTab, css, open_tab, wait }
+import test_tabs { BrowserTab, css, open_tab, role, wait }
 import ./steps {
-  counts, flagged, give, names, notices_in_view, physiology, select, subjects, totals,
+  choose, counts, flagged, give, names, notices_in_view, physiology, select, subjects, totals,
 }
 
 with test_tabs
@@ -111,4 +111,32 @@ test "a least may equal its most but not pass it, and a blank takes either off" 
   expect (tab.value("At least"), tab.value("At most")) == ("0", "0")
   give(tab, "Kidneys", "At most", " ")
   expect totals(tab, ["Kidneys"]) == [2] and tab.value("At least") == "0"
+}
+
+test "a guarantee stays through combining, and ungrouping drops only the group's own" {
+  tab = open_example()
+  give(tab, "Ecology", "At least", "5")
+  choose(tab, "Combine with…")
+  tab.click(role(:checkbox, "Lab skills"))
+  tab.click(role(:checkbox, "Evolution"))
+  tab.click("Combine")
+  branches: List<Str> = ["Ecology + Evolution", "Ecology", "Evolution"]
+  select(tab, branches[0])
+  expect (tab.value("At least"), tab.value("At most")) == ("", "")
+  expect totals(tab, branches) == [32, 20, 12]
+
+  give(tab, branches[0], "At least", "9")
+  expect totals(tab, branches) == [36, 21, 15]
+  choose(tab, "Ungroup its topics")
+  expect tab.is_visible("Ungrouped Ecology + Evolution. Its guarantee of at least 9 was dropped.")
+  select(tab, "Ecology")
+  expect tab.value("At least") == "5" and totals(tab, ["Ecology"]) == [20]
+}
+
+test "ungrouping says nothing of a guarantee that wasn't there" {
+  tab = open_example()
+  give(tab, "Fossils", "At least", "1")
+  select(tab, "Evolution")
+  choose(tab, "Ungroup its topics")
+  expect tab.count(css(".toast")) == 0 and counts(tab, "Fossils") == [1, 1, 1, 1]
 }

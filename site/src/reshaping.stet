@@ -3,6 +3,7 @@ import widgets/toasts
 import ./desk
 import ./rules/editing
 import ./rules/outline { Id }
+import ./words { guarantee_text }
 
 pub const name_field = "branch-name"
 
@@ -22,8 +23,12 @@ pub fn remove(id: Id) {
 }
 
 pub fn ungroup(id: Id) {
-  desk.change_outline(outline => editing.ungroup(edit outline, id))
+  group = copy (desk.line_for(id)?.branch else return)
+  is_done = desk.change_outline(outline => editing.ungroup(edit outline, id))
   desk.select(none)
+  if is_done and guarantee_text(group.guarantee) is some(text) {
+    toasts.show("Ungrouped {group.name}. Its guarantee of {text} was dropped.", kind: :warning)
+  }
 }
 
 pub fn scale_to_100(parent: Id) {

@@ -1,4 +1,4 @@
-import ./drawn { drawn_choice, ordinary_exam }
+import ./drawn { drawn_choice, ordinary_exam, with_any_guarantees }
 import ./exam { max_depth }
 import ./fraction { Fraction }
 import ./lines { lines_of }
@@ -66,7 +66,8 @@ test "combining changes no branch's ideal" (sketch: Sketch, first: u8, second: u
 }
 
 test "combining changes which scores are reported, and nothing else about a branch" (seed: u32) {
-  exam = ordinary_exam(seed)
+  set_time_limit(120s)
+  exam = with_any_guarantees(ordinary_exam(seed), seed)
   choice = drawn_choice(exam.outline, seed) else return
   parent = exam.outline.find(choice.parent) else panic("it's in the outline")
   members = parent.parts.filter(part => choice.chosen.has(part.id))
@@ -91,7 +92,7 @@ test "combining changes which scores are reported, and nothing else about a bran
     after = now.first_where(line => line.id == before.id) else panic("none is lost")
     (old_branch, new_branch) = (before.branch, after.branch)
     expect (new_branch.name, new_branch.weight) == (old_branch.name, old_branch.weight)
-    expect new_branch.stock == old_branch.stock
+    expect (new_branch.stock, new_branch.guarantee) == (old_branch.stock, old_branch.guarantee)
     expect new_branch.total_stock() == old_branch.total_stock()
     expect in_lowest_terms(after.ideal()) == in_lowest_terms(before.ideal())
 
@@ -112,6 +113,7 @@ test "combining changes which scores are reported, and nothing else about a bran
   expect needs_group == (score.id != parent.id)
   if needs_group {
     expect score.is_reported and score.weight.units == weight and score.stock.total() == 0
+    expect score.guarantee.is_blank()
     expect combined.exam.outline.parent_of(score.id)?.id == parent.id
   }
 }

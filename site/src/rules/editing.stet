@@ -73,7 +73,7 @@ pub fn scale_to_100(edit outline: Branch, parent_id: Id) {
 }
 
 // Puts a branch's parts in its place, with its weight shared among them. If it was reported, they
-// are.
+// are. Its own guarantee is dropped.
 pub fn ungroup(edit outline: Branch, id: Id) {
   var group = copy (outline.find(id) else return)
   parent_id = outline.parent_of(id)?.id else return

@@ -1,4 +1,5 @@
-import ./drawn { ordinary_exam }
+import ./drawn { ordinary_exam, with_any_guarantees }
+import ./guarantee { Guarantee }
 import ./samples { Sketch, group, outline_of, shape, topic }
 
 // The ids are Exam 0, S 1, A 2, B 3, T 4 and C 5.
@@ -121,10 +122,11 @@ test "every topic keeps its own questions, whatever else is changed" (
   seed: u32,
   steps: List<Step>,
 ) {
-  var outline = ordinary_exam(seed).outline
+  set_time_limit(120s)
+  var outline = with_any_guarantees(ordinary_exam(seed), seed).outline
   var expected = stocks_in(outline)
   for step in steps {
-    ids = outline.ids()
+    (ids, before_step) = (outline.ids(), copy outline)
     match step {
       :add(pick) => {
         (parent, id) = (ids[pick % ids.size], unused_id(outline))
@@ -148,6 +150,11 @@ test "every topic keeps its own questions, whatever else is changed" (
     }
 
     expect stocks_in(outline) == expected and Set.of(outline.ids()).size == outline.ids().size
+
+    // Each branch keeps its own guarantee too, and a new one has none.
+    for id in outline.ids() {
+      expect outline.find(id)?.guarantee == (before_step.find(id)?.guarantee else Guarantee {})
+    }
   }
 }
 

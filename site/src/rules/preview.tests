@@ -1,5 +1,5 @@
 import ./allocate { allocate }
-import ./drawn { drawn_choice, ordinary_exam }
+import ./drawn { drawn_choice, ordinary_exam, with_guarantees }
 import ./paper { Paper }
 import ./plan { Plan }
 import ./samples { outline_of, topic }
@@ -15,8 +15,14 @@ test "a preview shows a question that combining would take from another branch" 
   ) == ["A: 8 to 7", "B: 1 to 2"]
 }
 
-test "a preview says what allocating the combined exam gives" (seed: u32) {
-  exam = ordinary_exam(seed)
+test "a preview says what allocating the combined exam gives" (seed: u32, is_guaranteed: Bool) {
+  set_time_limit(120s)
+  exam = if is_guaranteed {
+    with_guarantees(ordinary_exam(seed), seed)
+  } else {
+    ordinary_exam(seed)
+  }
+
   choice = drawn_choice(exam.outline, seed) else return
   combined = combine(exam, choice.parent, choice.chosen) catch refusal {
     expect preview(exam, choice.parent, choice.chosen) fails refusal
