@@ -1,5 +1,5 @@
 // Traces a branch's distance from its ideal to the nearest branches that are responsible.
-import ./quota { Quota, has_run_out, is_held_down, is_held_up, is_over, is_short }
+import ./quota { Quota, has_run_out, is_held_down, is_held_up, is_over, is_short, parts_add_up }
 import ./room { Limit }
 
 // A branch that ran out, was held down by its most or was raised by its least.
@@ -33,9 +33,25 @@ pub spec fn accounts_for(pressures: Pressures, quota: Quota) -> Bool {
     and (total == quota.need or not is_over(total, ideal) or not pressures.up.is_empty())
 }
 
+pub spec fn is_inside(quota: Quota, whole: Quota) -> Bool {
+  identical(whole, quota) or any part in whole.parts { is_inside(quota, part) }
+}
+
+pub spec fn is_among(cause: Cause, causes: [Cause]) -> Bool {
+  any other in causes { identical(other, cause) }
+}
+
+// Whether each cause is in the branch, or is one of those around it.
+pub spec fn come_from(causes: [Cause], quota: Quota, around: Pressures) -> Bool {
+  every cause in causes {
+    is_inside(cause.quota, quota) or is_among(cause, around.down) or is_among(cause, around.up)
+  }
+}
+
 pub fn causes_of(quota: Quota, around: Pressures) -> List<Cause> {
   proved require accounts_for(around, quota)
   claim result.is_empty() == not has_cause(quota)
+  claim come_from(result, quota, around)
   claim if can_blame(quota, :bank) {
     any cause in result { identical(cause.quota, quota) and cause.limit == :bank }
   }
@@ -51,6 +67,9 @@ pub fn causes_of(quota: Quota, around: Pressures) -> List<Cause> {
 pub fn pressures_inside(parent: Quota, causes: List<Cause>) -> Pressures {
   proved require not has_cause(parent) or not causes.is_empty()
   claim every part in parent.parts { accounts_for(result, part) }
+  claim every cause in result.down + result.up {
+    is_inside(cause.quota, parent) or is_among(cause, causes)
+  }
 
   down = parent.parts.flat_map(part => holding_up(part))
   up = parent.parts.flat_map(part => holding_down(part))
@@ -63,6 +82,7 @@ pub fn pressures_inside(parent: Quota, causes: List<Cause>) -> Pressures {
 // If a branch is below its ideal and has no more room, that's its own doing or else its parts'.
 fn holding_down(quota: Quota) -> List<Cause> {
   claim result.is_empty() == not is_held_down(quota.total, quota.room, quota.ideal)
+  claim every cause in result { is_inside(cause.quota, quota) }
   claim if can_blame(quota, :bank) {
     any cause in result { identical(cause.quota, quota) and cause.limit == :bank }
   }
@@ -75,7 +95,14 @@ fn holding_down(quota: Quota) -> List<Cause> {
   }
 
   if not causes.is_empty() { return causes }
-  for part in quota.parts { causes.append(holding_down(part)) }
+  proof parts_add_up(quota)
+  for i, part in quota.parts {
+    invariant causes.is_empty()
+      == every done in quota.parts[..i] { not is_held_down(done.total, done.room, done.ideal) }
+
+    causes.append(holding_down(part))
+  }
+
   causes
 }
 
@@ -83,6 +110,7 @@ fn holding_down(quota: Quota) -> List<Cause> {
 // parts'.
 fn holding_up(quota: Quota) -> List<Cause> {
   claim result.is_empty() == not is_held_up(quota.total, quota.need, quota.ideal)
+  claim every cause in result { is_inside(cause.quota, quota) }
 
   if quota.total > quota.need or surplus(quota) <= 0 { return [] }
   if quota.branch.guarantee.least is some(least) and quota.total == least * quota.paper.versions {
@@ -90,7 +118,14 @@ fn holding_up(quota: Quota) -> List<Cause> {
   }
 
   var causes = List<Cause>()
-  for part in quota.parts { causes.append(holding_up(part)) }
+  proof parts_add_up(quota)
+  for i, part in quota.parts {
+    invariant causes.is_empty()
+      == every done in quota.parts[..i] { not is_held_up(done.total, done.need, done.ideal) }
+
+    causes.append(holding_up(part))
+  }
+
   causes
 }
 

@@ -3,7 +3,8 @@ import ./exam { Exam }
 import ./outline { Branch }
 import ./paper { Paper }
 import ./room {
-  Limit, can_take, exact_need, exact_room, exact_supply, is_cramped, need_of, room_of, supply_of,
+  Limit, can_take, exact_need, exact_room, exact_supply, is_cramped, need_of,
+  no_room_beyond_the_bank, room_of, supply_of,
 }
 
 // The first two are of a branch, and the others of the whole paper.
@@ -18,6 +19,7 @@ pub type Clash {
   pub readonly room: Size,
 }
   claim @need > @room and every part in @branch.parts { not is_cramped(part, @paper) }
+  claim not @is_of_the_paper() or @branch.guarantee.is_blank()
   claim match @conflict {
     :least_over_room => @branch.guarantee.least is some(least)
       and @need == least * @paper.versions
@@ -70,6 +72,7 @@ pub fn clashes_in(exam: Exam) -> List<Clash> {
   if not inside.is_empty() { return inside }
 
   (need, room) = (need_of(branch, paper), room_of(branch, paper))
+  proof no_room_beyond_the_bank(branch, paper)
   if need > paper.places() {
     [Clash { branch, paper, conflict: :need_over_length, need, room: paper.places() }]
   } else if room < paper.places() and room < supply_of(branch, paper) {

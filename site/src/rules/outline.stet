@@ -50,6 +50,14 @@ pub fn Branch.total_stock(self) -> Mix {
   if @is_topic() { @stock } else { add_up(@parts.map(part => part.total_stock())) }
 }
 
+// How many guarantees there are on a branch and under it.
+pub spec fn guarantees_in(branch: Branch) -> Int {
+  claim result >= 0
+
+  own = if branch.guarantee.least is none and branch.guarantee.most is none { 0 } else { 1 }
+  own + branch.parts.sum(part => guarantees_in(part))
+}
+
 // Whether it, or any branch under it, has a guarantee.
 pub fn Branch.has_guarantees(self) -> Bool {
   not @guarantee.is_blank() or @parts.any(part => part.has_guarantees())

@@ -4,7 +4,8 @@ import ./fraction { Fraction }
 import ./outline { Branch, questions_under }
 import ./paper { Paper }
 import ./room {
-  can_fill, can_take, exact_need, exact_room, exact_supply, need_of, room_of, supply_of,
+  can_fill, can_take, exact_need, exact_room, exact_supply, need_of, no_room_beyond_the_bank,
+  room_of, supply_of,
 }
 
 part proofs/quota
@@ -42,9 +43,9 @@ pub type Quota {
       and part.ideal.bottom == @ideal.bottom * @branch.parts.sum(each => each.weight.units)
   }
   claim @parts.is_empty() or @total == @parts.sum(part => part.total)
-  claim @supply == exact_supply(@branch, @paper) and @total <= @supply
+  claim @supply == exact_supply(@branch, @paper)
   claim @need == exact_need(@branch, @paper) and @room == exact_room(@branch, @paper)
-  claim @need <= @total <= @room
+  claim @need <= @total <= @room <= @supply
   // A part with room is a whole question short only if its parent is, or a sibling can't give way.
   claim if @parts.any(part => part.total < part.room and is_short(part.total, part.ideal)) {
     is_short(@total, @ideal) or @parts.any(part => is_held_up(part.total, part.need, part.ideal))
@@ -96,6 +97,7 @@ fn share_out(branch: Branch, paper: Paper, ideal: Fraction, total: Size) -> Quot
   claim result.ideal == ideal and result.total == total
 
   (supply, need, room) = (supply_of(branch, paper), need_of(branch, paper), room_of(branch, paper))
+  proof no_room_beyond_the_bank(branch, paper)
   if branch.is_topic() {
     return Quota { branch, paper, ideal, supply, need, room, total, parts: [] }
   }

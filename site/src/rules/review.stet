@@ -1,15 +1,17 @@
 // Looks over every branch of a plan, and flags those that are off their share or too thin to score.
 import ./allocate { allocate }
 import ./causes {
-  Cause, Pressures, accounts_for, can_blame, causes_of, has_cause, pressures_inside,
+  Cause, Pressures, accounts_for, can_blame, causes_of, come_from, has_cause, is_inside,
+  pressures_inside,
 }
 import ./fraction { Fraction }
 import ./guarantee { Bound }
 import ./mix { Mix }
-import ./outline { Branch, questions_under }
+import ./outline { Branch, guarantees_in, questions_under }
 import ./paper { Paper }
 import ./plan { Plan, fits, keeps }
-import ./quota { Quota, has_run_out, ideals_from, is_short, supply_follows_the_stock }
+import ./quota { Quota, has_run_out, ideals_from, is_short, parts_add_up, supply_follows_the_stock }
+import ./room { exact_supply, only_the_bank_limits }
 
 part proofs/review
 
@@ -37,6 +39,7 @@ pub type Verdict {
   claim if @is_off_share { not @causes.is_empty() }
   claim if @quota.total == 0 and is_short(0, @quota.ideal) { not @causes.is_empty() }
   claim if @quota.branch.guarantee.most == 0 and @quota.ideal.top > 0 { not @causes.is_empty() }
+  claim not @causes.is_empty() or are_rounded(@versions, @quota)
   // One that has run out is told so.
   claim if can_blame(@quota, :bank) {
     any cause in @causes { identical(cause.quota, @quota) and cause.limit == :bank }
@@ -82,6 +85,10 @@ pub spec fn has_exactly(versions: [Mix], bound: Bound?) -> Bool {
   bound is some(count) and every mix in versions { mix.easy + mix.medium + mix.hard == count }
 }
 
+pub spec fn is_spent_if_short(quota: Quota) -> Bool {
+  quota.total == quota.supply or not is_short(quota.total, quota.ideal)
+}
+
 pub spec fn is_blameless(quota: Quota) -> Bool {
   not can_blame(quota, :bank) and not can_blame(quota, :most) and not can_blame(quota, :least)
 }
@@ -115,6 +122,11 @@ pub fn review(outline: Branch, paper: Paper) -> List<Verdict>? {
       or every verdict in verdicts { are_rounded(verdict.versions, verdict.quota) }
   }
 
+  // Without guarantees, a branch is a whole question short only if it has used all that it has.
+  claim if result is some(verdicts) and guarantees_in(outline) == 0 {
+    every verdict in verdicts { is_spent_if_short(verdict.quota) }
+  }
+
   // A reason names only branches of this outline, whose own verdicts show that it's true.
   claim if result is some(verdicts) {
     every verdict in verdicts {
@@ -128,6 +140,16 @@ pub fn review(outline: Branch, paper: Paper) -> List<Verdict>? {
   var verdicts = List<Verdict>()
   add_verdicts(edit verdicts, plan, Pressures {})
   proof follows_the_outline(plan)
+  proof short_only_if_spent(plan)
+  prove every verdict in verdicts {
+    every cause in verdict.causes {
+      any entry in branches_of(plan) { identical(entry.0, cause.quota) }
+    }
+  } by {
+    is_listed(cause.quota, plan)
+  }
+
+  proof rounded_if_blameless(verdicts)
   verdicts
 }
 
@@ -135,15 +157,30 @@ fn add_verdicts(edit verdicts: List<Verdict>, plan: Plan, around: Pressures) {
   proved require accounts_for(around, plan.quota)
   spec before = (old verdicts).map(it => (it.quota, it.versions))
   claim identical(verdicts.map(it => (it.quota, it.versions)), before + branches_of(plan))
+  claim every i, verdict in verdicts {
+    if i < (old verdicts).size {
+      identical(verdict, (old verdicts)[i])
+    } else {
+      come_from(verdict.causes, plan.quota, around)
+    }
+  }
 
-  verdict = verdict_on(plan, around)
-  inside = pressures_inside(plan.quota, verdict.causes)
-  verdicts.push(verdict)
+  own = verdict_on(plan, around)
+  inside = pressures_inside(plan.quota, own.causes)
+  verdicts.push(own)
   for i, part in plan.parts {
     invariant identical(
       verdicts.map(it => (it.quota, it.versions)),
       before + [(plan.quota, plan.versions)] + plan.parts[..i].flat_map(done => branches_of(done)),
     )
+
+    invariant every j, verdict in verdicts {
+      if j < (old verdicts).size {
+        identical(verdict, (old verdicts)[j])
+      } else {
+        come_from(verdict.causes, plan.quota, around)
+      }
+    }
 
     add_verdicts(edit verdicts, part, inside)
   }
@@ -153,6 +190,7 @@ fn verdict_on(plan: Plan, around: Pressures) -> Verdict {
   proved require accounts_for(around, plan.quota)
   claim identical(result.quota, plan.quota) and result.versions == plan.versions
   claim result.causes.is_empty() == not has_cause(plan.quota)
+  claim come_from(result.causes, plan.quota, around)
 
   (quota, versions) = (plan.quota, plan.versions)
   one_question = quota.ideal.bottom * quota.paper.versions
@@ -161,6 +199,8 @@ fn verdict_on(plan: Plan, around: Pressures) -> Verdict {
   is_thin =
     quota.branch.is_reported and versions.any(mix => mix.total() < quota.paper.score_minimum)
   proof supply_follows_the_stock(quota.branch, quota.paper)
+  prove has_cause(quota) or are_rounded(versions, quota)
+  prove not is_off_share or not are_rounded(versions, quota)
   Verdict { quota, versions, is_off_share, causes: causes_of(quota, around), is_thin }
 }
 

@@ -1,6 +1,8 @@
 // How few and how many questions each branch can have, in all the versions together.
-import ./outline { Branch }
+import ./outline { Branch, guarantees_in }
 import ./paper { Paper }
+
+part proofs/room
 
 // What can stop a branch from having more questions, or fewer.
 pub type Limit = bank | most | least
@@ -39,6 +41,38 @@ pub spec fn is_cramped(branch: Branch, paper: Paper) -> Bool {
 // Whether the branch can have just this many, with every guarantee under it kept.
 pub spec fn can_take(branch: Branch, paper: Paper, total: Int) -> Bool {
   not is_cramped(branch, paper) and exact_need(branch, paper) <= total <= exact_room(branch, paper)
+}
+
+// Any way at all of giving a total to a branch and to each one under it.
+pub spec data Choice { total: Int, parts: [Choice] }
+
+// Whether the totals add up, fit the bank and are enough for every version to keep every guarantee.
+// This says nothing of needs or rooms.
+pub spec fn would_do(choice: Choice, branch: Branch, paper: Paper) -> Bool {
+  (total, guarantee) = (choice.total, branch.guarantee)
+  (guarantee.least else 0) * paper.versions <= total
+    and (if guarantee.most is some(most) { total <= most * paper.versions })
+    and if branch.parts.is_empty() {
+      total <= exact_supply(branch, paper)
+    } else {
+      choice.parts.size == branch.parts.size
+        and total == choice.parts.sum(part => part.total)
+        and every i, part in branch.parts { would_do(choice.parts[i], part, paper) }
+    }
+}
+
+// So an allocation is never refused, and a clash never named, where some choice would do.
+pub proof fn needs_and_rooms_rule_out_nothing(choice: Choice, branch: Branch, paper: Paper) {
+  require would_do(choice, branch, paper)
+  claim can_take(branch, paper, choice.total)
+
+  if not branch.parts.is_empty() {
+    prove every i, part in branch.parts { can_take(part, paper, choice.parts[i].total) } by {
+      needs_and_rooms_rule_out_nothing(choice.parts[i], part, paper)
+    }
+
+    choices_add_up(choice.parts, branch.parts, paper)
+  }
 }
 
 pub fn supply_of(branch: Branch, paper: Paper) -> Size {

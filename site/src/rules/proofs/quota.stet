@@ -91,3 +91,61 @@ pub proof fn supply_follows_the_stock(branch: Branch, paper: Paper) {
 
   sum_scaled(branch.parts, uses, part => questions_under(part), part => exact_supply(part, paper))
 }
+
+// If a branch has all that its parts have room for, then each of them is full, and one of them is
+// below its ideal if the branch is. The same goes for what they need.
+pub proof fn parts_add_up(quota: Quota) {
+  spec (parts, paper) = (quota.branch.parts, quota.paper)
+  claim if not parts.is_empty() and quota.total >= parts.sum(part => exact_room(part, paper)) {
+    every part in quota.parts { part.total == part.room }
+  }
+
+  claim if quota.total <= parts.sum(part => exact_need(part, paper)) {
+    every part in quota.parts { part.total == part.need }
+  }
+
+  claim if not parts.is_empty() and quota.total * quota.ideal.bottom < quota.ideal.top {
+    any part in quota.parts { part.total * part.ideal.bottom < part.ideal.top }
+  }
+
+  claim if not parts.is_empty() and quota.total * quota.ideal.bottom > quota.ideal.top {
+    any part in quota.parts { part.total * part.ideal.bottom > part.ideal.top }
+  }
+
+  spec unit = quota.ideal.bottom * parts.sum(part => part.weight.units)
+  totals_add_up(quota.parts, parts, paper)
+  ideals_add_up(quota.parts, parts, quota.ideal.top, unit)
+}
+
+proof fn totals_add_up(quotas: [Quota], parts: [Branch], paper: Paper) {
+  require quotas.size == parts.size
+  require every i, quota in quotas {
+    quota.need == exact_need(parts[i], paper) and quota.room == exact_room(parts[i], paper)
+  }
+
+  spec total = quotas.sum(quota => quota.total)
+  spec need = parts.sum(part => exact_need(part, paper))
+  spec room = parts.sum(part => exact_room(part, paper))
+  claim need <= total <= room
+  claim total > need or every quota in quotas { quota.total == quota.need }
+  claim total < room or every quota in quotas { quota.total == quota.room }
+
+  if parts.size > 0 { totals_add_up(quotas[1..], parts[1..], paper) }
+}
+
+proof fn ideals_add_up(quotas: [Quota], parts: [Branch], top: Int, unit: Int) {
+  require quotas.size == parts.size
+  require every i, quota in quotas {
+    quota.ideal.top == top * parts[i].weight.units and quota.ideal.bottom == unit
+  }
+
+  spec total = quotas.sum(quota => quota.total)
+  spec all_weights = parts.sum(part => part.weight.units)
+  claim all_weights >= parts.size
+  claim total * unit >= top * all_weights
+    or any quota in quotas { quota.total * quota.ideal.bottom < quota.ideal.top }
+  claim total * unit <= top * all_weights
+    or any quota in quotas { quota.total * quota.ideal.bottom > quota.ideal.top }
+
+  if parts.size > 0 { ideals_add_up(quotas[1..], parts[1..], top, unit) }
+}
