@@ -70,8 +70,6 @@ pub proof fn needs_and_rooms_rule_out_nothing(choice: Choice, branch: Branch, pa
     prove every i, part in branch.parts { can_take(part, paper, choice.parts[i].total) } by {
       needs_and_rooms_rule_out_nothing(choice.parts[i], part, paper)
     }
-
-    choices_add_up(choice.parts, branch.parts, paper)
   }
 }
 

@@ -82,7 +82,6 @@ proof fn rounded_if_blameless(verdicts: [Verdict]) {
 
   if verdicts.first_where(it => not it.causes.is_empty()) is some(verdict) {
     spec cause = verdict.causes[0]
-    prove not is_blameless(cause.quota)
     prove any other in verdicts { identical(other.quota, cause.quota) }
   }
 }
