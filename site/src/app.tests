@@ -4,8 +4,9 @@ import ./rules/exam { Exam, to_json }
 import ./rules/lines { Line, lines_of }
 import ./rules/mix { Mix }
 import ./rules/paper { Paper, version_name }
-import ./rules/samples { group, outline_of, topic }
-import ./steps { enter, select, tiles }
+import ./rules/samples { group, guaranteed, outline_of, topic }
+import ./rules/outline { Branch }
+import ./steps { counts, enter, select, tiles }
 import ./words { column_figure }
 
 with test_tabs
@@ -61,6 +62,24 @@ test "the largest exam is drawn" {
   tab.store(:local, "exam", to_json(Exam { outline, paper: Paper { length: 300, versions: 8 } }))
   tab.visit("/")
   expect tiles(tab) == List.filled(8, 300)
+}
+
+// Every branch is off its share, and each of one half has all of the other half as its causes.
+test "the largest exam is drawn with guarantees, previewed and made to clash" {
+  set_time_limit(120s)
+  raised = List.filled_by(149, i => guaranteed(topic("Raised {i}", 0.01), least: 2))
+  squeezed = List.filled_by(150, i => topic("Squeezed {i}", 100))
+  outline = outline_of([Branch { ..topic("Thin", 100), is_reported: true }] + raised + squeezed)
+  paper = Paper { length: 300, versions: 8, score_minimum: 2 }
+  tab = open_blank_tab()
+  tab.store(:local, "exam", to_json(Exam { outline, paper }))
+  tab.visit("/")
+  expect tiles(tab) == List.filled(8, 300)
+  tab.click("Preview a guarantee for Thin")
+  tab.click("Guarantee")
+  expect counts(tab, "Thin") == List.filled(8, 2)
+  enter(tab, "Questions", "299")
+  expect tab.has_text(css(".clashes"), "need 300 in each version, where the paper has 299.")
 }
 
 test "nothing that's clicked or typed at random breaks the page" {

@@ -205,6 +205,12 @@ test "an exam with guarantees is balanced, and every version keeps them" (seed: 
   }
 }
 
+test "an exam at the limits is balanced with guarantees" {
+  set_time_limit(120s)
+  seed = each<u32>(1, 2, 3, 4)
+  expect_balanced(with_guarantees(large_exam(seed), seed))
+}
+
 test "guarantees that are already met change no count" (seed: u32) {
   set_time_limit(120s)
   plain = ordinary_exam(seed)
