@@ -36,16 +36,19 @@ A branch's *least* and *most* are for its questions in each version. Each is a w
 
 ## The rules that it keeps
 
-A *branch* is any subject or topic. It has *run out* if it uses every question that it has and is still below its ideal share.
+A *branch* is any subject or topic. It has *run out* if it uses every question that it has and is still below its ideal share. It *can be blamed* if it has run out, or its least or its most meets the rule above.
 
 These are **proved** of the allocation, for every outline and setting:
 
 - Every version has exactly the paper's length. In each version and at each difficulty, a branch's count is the sum of its parts'. All counts are whole.
 - No topic uses more easy, medium or hard questions than it has.
-- There's an allocation whenever the bank has enough questions to fill the versions, and none otherwise.
-- Unless some branch has run out, every count is its ideal rounded up or down.
+- Every version keeps every guarantee.
+- There's an allocation whenever any choice of totals would fill the versions, fit the bank and keep the guarantees, and none otherwise.
+- Unless some branch can be blamed, every count is its ideal rounded up or down.
 - A branch is flagged just when some version puts it more than one question from its ideal share, which is worked out in exact fractions.
-- The flag's reason is true. If a branch is under, its versions' counts add up to all the questions that it has, or each version has them all if questions are shared. If it's over, it names at least one branch, and each that it names is in this outline and has run out.
+- A flagged branch has a reason, and so has an unasked topic that's worth a whole question or whose most is 0. Each branch that a reason names is in this outline and can be blamed for just the limit that's named. If it ran out, its versions' counts add up to all the questions that it has, or each version has them all if questions are shared. Which of the branches that can be blamed are named is only tested, except that one that has run out names itself.
+- Without guarantees, a branch is flagged as under only if it has run out.
+- There's no allocation just when there's a clash or the bank is too small. The branches that clash are just those that need more than their room and have none such inside them. Each clash's two figures are right and are at odds, and the limits that it lists add up to the one that they explain.
 - Any two versions are within one question of each other in every branch, so no version gets a second question on a small topic while another has none.
 - A reported score is flagged as thin just when some version gives it fewer questions than the minimum.
 - Allocating never loops forever.
@@ -55,9 +58,9 @@ These are **proved** of the lists that the page draws from:
 - Each branch has one line, in the outline's order, with its own counts and flags.
 - A line's ideal is the exact one that its flag was judged by. Rounding gives the nearest hundredth, and a half goes up.
 - The list behind **Needs attention** has every branch that's off its share or thin, and calls no other branch so.
-- An exam earns "Every promise is kept" just when it has a subject, the bank can fill it, and that list is empty. That the page then shows it is only tested.
+- An exam earns "Every promise is kept" just when it has a subject, it has an allocation, and that list is empty. That the page then shows it is only tested.
 
-The claims are on `Quota`, `Plan`, `Verdict`, `Line`, `Fraction`, `allocate`, `review` and `lines_of`, in site/src/rules, and on `findings_in` and `is_all_clear`. They stop at those lists, so none says what a view draws or how a sentence is worded. Nor do they rule out a crash, such as an overflow, or say how long a call takes.
+The claims are on `Quota`, `Plan`, `Cause`, `Verdict`, `Clash`, `Source`, `Line`, `Fraction`, `allocate`, `review`, `clashes_in`, `lines_of` and `needs_and_rooms_rule_out_nothing`, in site/src/rules, and on `findings_in` and `is_all_clear`. They stop at those lists, so none says what a view draws or how a sentence is worded. Nor do they rule out a crash, such as an overflow, or say how long a call takes.
 
 These are **checked as the page runs**:
 
@@ -68,16 +71,29 @@ These are **only tested**. The generated exams are of three sizes: small, ordina
 
 - At all three sizes, the balancing doesn't crash and isn't refused. The versions are within one question at each difficulty of each branch, and the mix of all the versions together is the closest that the topics' counts allow.
 - The topics that are too small for every version are shared out among the versions. With one difficulty, no version asks two more of them than another. With three, the versions' difficulty comes first, and about one ordinary exam in fifty is left with a wider gap.
-- The branches that a reason names are the nearest ones that ran out.
+- The totals are those of a plain model that hands out one question at a time, with guarantees and without, so a tie goes to the earlier branch.
+- Guarantees that are already met change no count, in any version or at any difficulty.
+- The branches that a reason names are the nearest ones that are responsible.
+- The preview of a guarantee shows the totals and flags that applying it gives, and one that would clash can't be applied.
 - The flags for the mix, for weights that don't add up and for topics that are never asked.
-- Combining changes no branch's exact ideal or stock, and changes which scores are reported only for the chosen branches and their group. The preview's counts, shifts and thin scores are those of the combined exam.
-- Each topic keeps its own questions when branches are added, moved, scaled or ungrouped. Scaled and ungrouped weights keep their total, if it's enough for 0.01 each.
+- Combining changes no branch's exact ideal, stock or guarantee, and changes which scores are reported only for the chosen branches and their group. The preview's counts, shifts and thin scores are those of the combined exam.
+- Each topic keeps its own questions, and each branch its guarantee, when branches are added, moved, scaled or ungrouped. Scaled and ungrouped weights keep their total, if it's enough for 0.01 each.
 - No change is saved over another tab's work that this one hasn't shown. Two saves within a few milliseconds aren't covered.
 - A weight means the same in the branch form and in the bank, with or without its percent sign. One that's refused is told what's allowed.
 - A paste is taken whole or changes nothing. The reason for a refusal in the bank is within the window, for 16 topics and for 200.
 - From 1024 pixels up, the bank's columns all fit without scrolling sideways. A long name still ends in "…".
 - The largest exam is allocated, and its figures rounded, without overflow.
 - All that's drawn, worded, saved or exported. Every count in the picture, the outline and the blueprint is read back for two ordinary exams, and in the CSV for generated ones.
+
+## Where the ticket on guarantees was silent
+
+The owner hasn't seen these yet.
+
+- **A small bank and a clash are both shown** if there are both. The whole paper clashes for want of room only if mosts leave it less than the bank does. A remedy for a small bank is offered only if the guarantees allow it too.
+- **A branch that's stuck at its own least or most names only itself,** even if it would have had that count anyway. If its most is also all that it has, it's told both.
+- **An unasked topic that's worth under a question is still told so,** unless its own most is 0. That holds even if its subject's most is 0.
+- **A reason names four branches of a kind at most,** and then counts the others. A clash lists every limit behind its figure.
+- **A file is refused** if it has a guarantee that the form would refuse, or one on the whole paper.
 
 ## Where the brief was silent
 
@@ -100,7 +116,7 @@ The owner has accepted these.
 
 ## The code
 
-site/src/rules has no vars or views. `quota` shares all the versions' questions down the outline, `deal` deals them to the versions like cards, `steer` and `even_out` balance the difficulties, `review` flags the result, `lines` lists it for the page, and `reading` reads a weight that's entered. site/src/desk.stet has the state, entering.stet shows refusals, and site/src/views draws it.
+site/src/rules has no vars or views. `room` works out needs and rooms, `clashes` finds where they're at odds, `quota` shares all the versions' questions down the outline, `deal` deals them to the versions like cards, `steer` and `even_out` balance the difficulties, `review` flags the result, `causes` traces the flags, `lines` lists it for the page, `preview` and `trial` try a change, and `reading` reads a weight or a guarantee that's entered. site/src/desk.stet has the state, entering.stet shows refusals, and site/src/views draws it.
 
 It uses Stet's look, tree view, data table and grid, undo, dialog, toasts, tabs, menus, tooltips, shortcuts, range slider, file button and icons. It leaves these:
 
