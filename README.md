@@ -48,7 +48,7 @@ These are **proved** of the allocation, for every outline and setting:
 - A branch is flagged just when some version puts it more than one question from its ideal share, which is worked out in exact fractions.
 - A flagged branch has a reason, and so has an unasked topic that's worth a whole question or whose most is 0. Each branch that a reason names is in this outline and can be blamed for just the limit that's named. If it ran out, its versions' counts add up to all the questions that it has, or each version has them all if questions are shared. Which of the branches that can be blamed are named is only tested, except that one that has run out names itself.
 - Without guarantees, a branch is flagged as under only if it has run out.
-- There's no allocation just when there's a clash or the bank is too small. The branches that clash are just those that need more than their room and have none such inside them. Each clash's two figures are right and are at odds, and the limits that it lists add up to the one that they explain.
+- There's no allocation just when there's a clash or the bank is too small. The clashes are just the branches that need more than their room and have none such inside them, or else the whole paper. Each clash's two figures are right and are at odds, and the limits that it lists add up to the one that they explain.
 - Any two versions are within one question of each other in every branch, so no version gets a second question on a small topic while another has none.
 - A reported score is flagged as thin just when some version gives it fewer questions than the minimum.
 - Allocating never loops forever.
