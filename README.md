@@ -34,6 +34,14 @@ A branch's *least* and *most* are for its questions in each version. Each is a w
 - **A reason** names the nearest branches that ran out, were raised by their least or were held down by their most. A least is blamed only if it's above its branch's ideal, a most only if it's below, and either only if every version has exactly that many. A topic that's never asked gets such a reason too, if its most is 0 or it's worth a whole question in all the versions together.
 - **A guarantee stays on its branch** when that's moved, split or combined. A new group has none. Ungrouping drops the group's own, and says so.
 
+## Asking every topic
+
+With **Ask every topic** on, every topic has a question in at least one version, which is its *turn*. A subject with no topics inside it counts as a topic. The switch is saved, opened and undone with the exam, and is off in a new exam, in the examples and in older files.
+
+- **Allocating** goes on as above, but a topic's need is at least 1 in all the versions together. No weight, ideal, least or most changes, and both previews follow the switch. If every topic is asked already, it changes no count.
+- **A reason** can also name a topic that was given its turn. That's blamed only if the topic has just one question in all the versions together, and its ideal is less.
+- **A clash** counts the turns among its needs, and names the topics that they're for.
+
 ## The rules that it keeps
 
 A *branch* is any subject or topic. It has *run out* if it uses every question that it has and is still below its ideal share. It *can be blamed* if it has run out, or its least or its most meets the rule above.
@@ -85,9 +93,17 @@ These are **only tested**. The generated exams are of three sizes: small, ordina
 - The largest exam is allocated, and its figures rounded, without overflow.
 - All that's drawn, worded, saved or exported. Every count in the picture, the outline and the blueprint is read back for two ordinary exams, and in the CSV for generated ones.
 
-## Where the ticket on guarantees was silent
+## Where the ticket on asking every topic was silent
 
 The owner hasn't seen these yet.
+
+- **A topic that can't be asked is a clash,** and isn't passed over. That's one with nothing in the bank or a most of 0. So with the switch on, a new topic takes the counts away until it has a question.
+- **An exam with no subjects has no topic to ask,** so it doesn't clash.
+- **A topic whose least gives it its turn is blamed for the least alone.**
+
+## Where the ticket on guarantees was silent
+
+The owner has accepted these.
 
 - **A small bank and a clash are both shown** if there are both. The whole paper clashes for want of room only if mosts leave it less than the bank does. A remedy for a small bank is offered only if the guarantees allow it too.
 - **A branch that's stuck at its own least or most names only itself,** even if it would have had that count anyway. If its most is also all that it has, it's told both.
