@@ -1,5 +1,5 @@
 import random
-import ./drawn { large_exam, ordinary_exam, with_guarantees }
+import ./drawn { asking_every_topic, large_exam, ordinary_exam, with_guarantees }
 import ./exam { Exam }
 import ./guarantee { Guarantee }
 import ./mix { Difficulty, Mix, add_up }
@@ -228,6 +228,42 @@ test "guarantees that are already met change no count" (seed: u32) {
     expect plans_in(Exam { ..exam, outline }).map(it => it.versions)
       == before.map(it => it.versions)
   }
+}
+
+test "with the switch on, an exam is balanced and every topic is in some version" (seed: u32) {
+  set_time_limit(120s)
+  asking = asking_every_topic(ordinary_exam(seed))
+  for exam in [asking, with_guarantees(asking, seed)] {
+    expect_balanced(exam)
+    expect plans_in(exam).all(plan => counts(plan).any(count => count > 0))
+  }
+}
+
+test "an exam at the limits is balanced with the switch on" {
+  set_time_limit(120s)
+  expect_balanced(asking_every_topic(large_exam(each<u32>(1, 2, 3, 4))))
+}
+
+test "if every topic is asked already, the switch changes no count" (seed: u32) {
+  set_time_limit(120s)
+  plain = ordinary_exam(seed)
+  for drawn in [plain, with_guarantees(plain, seed)] {
+    exam = without_unasked(drawn)
+    asking = Exam { ..exam, paper: Paper { ..exam.paper, asks_every_topic: true } }
+    expect plans_in(asking).map(it => it.versions) == plans_in(exam).map(it => it.versions)
+  }
+}
+
+// Dropping a branch changes the others' ideals, so this goes on until all that are left are asked.
+fn without_unasked(take exam: Exam) -> Exam {
+  unasked = plans_in(exam).filter(plan => plan.quota.total == 0).map(plan => plan.quota.branch.id)
+  if unasked.is_empty() { return exam }
+  var outline = copy exam.outline
+  for id in exam.outline.ids() {
+    outline.change(id, branch => branch.parts.retain(part => not unasked.has(part.id)))
+  }
+
+  without_unasked(Exam { ..exam, outline })
 }
 
 // Each branch's plan, in reading order.

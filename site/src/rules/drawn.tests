@@ -79,6 +79,20 @@ fn drawn_stock(edit rng: Rng, most: Int) -> Mix {
   stock
 }
 
+// Turns the switch on, with a question for each topic that has none, and a paper that's long enough.
+pub fn asking_every_topic(exam: Exam) -> Exam {
+  var outline = copy exam.outline
+  topics = lines_of(exam).filter(line => line.is_topic())
+  for line in topics {
+    if line.branch.stock.total() == 0 { outline.change(line.id, it => it.stock.medium = 1) }
+  }
+
+  length = max(exam.paper.length, topics.size.ceil_div(exam.paper.versions))
+  var paper = Paper { ..exam.paper, length, asks_every_topic: true }
+  if supply_of(outline, paper) < paper.places() { paper.reuses_questions = true }
+  Exam { outline, paper }
+}
+
 // Gives some branches guarantees that are near what they get without any. They often clash.
 pub fn with_any_guarantees(exam: Exam, seed: u32) -> Exam {
   var outline = copy exam.outline

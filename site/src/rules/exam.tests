@@ -77,6 +77,14 @@ test "an exam that was saved before there were guarantees has none" {
   expect exam.outline.parts[0].guarantee.is_blank()
 }
 
+test "asking every topic is saved, and is off in an exam from before it could be" {
+  asking = Exam { ..blank, paper: Paper { asks_every_topic: true } }
+  expect json.try_decode<Exam>(to_json(asking)) == asking
+
+  saved = `{"outline":{"id":0,"name":"Exam"},"paper":{"length":300,"versions":8,"mix":{"easy":30,"medium":50,"hard":20},"reuses_questions":true,"score_minimum":5}}`
+  expect json.try_decode<Exam>(saved)?.paper.asks_every_topic == false
+}
+
 test "a saved guarantee that the form would refuse isn't read" {
   saved = to_json(blank.with_outline(outline_of([guaranteed(topic("T", 1), least: 4, most: 6)])))
   (part, spoiled) = each(

@@ -15,6 +15,8 @@ pub data Paper {
   mix: Percents = Mix { easy: 30, medium: 50, hard: 20 },
   // Whether one question may be in several versions.
   reuses_questions: Bool = false,
+  // Whether every topic has a question in at least one version, which is its turn.
+  asks_every_topic: Bool = false,
   // A reported score is thin if any version gives it fewer questions than this.
   score_minimum: Length = 5,
 }

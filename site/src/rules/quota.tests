@@ -1,4 +1,4 @@
-import ./drawn { ordinary_exam, with_any_guarantees, with_guarantees }
+import ./drawn { asking_every_topic, ordinary_exam, with_any_guarantees, with_guarantees }
 import ./exam { Exam }
 import ./mix { Mix }
 import ./samples { Sketch, group, guaranteed, outline_of, topic }
@@ -49,8 +49,26 @@ test "a topic's least raises its subject, and a topic's most can hold it down" {
   expect totals(quota_for([held, topic("C", 20)], paper)) == [5, 15]
 }
 
+test "a topic needs one question in all the versions together, and so does a bare subject" {
+  small = group("S", 1, [topic("A", 98), topic("B", 1), topic("C", 1)])
+  parts: List<Branch> = [topic("Big", 98), small, topic("Bare", 1)]
+  quota = quota_for(parts, Paper { length: 10, versions: 4, asks_every_topic: true })
+  expect totals(quota) == [36, 3, 1] and totals(quota.parts[1]) == [1, 1, 1]
+}
+
+test "a turn isn't added to a least" {
+  parts: List<Branch> = [
+    topic("Big", 98),
+    guaranteed(topic("One", 1), least: 1),
+    guaranteed(topic("Nought", 1), least: 0),
+  ]
+  expect totals(quota_for(parts, Paper { length: 10, versions: 2, asks_every_topic: true }))
+    == [17, 2, 1]
+}
+
 test "there's a quota just when some choice of counts would do" (sketch: Sketch, seed: u32) {
-  exam = with_any_guarantees(Exam { outline: sketch.outline(), paper: sketch.paper() }, seed)
+  var exam = with_any_guarantees(Exam { outline: sketch.outline(), paper: sketch.paper() }, seed)
+  exam.paper.asks_every_topic = each(false, true)
   expect (Quota.of(exam.outline, exam.paper) is not none)
     == possible_totals(exam.outline, exam.paper).has(exam.paper.places())
 }
@@ -58,7 +76,9 @@ test "there's a quota just when some choice of counts would do" (sketch: Sketch,
 // Every total that a branch could have, found by trying them all.
 pub fn possible_totals(branch: Branch, paper: Paper) -> List<Int> {
   var sums: List<Int> = if branch.parts.is_empty() {
-    List.filled_by(plain_bank(branch, paper) + 1, it => it)
+    List
+      .filled_by(plain_bank(branch, paper) + 1, it => it)
+      .filter(total => total > 0 or not paper.asks_every_topic)
   } else {
     [0]
   }
@@ -81,7 +101,8 @@ fn plain_bank(topic: Branch, paper: Paper) -> Int {
 test "the totals are those that the rule gives, a question at a time" (seed: u32) {
   set_time_limit(120s)
   plain = ordinary_exam(seed)
-  for exam in [plain, with_guarantees(plain, seed)] {
+  asking = asking_every_topic(plain)
+  for exam in [plain, with_guarantees(plain, seed), asking, with_guarantees(asking, seed)] {
     quota = Quota.of(exam.outline, exam.paper) else panic("a drawn exam can be filled")
     places = exam.paper.length * exam.paper.versions
     expect all_totals(quota) == plain_totals(exam.outline, exam.paper, places, places, 1)
@@ -115,6 +136,7 @@ fn plain_totals(branch: Branch, paper: Paper, total: Int, top: i128, bottom: i12
 
 pub fn plain_need(branch: Branch, paper: Paper) -> Int {
   own = (branch.guarantee.least else 0) * paper.versions
+  if branch.parts.is_empty() and paper.asks_every_topic { return max(own, 1) }
   max(own, branch.parts.sum(part => plain_need(part, paper)))
 }
 

@@ -14,9 +14,14 @@ pub spec fn exact_supply(branch: Branch, paper: Paper) -> Int {
   if paper.reuses_questions { questions * paper.versions } else { questions }
 }
 
-// Its own least or its parts' needs added up, whichever is greater.
+// Its own least or its parts' needs added up, whichever is greater. A topic needs its turn too.
 pub spec fn exact_need(branch: Branch, paper: Paper) -> Int {
-  inside = branch.parts.sum(part => exact_need(part, paper))
+  inside = if paper.asks_every_topic and branch.parts.is_empty() {
+    1
+  } else {
+    branch.parts.sum(part => exact_need(part, paper))
+  }
+
   max((branch.guarantee.least else 0) * paper.versions, inside)
 }
 
@@ -46,14 +51,14 @@ pub spec fn can_take(branch: Branch, paper: Paper, total: Int) -> Bool {
 // Any way at all of giving a total to a branch and to each one under it.
 pub spec data Choice { total: Int, parts: [Choice] }
 
-// Whether the totals add up, fit the bank and are enough for every version to keep every guarantee.
-// This says nothing of needs or rooms.
+// Whether the totals add up, fit the bank, are enough for every version to keep every guarantee and
+// ask every topic if they have to. This says nothing of needs or rooms.
 pub spec fn would_do(choice: Choice, branch: Branch, paper: Paper) -> Bool {
   (total, guarantee) = (choice.total, branch.guarantee)
   (guarantee.least else 0) * paper.versions <= total
     and (if guarantee.most is some(most) { total <= most * paper.versions })
     and if branch.parts.is_empty() {
-      total <= exact_supply(branch, paper)
+      total <= exact_supply(branch, paper) and (total > 0 or not paper.asks_every_topic)
     } else {
       choice.parts.size == branch.parts.size
         and total == choice.parts.sum(part => part.total)
@@ -82,10 +87,14 @@ pub fn supply_of(branch: Branch, paper: Paper) -> Size {
   supply
 }
 
+pub fn is_owed_a_turn(branch: Branch, paper: Paper) -> Bool {
+  paper.asks_every_topic and branch.is_topic()
+}
+
 pub fn need_of(branch: Branch, paper: Paper) -> Size {
   claim result == exact_need(branch, paper)
 
-  var inside: Size = 0
+  var inside: Size = if is_owed_a_turn(branch, paper) { 1 } else { 0 }
   for part in branch.parts { inside += need_of(part, paper) }
   max((branch.guarantee.least else 0) * paper.versions, inside)
 }
@@ -98,7 +107,7 @@ pub fn room_of(branch: Branch, paper: Paper) -> Size {
   if branch.guarantee.most is some(most) { min(most * paper.versions, inside) } else { inside }
 }
 
-// Whether the bank and the guarantees permit an allocation.
+// Whether the bank, the guarantees and the turns permit an allocation.
 pub fn can_fill(outline: Branch, paper: Paper) -> Bool {
   claim result == can_take(outline, paper, paper.length * paper.versions)
 
