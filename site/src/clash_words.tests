@@ -60,3 +60,41 @@ test "each innermost clash is named, and none that holds one" {
   parts: List<Branch> = [guaranteed(group("S", 50, [bare]), most: 1), bare, topic("C", 1)]
   expect said(parts, apart).map(it => it.cut(':').0) == ["Bare", "Bare"]
 }
+
+const asking = Paper { ..apart, asks_every_topic: true }
+
+test "a topic that can't have its turn is told what stops it" {
+  parts: List<Branch> = [
+    topic("Bare", 10, stock: Mix {}),
+    guaranteed(topic("Barred", 10), most: 0),
+    guaranteed(topic("Both", 10, stock: Mix {}), least: 0, most: 0),
+    topic("Rest", 70),
+  ]
+  expect said(parts, apart).is_empty()
+  expect said(parts, asking) == [
+    "Bare: “Ask every topic” takes 1 question, where it has 0 in the bank.",
+    "Barred: “Ask every topic” takes 1 question, where its most is 0.",
+    "Both: “Ask every topic” takes 1 question, where it has 0 in the bank and its most is 0.",
+  ]
+}
+
+test "turns are counted in all the versions together, whether or not those share questions" {
+  inner = [guaranteed(topic("A", 50), least: 1), topic("B", 25), topic("C", 25)]
+  parts: List<Branch> = [guaranteed(group("S", 50, inner), most: 1), topic("D", 50)]
+  expect said(parts, Paper { ..asking, reuses_questions: each(false, true) }) == [
+    "S: Its topics need 5 in all the versions together, where its most of 1 in each version allows 3. That comes from A (at least 1 in each version) and “Ask every topic” (1 each for B and C).",
+  ]
+  expect said(parts, Paper { ..asking, versions: 1 }) == [
+    "S: Its topics need 3 in each version, where its most is 1. That comes from A (at least 1) and “Ask every topic” (1 each for B and C).",
+  ]
+}
+
+test "the whole paper clashes if it has no place left for a turn" {
+  expect said([guaranteed(topic("A", 50), least: 10), topic("B", 50)], asking) == [
+    "The whole paper: Its subjects need 31 in all the versions together, where 3 versions of 10 have 30. That comes from A (at least 10 in each version) and “Ask every topic” (1 for B).",
+  ]
+  expect said(List.filled(30, topic("T", 1)), asking).is_empty()
+  expect said(List.filled(31, topic("T", 1)), asking).size == 1
+}
+
+test "an exam with no subjects has no topic to ask" { expect said([], asking).is_empty() }

@@ -7,7 +7,7 @@ import ./rules/mix { Difficulty, add_up }
 import ./rules/outline { Id, weight_text }
 import ./rules/paper { Paper }
 import ./rules/review { Verdict }
-import ./words { careful_figure, figure, listed, mix_text, range_of, spread }
+import ./words { careful_figure, figure, listed, mix_text, range_of, spread, switch_name }
 
 pub table Kind | label: Str    | tone: Literal {
   thin         | "Thin score"  | "warning"
@@ -103,7 +103,8 @@ fn off_mix(line: Line, paper: Paper) -> Text? {
   if gaps.is_empty() { return none }
   total = mix_text(add_up(line.versions()))
   first = if line.branch.has_guarantees() { "guarantees and weights" } else { "weights" }
-  "A version has {listed(gaps)}. The topics' {first} come first, and in all the versions together, the closest that their questions allow is {total}."
+  turns: Text = if paper.asks_every_topic { "{switch_name} and the" } else { "The" }
+  "A version has {listed(gaps)}. {turns} topics' {first} come first, and in all the versions together, the closest that their questions allow is {total}."
 }
 
 // A topic that's off its share has been explained already.

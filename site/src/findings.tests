@@ -35,6 +35,14 @@ test "a mix that a guarantee spoils isn't put down to the weights alone" {
     .contains("6 hard in place of 2. The topics' guarantees and weights come first")
 }
 
+test "a mix that the turns spoil isn't put down to the weights alone" {
+  parts = [topic("Rest", 95)] + List.filled(5, topic("Hard", 1, stock: Mix { hard: 1 }))
+  paper = Paper { length: 10, versions: 1 }
+  expect said(:off_mix, parts, paper).is_empty()
+  expect said(:off_mix, parts, Paper { ..paper, asks_every_topic: true })[0]
+    .contains("5 hard in place of 2. “Ask every topic” and the topics' weights come first")
+}
+
 test "a mix that's within one question isn't mentioned" {
   parts: List<Branch> = [topic("A", 100, stock: Mix { easy: 6, medium: 99, hard: 2 })]
   expect said(:off_mix, parts, Paper { length: 10, versions: 2 }).is_empty()

@@ -2,7 +2,7 @@
 import ./rules/causes { Cause }
 import ./rules/review { Verdict }
 import ./rules/room { Limit }
-import ./words { listed }
+import ./words { listed, switch_name }
 
 // Where a cause is, as seen from the branch that it affects.
 type Place = itself | inside | above | elsewhere
@@ -22,7 +22,7 @@ fn place_of(cause: Cause, verdict: Verdict) -> Place {
 
   // A branch is pushed the same way as those above and inside it, and the other way from the rest.
   is_above_ideal = verdict.quota.total * verdict.quota.ideal.bottom > verdict.quota.ideal.top
-  if is_above_ideal != (cause.limit == :least) { return :elsewhere }
+  if is_above_ideal != cause.limit.raises() { return :elsewhere }
   if other.id == own.id { return :itself }
   if own.find(other.id) is none { :above } else { :inside }
 }
@@ -35,7 +35,7 @@ fn sentence(place: Place, causes: [Cause], verdict: Verdict) -> Text {
     :itself => if first.limit == :bank { ran_out(verdict) } else { "It {what}." }
     :inside => "It includes {who}, which {what}."
     :above => "It's part of {who}, which {what}."
-    :elsewhere if first.limit == :least => "It gives way to {who}, which {what}."
+    :elsewhere if first.limit.raises() => "It gives way to {who}, which {what}."
     :elsewhere => "It makes up for {who}, which {what}."
   }
 }
@@ -46,6 +46,7 @@ fn fate_of(cause: Cause) -> Text {
     :bank => "ran out of questions"
     :most => "was held down by its most of {each_version}"
     :least => "was raised by its least of {each_version}"
+    :turn => "was given a turn by {switch_name}"
   }
 }
 
@@ -53,6 +54,7 @@ table shared_fate(limit: Limit) -> Text {
   :bank  => "ran out of questions"
   :most  => "were each held down by their most"
   :least => "were each raised by their least"
+  :turn  => "were each given a turn by {switch_name}"
 }
 
 fn ran_out(verdict: Verdict) -> Text {

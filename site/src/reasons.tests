@@ -1,5 +1,5 @@
 import ./findings { Kind, findings_in }
-import ./rules/drawn { ordinary_exam, with_guarantees }
+import ./rules/drawn { asking_every_topic, ordinary_exam, with_guarantees }
 import ./rules/exam { Exam }
 import ./rules/lines { lines_of }
 import ./rules/mix { Mix }
@@ -8,8 +8,13 @@ import ./rules/paper { Paper }
 import ./rules/samples { group, guaranteed, outline_of, topic }
 
 // Each branch's reason, without the figures that come before it.
-fn reasons(kind: Kind, parts: List<Branch>, versions: Int = 1) -> List<Text> {
-  paper = Paper { length: 20, versions }
+fn reasons(
+  kind: Kind,
+  parts: List<Branch>,
+  versions: Int = 1,
+  asks_every_topic: Bool = false,
+) -> List<Text> {
+  paper = Paper { length: 20, versions, asks_every_topic }
   found = findings_in(lines_of(Exam { outline: outline_of(parts), paper }), paper)
   found.filter(it => it.kind == kind).map(it => {
     why = if kind == :off_share { it.detail.cut_text(". ").1 } else { it.detail[..] }
@@ -80,8 +85,30 @@ test "an unasked topic has a reason if its most is 0, or it's worth a whole ques
   ]
 }
 
+test "turns are named by the subject that they raise, and by the branches that give way" {
+  // Worthy's ideal is just 1, so it isn't blamed.
+  small = group("S", 10, [topic("Worthy", 50), topic("A", 20), topic("B", 20), topic("C", 10)])
+  parts: List<Branch> = [small, group("T", 90, [topic("Big", 100)])]
+  expect reasons(:off_share, parts).is_empty()
+  expect reasons(:off_share, parts, asks_every_topic: true) == [
+    "S: It includes A, B and C, which were each given a turn by “Ask every topic”.",
+    "T: It gives way to A, B and C, which were each given a turn by “Ask every topic”.",
+    "Big: It gives way to A, B and C, which were each given a turn by “Ask every topic”.",
+  ]
+}
+
+test "a topic whose least gives it its turn is blamed for the least alone" {
+  parts: List<Branch> = [topic("Big", 98), guaranteed(topic("A", 1), least: 1), topic("B", 1)]
+  expect reasons(:off_share, parts, asks_every_topic: true) == [
+    "Big: It gives way to A, which was raised by its least of 1. It gives way to B, which was given a turn by “Ask every topic”.",
+  ]
+}
+
 test "a reason says truly where each cause is" (seed: u32) {
-  lines = lines_of(with_guarantees(ordinary_exam(seed), seed))
+  set_time_limit(120s)
+  plain = ordinary_exam(seed)
+  exam = if each(false, true) { asking_every_topic(plain) } else { plain }
+  lines = lines_of(with_guarantees(exam, seed))
   for line in lines {
     verdict = line.verdict else panic("a drawn exam can be filled")
     for cause in verdict.causes {

@@ -5,6 +5,8 @@ import ./rules/mix { Mix }
 import ./rules/outline { weight_text }
 import ./rules/paper { version_name }
 
+pub const switch_name = "“Ask every topic”"
+
 // A number to two places at most, such as "4.8" or "2.67".
 pub fn figure(number: Fraction) -> Text { weight_text(number.hundredths()) }
 

@@ -1,8 +1,8 @@
 // Traces a branch's distance from its ideal to the nearest branches that are responsible.
 import ./quota { Quota, has_run_out, is_held_down, is_held_up, is_over, is_short, parts_add_up }
-import ./room { Limit }
+import ./room { Limit, is_owed_a_turn }
 
-// A branch that ran out, was held down by its most or was raised by its least.
+// A branch that ran out, was held down by its most, or was raised by its least or for its turn.
 pub type Cause { pub readonly quota: Quota, pub readonly limit: Limit }
   claim can_blame(@quota, @limit)
 
@@ -12,6 +12,9 @@ pub spec fn can_blame(quota: Quota, limit: Limit) -> Bool {
     :bank => has_run_out(total, quota.supply, quota.ideal)
     :most => guarantee.most is some(most) and is_held_down(total, most * versions, quota.ideal)
     :least => guarantee.least is some(least) and is_held_up(total, least * versions, quota.ideal)
+    :turn => quota.paper.asks_every_topic
+      and quota.branch.parts.is_empty()
+      and is_held_up(total, 1, quota.ideal)
   }
 }
 
@@ -117,6 +120,7 @@ fn holding_up(quota: Quota) -> List<Cause> {
     return [Cause { quota, limit: :least }]
   }
 
+  if is_owed_a_turn(quota.branch, quota.paper) { return [Cause { quota, limit: :turn }] }
   var causes = List<Cause>()
   proof parts_add_up(quota)
   for i, part in quota.parts {

@@ -1,14 +1,19 @@
-// Finds the guarantees that can't all be kept.
+// Finds the guarantees, and the topics' turns, that can't all be kept.
 import ./exam { Exam }
 import ./outline { Branch }
 import ./paper { Paper }
 import ./room {
-  Limit, can_take, exact_need, exact_room, exact_supply, is_cramped, need_of,
+  Limit, can_take, exact_need, exact_room, exact_supply, is_cramped, is_owed_a_turn, need_of,
   no_room_beyond_the_bank, room_of, supply_of,
 }
 
-// The first two are of a branch, and the others of the whole paper.
-pub type Conflict = least_over_room | need_over_most | need_over_length | length_over_room
+// The first three are of a branch, and the others of the whole paper.
+pub type Conflict =
+  | least_over_room
+  | turn_over_room
+  | need_over_most
+  | need_over_length
+  | length_over_room
 
 // `need` and `room` are the two figures at odds, in all the versions together.
 pub type Clash {
@@ -24,6 +29,10 @@ pub type Clash {
     :least_over_room => @branch.guarantee.least is some(least)
       and @need == least * @paper.versions
       and @room == room_inside(@branch, @paper)
+    :turn_over_room => @paper.asks_every_topic
+      and @branch.parts.is_empty()
+      and @need == 1
+      and @room == exact_room(@branch, @paper)
     :need_over_most => @branch.guarantee.most is some(most)
       and @need == need_inside(@branch, @paper)
       and @room == most * @paper.versions
@@ -61,13 +70,18 @@ pub fn clashes_in(exam: Exam) -> List<Clash> {
   claim can_take(exam.outline, exam.paper, places)
     == (result.is_empty() and exact_supply(exam.outline, exam.paper) >= places)
   claim every clash in result { clash.paper == exam.paper }
-  claim if is_cramped(exam.outline, exam.paper) {
+  claim if exam.outline.parts.is_empty() {
+    result.is_empty()
+  } else if is_cramped(exam.outline, exam.paper) {
     identical(result.map(clash => clash.branch), innermost(exam.outline, exam.paper))
   } else {
     result.size <= 1 and every clash in result { identical(clash.branch, exam.outline) }
   }
 
   (branch, paper) = (exam.outline, exam.paper)
+
+  // The whole paper isn't a topic that's owed a turn, even while it has no subjects.
+  if branch.parts.is_empty() { return [] }
   inside = clashes_from(branch, paper)
   if not inside.is_empty() { return inside }
 
@@ -93,7 +107,14 @@ fn clashes_from(branch: Branch, paper: Paper) -> List<Clash> {
   if not inside.is_empty() or need <= room { return inside }
 
   is_own_need = need == (branch.guarantee.least else 0) * paper.versions
-  conflict: Conflict = if is_own_need { :least_over_room } else { :need_over_most }
+  conflict: Conflict = if is_own_need {
+    :least_over_room
+  } else if branch.is_topic() {
+    :turn_over_room
+  } else {
+    :need_over_most
+  }
+
   [Clash { branch, paper, conflict, need, room }]
 }
 
@@ -108,16 +129,17 @@ pub type Source {
     :bank => @places == exact_supply(@branch, @paper)
     :most => @branch.guarantee.most is some(most) and @places == most * @paper.versions
     :least => @branch.guarantee.least is some(least) and @places == least * @paper.versions
+    :turn => @paper.asks_every_topic and @branch.parts.is_empty() and @places == 1
   }
 
-// Where the figure comes from that isn't the branch's own guarantee or the paper's length.
+// Where the figure comes from that isn't the branch's own guarantee or turn, or the paper's length.
 pub fn Clash.sources(self) -> List<Source> {
   claim result.sum(source => source.places)
     == if @conflict is :need_over_most | :need_over_length { @need } else { @room }
 
   match @conflict {
     :need_over_most | :need_over_length => sources_of_need(@branch, @paper)
-    :least_over_room | :length_over_room => sources_of_room(@branch, @paper)
+    :least_over_room | :turn_over_room | :length_over_room => sources_of_room(@branch, @paper)
   }
 }
 
@@ -130,6 +152,7 @@ fn sources_of_need(branch: Branch, paper: Paper) -> List<Source> {
     return [Source { branch, paper, limit: :least, places }]
   }
 
+  if is_owed_a_turn(branch, paper) { return [Source { branch, paper, limit: :turn, places }] }
   var sources = List<Source>()
   for part in branch.parts { sources.append(sources_of_need(part, paper)) }
   sources

@@ -7,7 +7,8 @@ test "the clashes are the innermost branches that no choice of counts suits" (
   sketch: Sketch,
   seed: u32,
 ) {
-  exam = with_any_guarantees(Exam { outline: sketch.outline(), paper: sketch.paper() }, seed)
+  var exam = with_any_guarantees(Exam { outline: sketch.outline(), paper: sketch.paper() }, seed)
+  exam.paper.asks_every_topic = each(false, true)
   (outline, paper) = (exam.outline, exam.paper)
   clashes = clashes_in(exam)
   totals = possible_totals(outline, paper)

@@ -1,4 +1,4 @@
-import ./drawn { ordinary_exam, with_guarantees }
+import ./drawn { asking_every_topic, ordinary_exam, with_guarantees }
 import ./outline { Id }
 import ./room { Limit }
 import ./samples { Sketch, group, outline_of, plenty, topic }
@@ -79,7 +79,8 @@ fn plain_ideals(branch: Branch, ideal: F64) -> List<F64> {
 test "a reason names the nearest branches that are responsible" (seed: u32) {
   set_time_limit(120s)
   plain = ordinary_exam(seed)
-  for exam in [plain, with_guarantees(plain, seed)] {
+  asking = asking_every_topic(plain)
+  for exam in [plain, with_guarantees(plain, seed), asking, with_guarantees(asking, seed)] {
     verdicts = review(exam.outline, exam.paper) else panic("a drawn exam can be filled")
     for verdict in verdicts {
       expect verdict.causes.map(it => (it.quota.branch.id, it.limit))
@@ -132,6 +133,11 @@ fn limits_reached(verdict: Verdict, way: Int) -> List<Limit> {
     :bank => way < 0 and counts.sum() == branch.total_stock().total() * uses
     :most => way < 0 and counts.all(count => branch.guarantee.most == count)
     :least => way > 0 and counts.all(count => branch.guarantee.least == count)
+    :turn => way > 0
+      and verdict.quota.paper.asks_every_topic
+      and branch.is_topic()
+      and counts.sum() == 1
+      and (branch.guarantee.least else 0) == 0
   })
 }
 

@@ -4,8 +4,11 @@ import ./paper { Paper }
 
 part proofs/room
 
-// What can stop a branch from having more questions, or fewer.
-pub type Limit = bank | most | least
+// What can stop a branch from having more questions, or fewer. A turn is the one question that a
+// topic is owed when every topic is asked.
+pub type Limit = bank | most | least | turn
+
+pub fn Limit.raises(self) -> Bool { self is :least | :turn }
 
 // How many places the questions under a branch could fill.
 pub spec fn exact_supply(branch: Branch, paper: Paper) -> Int {
