@@ -34,6 +34,9 @@ pub live whole = @lines[0]
 pub live topics = @lines.filter(line => line.is_topic())
 pub live findings = findings_in(@lines, @exam.paper)
 pub live clashes = clashes_in(@exam)
+// Whether there would be no clash if every topic didn't have to be asked.
+pub live is_only_turns = not @clashes.is_empty()
+  and clashes_in(Exam { ..@exam, paper: Paper { ..@exam.paper, asks_every_topic: false } }).is_empty()
 pub live selected = line_for(@selected_id)
 pub live combining = line_for(@combining_id)
 pub live guaranteeing = line_for(@guaranteeing_id)
@@ -41,6 +44,8 @@ pub live guaranteeing = line_for(@guaranteeing_id)
 // What has to be so before there's an allocation, for a table that's empty without one.
 pub live awaited: Text = if @clashes.is_empty() {
   "the bank can fill the paper"
+} else if @is_only_turns {
+  "every topic can be asked"
 } else {
   "the guarantees stop clashing"
 }

@@ -1,7 +1,8 @@
 // The cases of the ticket that brought in guarantees.
 import test_tabs { BrowserTab, css, open_tab, role, wait }
 import ./steps {
-  choose, counts, flagged, give, names, notices_in_view, physiology, select, subjects, totals,
+  blueprint, choose, counts, flagged, give, names, notices_in_view, physiology, select, subjects,
+  totals,
 }
 
 with test_tabs
@@ -11,13 +12,6 @@ fn open_example() -> BrowserTab {
   tab.resize(1280, 1600)
   expect totals(tab, subjects) == [48, 40, 32, 19, 13, 8]
   tab
-}
-
-fn blueprint(tab: BrowserTab) -> List<Text> {
-  tab.click("Blueprint")
-  cells = tab.texts(css(".blueprint .cell"))
-  tab.click("Outline")
-  cells
 }
 
 test "a least puts a small topic in every version, and guarantees that are met change nothing" {

@@ -96,3 +96,11 @@ pub fn flagged(tab: BrowserTab, badge: Str) -> Map<Text, Text> {
 
   found
 }
+
+// Every cell of the blueprint, which has each version's count at each difficulty.
+pub fn blueprint(tab: BrowserTab) -> List<Text> {
+  tab.click("Blueprint")
+  cells = tab.texts(css(".blueprint .cell"))
+  tab.click("Outline")
+  cells
+}

@@ -79,7 +79,8 @@ fn drawn_stock(edit rng: Rng, most: Int) -> Mix {
   stock
 }
 
-// Turns the switch on, with a question for each topic that has none, and a paper that's long enough.
+// Turns the switch on, with a question for each topic that has none, and a paper that's long
+// enough.
 pub fn asking_every_topic(exam: Exam) -> Exam {
   var outline = copy exam.outline
   topics = lines_of(exam).filter(line => line.is_topic())

@@ -1,9 +1,10 @@
 import ./allocate { allocate }
-import ./drawn { ordinary_exam, with_guarantees }
+import ./drawn { asking_every_topic, ordinary_exam, with_guarantees }
 
 test "a trial cures the thin score and changes only its least, or else nothing could" (seed: u32) {
   set_time_limit(120s)
-  exam = with_guarantees(ordinary_exam(seed), seed)
+  plain = ordinary_exam(seed)
+  exam = with_guarantees(if each(false, true) { asking_every_topic(plain) } else { plain }, seed)
   (was, least) = (lines_of(exam), exam.paper.score_minimum)
   thin = was.filter(line => line.is_thin())
   line = thin.get(seed % max(thin.size, 1)) else return

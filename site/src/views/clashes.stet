@@ -1,11 +1,11 @@
-// Stands in for the versions while the guarantees can't all be kept.
-import ../clash_words { clash_detail, clash_title }
+// Stands in for the versions while the guarantees and the topics' turns can't all be kept.
+import ../clash_words { clash_detail, clash_title, clashes_heading }
 import ../desk
 
 pub view Clashes() {
   if desk.clashes.is_empty() { return }
   <div class="clashes" role="status">
-    <h2>"The guarantees can't all be kept"</h2>
+    <h2>{clashes_heading(desk.is_only_turns)}</h2>
     <ul>
       for clash in desk.clashes key clash.branch.id {
         <li>

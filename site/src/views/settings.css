@@ -20,11 +20,12 @@ input[type="number"] { width: 6rem; color: var(--foreground); font-weight: 600; 
 
 .mix { flex: 0 1 15rem; display: grid; gap: 4px; }
 .mix p { display: flex; justify-content: space-between; }
-.reuse { width: 9.5rem; padding-bottom: 2px; white-space: normal; line-height: 1.2; }
+.switches { display: flex; flex-wrap: wrap; gap: 8px 16px; max-width: 100%; }
+@media (width >= 1200px) { .switches { flex-direction: column; } }
 
 @media (width < 720px) {
   .settings { column-gap: 10px; }
-  .title, .mix, .reuse { flex: 1 0 100%; }
-  label:not(.reuse) { flex: 1; }
+  .title, .mix, .switches { flex: 1 0 100%; }
+  .settings > label { flex: 1; }
   input[type="number"] { width: 100%; }
 }

@@ -9,6 +9,7 @@ const minimum_tip =
   "A reported score is too thin if any version gives it fewer questions than this."
 
 const reuse_tip = "When this is off, every version needs questions of its own."
+const every_topic_tip = "When this is on, every topic has a question in at least one version."
 
 pub view Settings() {
   live settings = desk.exam.paper
@@ -52,16 +53,28 @@ pub view Settings() {
       />
     </label>
     <MixSlider mix={@settings.mix}/>
-    <label class="reuse" data-tip={reuse_tip}>
-      <input
-        type="checkbox"
-        role="switch"
-        data-tip={reuse_tip}
-        checked={@settings.reuses_questions}
-        on.change={desk.change_paper(it => it.reuses_questions = checked)}
-      />
-      "Versions may share questions"
-    </label>
+    <div class="switches">
+      <label data-tip={reuse_tip}>
+        <input
+          type="checkbox"
+          role="switch"
+          data-tip={reuse_tip}
+          checked={@settings.reuses_questions}
+          on.change={desk.change_paper(it => it.reuses_questions = checked)}
+        />
+        "Versions may share questions"
+      </label>
+      <label data-tip={every_topic_tip}>
+        <input
+          type="checkbox"
+          role="switch"
+          data-tip={every_topic_tip}
+          checked={@settings.asks_every_topic}
+          on.change={desk.change_paper(it => it.asks_every_topic = checked)}
+        />
+        "Ask every topic"
+      </label>
+    </div>
   </div>
 }
 

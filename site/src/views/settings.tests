@@ -33,6 +33,10 @@ test "a setting's explanation is shown to someone who reaches it by the keys" {
       "Percent that are easy or medium",
       "When this is off, every version needs questions of its own.",
     ),
+    (
+      "Versions may share questions",
+      "When this is on, every topic has a question in at least one version.",
+    ),
   )
   tab = open_tab("/")
   tab.press_in(before, "tab")

@@ -1,0 +1,215 @@
+// The cases of the ticket that brought in Ask every topic.
+import csv
+import test_tabs { BrowserTab, css, open_blank_tab, open_tab, role }
+import ./rules/exam { Exam, to_json }
+import ./rules/mix { Mix }
+import ./rules/outline { Branch }
+import ./rules/paper { Paper }
+import ./rules/samples { outline_of, topic }
+import ./steps { blueprint, counts, enter, flagged, give, names, subjects, tiles, totals }
+
+with test_tabs
+
+const the_switch = "Ask every topic"
+
+fn open_example(length: Int, versions: Int) -> BrowserTab {
+  tab = open_tab("/")
+  tab.resize(1280, 1600)
+  enter(tab, "Questions", "{length}")
+  enter(tab, "Versions", "{versions}")
+  tab
+}
+
+// Turns the switch on, and lists the totals that changed.
+fn turn_on(tab: BrowserTab) -> List<Text> {
+  before = Map.of(names(tab), name => (name, counts(tab, name).sum()))
+  tab.click(the_switch)
+  names(tab).filter_map(name => {
+    after = counts(tab, name).sum()
+    if after == before[name] { none } else { "{name} {before[name]} to {after}" }
+  })
+}
+
+fn open_file(tab: BrowserTab, body: [u8]) {
+  tab.add_file("exam.json", "application/json", body)
+  tab.type(css("input[type=file]"), "exam.json")
+}
+
+test "the switch starts off, and changes no count while every topic is asked already" {
+  tab = open_example(40, 4)
+  cells = blueprint(tab)
+  expect not tab.is_checked(the_switch) and cells.size == 23 * 4
+  tab.click(the_switch)
+  expect tab.is_checked(the_switch) and blueprint(tab) == cells
+
+  tab.click("New")
+  tab.click(each("Blank exam", "Example: driving theory"))
+  tab.click("Replace")
+  expect not tab.is_checked(the_switch)
+}
+
+test "each topic that was never asked gets one turn, and one Undo takes them back" {
+  tab = open_example(20, 2)
+  expect flagged(tab, "Never asked").keys() == ["Microscopy", "Safety"]
+  expect turn_on(tab)
+    == ["Transport 4 to 3", "Microscopy 0 to 1", "Reading data 2 to 1", "Safety 0 to 1"]
+  for name in ["Microscopy", "Safety"] {
+    expect counts(tab, name).sorted() == [0, 1]
+    expect tab.texts(css(".turn-chip")).any(chip => chip.starts_with("{name} in "))
+  }
+
+  expect flagged(tab, "Never asked").is_empty() and flagged(tab, "Off share").is_empty()
+  expect_csv_to_match(tab)
+  tab.click("Undo")
+  expect not tab.is_checked(the_switch)
+  expect flagged(tab, "Never asked").keys() == ["Microscopy", "Safety"]
+}
+
+fn expect_csv_to_match(tab: BrowserTab) {
+  shown = [[20, 20]] + names(tab).map(name => counts(tab, name))
+  tab.click("Blueprint")
+  tab.click("Download CSV")
+  var rows = csv.named_reader(tab.downloads()[0].body.utf8_lossy(), ',')
+  for own in shown {
+    expect rows.next()
+    expect rows.get("A total") == "{own[0]}" and rows.get("B total") == "{own[1]}"
+    expect rows.get("At least") == ""
+  }
+}
+
+test "a subject is raised by its topics' turns, and the switch is kept with the exam" {
+  tab = open_example(30, 1)
+  expect totals(tab, subjects) == [9, 8, 6, 4, 2, 1]
+  expect turn_on(tab) == [
+    "Heart and lungs 4 to 3",
+    "Kidneys 0 to 1",
+    "Cells 8 to 7",
+    "Transport 3 to 2",
+    "Cell division 2 to 1",
+    "Microscopy 0 to 1",
+    "Natural selection 2 to 1",
+    "Fossils 0 to 1",
+    "Lab skills 1 to 2",
+    "Safety 0 to 1",
+  ]
+  expect totals(tab, subjects) == [9, 7, 6, 4, 2, 2] and flagged(tab, "Off share").is_empty()
+
+  cells = blueprint(tab)
+  tab.reload()
+  expect tab.is_checked(the_switch) and blueprint(tab) == cells
+
+  tab.click("Save")
+  other = open_tab("/", browser: "other")
+  other.resize(1280, 1600)
+  open_file(other, tab.downloads()[0].body)
+  expect other.is_checked(the_switch) and blueprint(other) == cells
+}
+
+test "a file from before the switch opens with it off" {
+  tab = open_tab("/")
+  tab.click(the_switch)
+  saved = `{"outline":{"id":0,"name":"Exam","weight":100.00,"is_reported":false,"stock":{"easy":0,"medium":0,"hard":0},"guarantee":{},"parts":[{"id":1,"name":"Big","weight":99.00,"is_reported":false,"stock":{"easy":999,"medium":999,"hard":999},"guarantee":{},"parts":[]},{"id":2,"name":"Small","weight":1.00,"is_reported":false,"stock":{"easy":999,"medium":999,"hard":999},"guarantee":{},"parts":[]}]},"paper":{"length":10,"versions":2,"mix":{"easy":30,"medium":50,"hard":20},"reuses_questions":false,"score_minimum":5}}`
+  open_file(tab, saved.bytes)
+  tab.click("Replace")
+  expect not tab.is_checked(the_switch) and totals(tab, ["Big", "Small"]) == [20, 0]
+}
+
+test "a subject with no topics gets a turn, even if that makes another's score thin" {
+  stock = Mix { easy: 10, medium: 10, hard: 10 }
+  parts = [
+    topic("Algebra", 49, stock: stock),
+    topic("Geometry", 49, stock: stock),
+    topic("Logic", 2, stock: stock),
+  ]
+  outline = outline_of(parts.map(part => Branch { ..part, is_reported: true }))
+  tab = open_blank_tab()
+  tab.store(:local, "exam", to_json(Exam { outline, paper: Paper { length: 10, versions: 2 } }))
+  tab.visit("/")
+  expect totals(tab, ["Algebra", "Geometry", "Logic"]) == [10, 10, 0]
+  expect flagged(tab, "Thin score").keys() == ["Logic"]
+  expect turn_on(tab) == ["Geometry 10 to 9", "Logic 0 to 1"]
+  expect flagged(tab, "Thin score").keys() == ["Geometry", "Logic"]
+}
+
+test "the preview of a guarantee follows the switch" {
+  tab = open_example(20, 2)
+  enter(tab, "Least per score", "3")
+  tab.click(the_switch)
+  tab.click("Preview a guarantee for Ecology")
+  expect tab.texts(css(".trial .totals li")) == [
+    "Genetics would go from 8 to 7.",
+    "Inheritance would go from 4 to 3.",
+    "Ecology would go from 5 to 6.",
+    "Carbon cycle would go from 2 to 3.",
+  ]
+
+  tab.click("Cancel")
+  tab.click(the_switch)
+  tab.click("Preview a guarantee for Ecology")
+  expect tab.texts(css(".trial .totals li")) == [
+    "Ecology would go from 5 to 6.",
+    "Carbon cycle would go from 2 to 3.",
+    "Lab skills would go from 2 to 1.",
+    "Reading data would go from 2 to 1.",
+  ]
+}
+
+test "the preview of combining follows the switch" {
+  // Together their ideal is 2.6, and they have four topics.
+  tab = open_example(20, 1)
+  for expected in ["3 questions", "4 questions"] {
+    tab.click("Preview combining Lab skills")
+    for name in subjects[..5] {
+      box = role(:checkbox, name)
+      if tab.is_checked(box) != (name == "Evolution") { tab.click(box) }
+    }
+
+    expect tab.texts(css(".combine .after .score :is(b, small)"))
+      == ["Evolution + Lab skills", "{expected} Too thin"]
+    tab.click("Cancel")
+    tab.click(the_switch)
+  }
+}
+
+test "a paper with too few places for every topic says so, and blames no guarantee" {
+  tab = open_example(7, 2)
+  tab.click(the_switch)
+  expect tiles(tab).is_empty() and tab.texts(css(".clashes h2")) == ["Not every topic can be asked"]
+  expect tab.has_text(
+    css(".clashes p"),
+    "Its subjects need 16 in all the versions together, where 2 versions of 7 have 14.",
+  )
+  tab.click("Scores")
+  expect tab.has_text(css("[role=tabpanel]"), "until every topic can be asked.")
+
+  tab.click("Outline")
+  enter(tab, "Questions", "8")
+  expect tiles(tab) == [8, 8] and tab.count(css(".clashes")) == 0
+  give(tab, "Safety", "At least", "4")
+  expect tab.texts(css(".clashes h2")) == ["The guarantees can't all be kept"]
+}
+
+test "a blank exam doesn't clash, and a new subject does until it has a question" {
+  tab = open_tab("/")
+  tab.click("New")
+  tab.click("Blank exam")
+  tab.click(the_switch)
+  expect tab.is_visible("Begin with a subject") and tab.count(css(".clashes")) == 0
+  tab.click("Add a subject")
+  expect tab.texts(css(".clashes :is(h3, p)"))
+    == ["New subject", "“Ask every topic” takes 1 question, where it has 0 in the bank."]
+  enter(tab, "Medium", "1")
+  expect tab.count(css(".clashes")) == 0 and tab.count(css(".shortage")) == 1
+}
+
+test "a remedy for a small bank isn't offered if it would leave a topic without its turn" {
+  parts = List.filled(12, topic("T", 1, stock: Mix { easy: 1 }))
+  tab = open_blank_tab()
+  paper = Paper { length: 10, versions: 2 }
+  tab.store(:local, "exam", to_json(Exam { outline: outline_of(parts), paper }))
+  tab.visit("/")
+  expect tab.texts(css(".shortage button")).has("Make 1 version")
+  tab.click(the_switch)
+  expect tab.texts(css(".shortage button"))
+    == ["Let versions share questions", "Shorten to 6 questions"]
+}
