@@ -37,14 +37,36 @@ main { display: grid; grid-template-columns: minmax(0, 1fr); gap: 18px; }
 
 .workbench { display: grid; grid-template-columns: minmax(0, 1fr) 23.5rem; gap: 18px; align-items: start; }
 aside { display: grid; grid-template-columns: minmax(0, 1fr); gap: 18px; }
+.in-view { display: contents; }
 
 @media screen and (width >= 1060px) {
   /* The side column gives way to a table. This is the bank's columns, a scroll bar and padding. */
   .workbench:has(.data-table) { grid-template-columns: minmax(714px, 1fr) minmax(0, 23.5rem); }
   aside { position: sticky; top: 12px; max-height: calc(100dvh - 24px); overflow: auto; scrollbar-width: thin; }
+  /* At the end of the page, a taller column would be pushed off the top of the window. */
+  aside:has(.no-counts) { max-height: calc(100dvh - 60px); scroll-padding-top: 30dvh; }
 }
 
 @media (width < 1060px) {
+  /* With one column, the outline is too long to have the form after it, so it stays in view. */
+  .in-view {
+    position: fixed;
+    inset: auto 0 0;
+    z-index: 5;
+    display: block;
+    max-width: 34rem;
+    max-height: 55dvh;
+    margin-inline: auto;
+    overflow: auto;
+    border-radius: 14px 14px 0 0;
+    background: var(--background);
+    box-shadow: 0 -6px 30px rgb(0 0 0 / 0.22);
+  }
+
+  .in-view:has(.no-counts) { scroll-padding-top: 20dvh; }
+  .in-view:not(:has(.inspector)) { display: none; }
+  .in-view > .inspector { border-end-start-radius: 0; border-end-end-radius: 0; }
+
   /* The selected branch's form covers the bottom of the window. */
   :root:has(.inspector) { scroll-padding-bottom: 55dvh; }
   .page:has(.inspector) { padding-bottom: 55dvh; }

@@ -10,6 +10,7 @@ import ./views/combine { CombineDialog }
 import ./views/guarantee { GuaranteeDialog }
 import ./views/inspector { Inspector }
 import ./views/masthead { Masthead }
+import ./views/no_counts { NoCounts }
 import ./views/papers { Papers }
 import ./views/settings { Settings }
 import ./views/shortage { Shortage }
@@ -48,7 +49,10 @@ view Page() {
       <div class="workbench">
         <Workbench/>
         <aside>
-          if desk.selected is some(line) { <Inspector key={line.id} line={line}/> }
+          <div class="in-view">
+            <NoCounts/>
+            if desk.selected is some(line) { <Inspector key={line.id} line={line}/> }
+          </div>
           <Attention/>
         </aside>
       </div>

@@ -9,6 +9,7 @@ import ./rules/exam { Exam, to_json }
 import ./rules/lines { Line, lines_of }
 import ./rules/outline { Branch, Id }
 import ./rules/paper { Paper }
+import ./shortage_words { shortfall_in }
 
 const storage_key = "exam"
 
@@ -33,10 +34,14 @@ pub live lines = lines_of(@exam)
 pub live whole = @lines[0]
 pub live topics = @lines.filter(line => line.is_topic())
 pub live findings = findings_in(@lines, @exam.paper)
+pub live shortfall = shortfall_in(@exam)
 pub live clashes = clashes_in(@exam)
+
 // Whether there would be no clash if every topic didn't have to be asked.
 pub live is_only_turns = not @clashes.is_empty()
-  and clashes_in(Exam { ..@exam, paper: Paper { ..@exam.paper, asks_every_topic: false } }).is_empty()
+  and clashes_in(Exam { ..@exam, paper: Paper { ..@exam.paper, asks_every_topic: false } })
+    .is_empty()
+
 pub live selected = line_for(@selected_id)
 pub live combining = line_for(@combining_id)
 pub live guaranteeing = line_for(@guaranteeing_id)

@@ -14,18 +14,3 @@ legend { margin-bottom: 4px; }
 fieldset label { color: var(--muted-foreground); font-size: 0.82rem; font-weight: 400; }
 fieldset input { color: var(--foreground); }
 small { color: var(--muted-foreground); }
-
-/* With one column, the outline is too long to have the form after it, so it stays in view. */
-@media (width < 1060px) {
-  .inspector {
-    position: fixed;
-    inset: auto 0 0;
-    z-index: 5;
-    max-width: 34rem;
-    max-height: 55dvh;
-    margin-inline: auto;
-    overflow: auto;
-    border-radius: 14px 14px 0 0;
-    box-shadow: 0 -6px 30px rgb(0 0 0 / 0.22);
-  }
-}

@@ -8,24 +8,13 @@ import ../words { questions }
 data Remedy { key label: Text, paper: Paper }
 
 pub view Shortage() {
-  settings = desk.exam.paper
-  stock = desk.exam.outline.total_stock().total()
-  needed = if settings.reuses_questions { settings.length } else { settings.places() }
-
-  if stock >= needed or desk.topics.is_empty() { return }
+  shortfall = desk.shortfall else return
 
   <div class="shortage" role="status">
-    <h2>"The bank is {questions(needed - stock)} short"</h2>
-    <p>
-      if needed == settings.length {
-        "The paper needs {questions(needed)}, "
-      } else {
-        "{settings.versions} versions of {settings.length} need {needed} different questions, "
-      }
-      "and the topics have {stock} between them. Enter more in the question bank."
-    </p>
+    <h2>{shortfall.heading}</h2>
+    <p>{shortfall.detail}</p>
     <div class="row">
-      for remedy in remedies(settings, stock) {
+      for remedy in remedies(desk.exam.paper, desk.exam.outline.total_stock().total()) {
         if not can_fill(desk.exam.outline, remedy.paper) { continue }
         <button on.click={desk.change_paper(it => it = remedy.paper)}>{remedy.label}</button>
       }

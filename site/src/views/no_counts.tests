@@ -1,0 +1,81 @@
+import test_tabs { BrowserTab, css, open_blank_tab, open_tab }
+import ../rules/exam { Exam, to_json }
+import ../rules/mix { Mix }
+import ../rules/paper { Paper }
+import ../rules/samples { outline_of, topic }
+import ../steps { enter, give, paste_at, select }
+
+with test_tabs
+
+// The explanation's headings and sentences that can be read in a window that's 720 pixels high.
+fn in_view(tab: BrowserTab) -> List<Text> {
+  (pieces, frame) = (css(".no-counts :is(h2, h3, p)"), tab.bounding_box(css(".no-counts")))
+  (top, bottom) = (max(frame.y, 0.0), min(frame.y + frame.height, 720.0))
+  boxes = tab.bounding_boxes(pieces)
+  var seen = List<Text>()
+  for i, text in tab.texts(pieces) {
+    if top <= boxes[i].y <= bottom - boxes[i].height { seen.push(text) }
+  }
+
+  seen
+}
+
+fn is_above_the_window(tab: BrowserTab, selector: Str) -> Bool {
+  box = tab.bounding_box(css(selector))
+  box.y + box.height < 0.0
+}
+
+test "a clash that's made low in the outline can be read without scrolling back" {
+  tab = open_tab("/")
+  tab.resize(each(1280, 1060, 1024, 390), 720)
+  give(tab, "Safety", "At least", "2")
+  expect is_above_the_window(tab, ".clashes p")
+  expect in_view(tab) == [
+    "The guarantees can't all be kept",
+    "Safety",
+    "Its least of 2 in each version takes 8 questions, where it has 6 in the bank.",
+  ]
+
+  enter(tab, "At least", "1")
+  expect tab.count(css(".no-counts")) == 0
+}
+
+test "so can a shortage, even from the foot of the form" {
+  tab = open_tab("/")
+  tab.resize(each(1280, 1024), 720)
+  enter(tab, "Questions", "64")
+  select(tab, "Safety")
+  enter(tab, "Easy", "0")
+  expect is_above_the_window(tab, ".shortage p")
+  expect in_view(tab) == [
+    "The bank is 2 questions short",
+    "4 versions of 64 need 256 different questions, and the topics have 254 between them. Enter more in the question bank.",
+  ]
+}
+
+test "it's beside the question bank too, and leads to the branch that clashes" {
+  tab = open_tab("/")
+  tab.resize(1280, 720)
+  tab.click("Ask every topic")
+  tab.click("Question bank")
+  paste_at(tab, 15, "Easy", ["0,0,0"])
+  expect in_view(tab)[..2] == ["Not every topic can be asked", "Safety"]
+  tab.click(css(".no-counts .link"))
+  expect tab.value("Name") == "Safety"
+}
+
+test "hundreds of clashes leave room for the form, even at the end of the page" {
+  set_time_limit(120s)
+  outline = outline_of(List.filled_by(300, i => topic("Topic {i}", 1, stock: Mix {})))
+  tab = open_blank_tab()
+  tab.store(:local, "exam", to_json(Exam { outline, paper: Paper { asks_every_topic: true } }))
+  tab.resize(1280, 720)
+  tab.visit("/")
+  tab.press_in(css(".branches"), "end")
+  select(tab, "Topic 299")
+  tab.scroll_by(css("html"), 0.0, 1000.0)
+  expect in_view(tab)[0] == "The bank is 160 questions short"
+  expect tab.count(css(".no-counts li")) == 300
+  field = tab.bounding_box("Medium")
+  expect 0.0 < field.y < 720.0 - field.height
+}
