@@ -9,15 +9,14 @@
   font-variant-numeric: tabular-nums;
 }
 
-.name { flex: 1; display: flex; gap: 8px; align-items: center; min-width: 0; }
+/* The name comes first. A row that has no room for its badges or its guarantee beside that grows. */
+.name { flex: 1; display: flex; flex-wrap: wrap; gap: 1px 8px; align-items: center; min-width: 0; }
+.branches .name { padding-block: 2px; }
+.branches :global([role="treeitem"]) { height: auto; min-height: 28px; }
 .words { overflow: hidden; text-overflow: ellipsis; white-space: nowrap; }
 .name .badge { flex: none; }
 .scored { background: var(--wash); color: var(--ink); }
-
-/* A row that has no room for its guarantee grows, so that its name isn't lost. */
 .guarantee { color: var(--ink); font-size: 0.8rem; white-space: normal; }
-.name:has(.guarantee) { flex-wrap: wrap; row-gap: 0; padding-block: 2px; }
-.branches :global([role="treeitem"]:has(.guarantee)) { height: auto; min-height: 28px; }
 
 .weight, .ideal { flex: none; width: 3.4rem; color: var(--muted-foreground); text-align: end; }
 
@@ -35,10 +34,16 @@
 
 footer { display: flex; flex-wrap: wrap; gap: 8px 14px; align-items: center; margin-top: 8px; }
 
+/* Where the side column leaves the least room, many versions' figures close up for the names. */
+@media (1060px <= width < 1200px) {
+  .figures:has(.counts > :nth-child(6)) :is(.weight, .ideal) { width: 3rem; }
+  .counts:has(> :nth-child(6)) { gap: 2px; margin-inline-start: 2px; }
+  .counts:has(> :nth-child(6)) > span { width: 1.7rem; }
+}
+
 /* On a phone, a row's figures go under its name. */
 @media (width < 720px) {
   .figures { flex-wrap: wrap; gap: 0 6px; justify-content: end; }
-  .branches :global([role="treeitem"]) { height: auto; }
   .branches .figures { padding-block: 3px; }
   .name { flex-basis: 100%; }
   .weight, .ideal { width: 2.8rem; font-size: 0.82rem; }

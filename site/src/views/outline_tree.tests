@@ -1,5 +1,5 @@
 import test_tabs { css, open_tab }
-import ../steps { branch, counts, names, select }
+import ../steps { branch, counts, enter, give, names, select }
 
 with test_tabs
 
@@ -59,4 +59,23 @@ test "ideals that end in a half are all rounded up" {
   expect tab.texts(css("{branch("Junctions")} .ideal")) == ["ideal 7.88"]
   select(tab, "Junctions")
   expect tab.texts(css(".share")) == ["That's 15.75% of the paper, or 7.88 of its 50 questions."]
+}
+
+test "with eight versions in a narrow window, every name is whole and no badge covers a figure" {
+  set_time_limit(120s)
+  tab = open_tab("/")
+  tab.resize(each(1024, 1060, 1200), 2400)
+  tab.click("Versions may share questions")
+  enter(tab, "Versions", "8")
+  give(tab, "Physiology", "At most", "8")
+  expect tab.texts(css("{branch("Ecology")} .badge")) == ["Scored", "Off share"]
+  expect names(tab).size == 22
+  expect not tab.overflows_horizontally(css("html, .branches :is(.name, .words)"))
+  for name in ["Ecology", "Genetics", "Digestion", "Food webs"] {
+    expect tab.bounding_box(css("{branch(name)} .words")).width > 45.0
+  }
+
+  // Each row is as tall as what it holds, so none runs into the next.
+  boxes = tab.bounding_boxes(css(".branches .name"))
+  for i in 1..boxes.size { expect boxes[i - 1].y + boxes[i - 1].height <= boxes[i].y }
 }
