@@ -82,6 +82,27 @@ test "the largest exam is drawn with guarantees, previewed and made to clash" {
   expect tab.has_text(css(".clashes"), "need 300 in each version, where the paper has 299.")
 }
 
+// Every topic but the first is there only for its turn, and most rows have a badge that wraps.
+test "the largest exam is drawn with every topic asked, to its last row in a narrow window" {
+  set_time_limit(120s)
+  small = List.filled_by(295, i => Branch { ..topic("Small topic {i}", 0.01), is_reported: true })
+  var nested = small
+  for level in 0..4 { nested = [group("Level {4 - level}", 0.01, nested)] }
+  outline = outline_of([topic("Big", 100)] + nested)
+  tab = open_blank_tab()
+  tab.store(:local, "exam", to_json(Exam { outline, paper: Paper { length: 300, versions: 8 } }))
+  tab.resize(1060, 720)
+  tab.visit("/")
+  tab.click("Ask every topic")
+  expect tiles(tab) == List.filled(8, 300) and counts(tab, "Big").sum() == 2400 - 295
+  tab.press_in(css(".branches"), "end")
+  select(tab, "Small topic 294")
+  expect counts(tab, "Small topic 294").sum() == 1
+  expect not tab.overflows_horizontally(css("html, .branches :is(.name, .words)"))
+  enter(tab, "Questions", "36")
+  expect tab.has_text(css(".no-counts"), "need 296 in all the versions together")
+}
+
 test "nothing that's clicked or typed at random breaks the page" {
   set_time_limit(120s)
   open_tab("/").run_random_steps(60)
