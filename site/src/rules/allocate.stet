@@ -9,7 +9,7 @@ import ./room { can_take }
 import ./steer { steer }
 
 // Returns none only if the outline has too few questions to fill every version, or its guarantees
-// clash.
+// or its topics' turns clash.
 pub fn allocate(outline: Branch, paper: Paper) -> Plan? {
   claim terminates
   claim (result is not none) == can_take(outline, paper, paper.length * paper.versions)

@@ -193,7 +193,11 @@ pub fn Line.is_off_share(self) -> Bool {
 // Whether it's in some versions and not in others.
 pub fn Line.takes_turns(self) -> Bool { @counts().has(0) and @counts().sum() > 0 }
 
-pub fn Line.is_never_asked(self) -> Bool { @verdict is not none and @counts().sum() == 0 }
+pub fn Line.is_never_asked(self) -> Bool {
+  claim if @paper.asks_every_topic and @branch.parts.is_empty() { not result }
+
+  @verdict is not none and @counts().sum() == 0
+}
 
 // The names of the branches that hold a line, from its subject down.
 pub fn names_above(lines: [Line], line: Line) -> List<Text> {

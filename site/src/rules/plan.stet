@@ -25,6 +25,12 @@ pub type Plan {
   }
   // Every version keeps the branch's guarantee.
   claim keeps(@versions, @quota.branch.guarantee)
+  // If every topic has to be asked, each one is in some version.
+  claim if @quota.paper.asks_every_topic and @parts.is_empty() { is_asked(@versions) }
+
+pub spec fn is_asked(versions: [Mix]) -> Bool {
+  any mix in versions { mix.easy + mix.medium + mix.hard > 0 }
+}
 
 pub spec fn keeps(versions: [Mix], guarantee: Guarantee) -> Bool {
   every mix in versions {

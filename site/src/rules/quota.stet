@@ -76,7 +76,7 @@ pub spec fn has_run_out(total: Size, supply: Size, ideal: Fraction) -> Bool {
   total == supply and total * ideal.bottom < ideal.top
 }
 
-// Returns none if the outline has too few questions to fill every version, or its guarantees clash.
+// Returns none if the outline has too few questions to fill every version, or there's a clash.
 pub fn Quota.of(outline: Branch, paper: Paper) -> Quota? {
   claim (result is not none) == can_take(outline, paper, paper.length * paper.versions)
   claim if result is some(quota) {

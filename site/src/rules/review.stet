@@ -9,7 +9,7 @@ import ./guarantee { Bound }
 import ./mix { Mix }
 import ./outline { Branch, guarantees_in, questions_under }
 import ./paper { Paper }
-import ./plan { Plan, fits, keeps }
+import ./plan { Plan, fits, is_asked, keeps }
 import ./quota { Quota, has_run_out, ideals_from, is_short, parts_add_up, supply_follows_the_stock }
 import ./room { exact_supply, only_the_bank_limits }
 
@@ -27,6 +27,7 @@ pub type Verdict {
   claim @versions.sum(mix => mix.easy + mix.medium + mix.hard) == @quota.total
   claim not @quota.branch.parts.is_empty() or fits(@versions, @quota.branch.stock, @quota.paper)
   claim keeps(@versions, @quota.branch.guarantee)
+  claim if @quota.paper.asks_every_topic and @quota.branch.parts.is_empty() { is_asked(@versions) }
   // No version asks two more of a branch's questions than another does.
   claim every mix in @versions {
     every other in @versions {
@@ -48,6 +49,7 @@ pub type Verdict {
   claim if can_blame(@quota, :bank) { uses_every_question(@versions, @quota.branch, @quota.paper) }
   claim if can_blame(@quota, :most) { has_exactly(@versions, @quota.branch.guarantee.most) }
   claim if can_blame(@quota, :least) { has_exactly(@versions, @quota.branch.guarantee.least) }
+  claim if can_blame(@quota, :turn) { @versions.sum(mix => mix.easy + mix.medium + mix.hard) == 1 }
   claim @is_thin
     == (@quota.branch.is_reported and any mix in @versions {
       mix.easy + mix.medium + mix.hard < @quota.paper.score_minimum
@@ -90,7 +92,10 @@ pub spec fn is_spent_if_short(quota: Quota) -> Bool {
 }
 
 pub spec fn is_blameless(quota: Quota) -> Bool {
-  not can_blame(quota, :bank) and not can_blame(quota, :most) and not can_blame(quota, :least)
+  not can_blame(quota, :bank)
+    and not can_blame(quota, :most)
+    and not can_blame(quota, :least)
+    and not can_blame(quota, :turn)
 }
 
 // Each branch's quota and counts, in reading order.
@@ -116,14 +121,15 @@ pub fn review(outline: Branch, paper: Paper) -> List<Verdict>? {
     ) and every verdict in verdicts { verdict.quota.paper == paper }
   }
 
-  // Unless something ran out or a guarantee can be blamed, every count is its ideal rounded.
+  // Unless something ran out or a guarantee or a turn can be blamed, every count is its ideal
+  // rounded.
   claim if result is some(verdicts) {
     verdicts.any(it => not is_blameless(it.quota))
       or every verdict in verdicts { are_rounded(verdict.versions, verdict.quota) }
   }
 
-  // Without guarantees, a branch is a whole question short only if it has used all that it has.
-  claim if result is some(verdicts) and guarantees_in(outline) == 0 {
+  // Without guarantees or turns, a branch is a whole question short only if it has used all it has.
+  claim if result is some(verdicts) and guarantees_in(outline) == 0 and not paper.asks_every_topic {
     every verdict in verdicts { is_spent_if_short(verdict.quota) }
   }
 

@@ -54,9 +54,11 @@ spec fn all_spent_if_short(plan: Plan) -> Bool {
 
 proof fn short_only_if_spent(plan: Plan) {
   require is_spent_if_short(plan.quota)
-  claim guarantees_in(plan.quota.branch) > 0 or all_spent_if_short(plan)
+  claim guarantees_in(plan.quota.branch) > 0
+    or plan.quota.paper.asks_every_topic
+    or all_spent_if_short(plan)
 
-  if guarantees_in(plan.quota.branch) == 0 {
+  if guarantees_in(plan.quota.branch) == 0 and not plan.quota.paper.asks_every_topic {
     prove every part in plan.quota.parts { guarantees_in(part.branch) == 0 }
     prove every part in plan.quota.parts { part.need == 0 and part.room == part.supply } by {
       only_the_bank_limits(part.branch, part.paper)

@@ -11,7 +11,7 @@ pub proof fn no_room_beyond_the_bank(branch: Branch, paper: Paper) {
 }
 
 pub proof fn only_the_bank_limits(branch: Branch, paper: Paper) {
-  require guarantees_in(branch) == 0
+  require guarantees_in(branch) == 0 and not paper.asks_every_topic
   claim exact_need(branch, paper) == 0 and exact_room(branch, paper) == exact_supply(branch, paper)
 
   prove every part in branch.parts {
