@@ -13,11 +13,13 @@ It runs in the browser, with no server. It's written in Stet, whose pages are ex
 
 It opens on an example, and **New** starts a blank one.
 
-1. Set the paper's length, its versions, its mix of difficulties and the fewest questions that a score needs.
+1. Set the paper's length, its versions, its mix of difficulties and the fewest questions that a score needs. **Ask every topic** gives even the smallest a turn.
 2. In **Outline**, nest subjects and topics. Select one to weight it, to guarantee it **At least** or **At most** so many questions, and to say whether it's reported. Drag it, or press Alt, Shift and an arrow, to move it.
 3. In **Question bank**, type or paste how many easy, medium and hard questions each topic has.
 4. Work through **Needs attention**. For a thin score, **Preview combining** shows what joining it to its siblings would do, and **Preview a guarantee** what giving it the least per score would.
 5. **Blueprint** has the counts to hand on, and downloads them as CSV.
+
+If there are no counts, the reason is at the top of the page and in the side column. Under 1060 pixels there's no side column, so it's at the top of the selected branch's form.
 
 Wherever a weight is typed or pasted, it may have one percent sign after it, with or without a space. That changes nothing, so `0.45` is 0.45%. It may have a decimal comma if the browser's language does. A count takes no percent sign. In the bank, a blank count is 0, and a blank name or weight is refused.
 
@@ -44,19 +46,20 @@ With **Ask every topic** on, every topic has a question in at least one version,
 
 ## The rules that it keeps
 
-A *branch* is any subject or topic. It has *run out* if it uses every question that it has and is still below its ideal share. It *can be blamed* if it has run out, or its least or its most meets the rule above.
+A *branch* is any subject or topic. It has *run out* if it uses every question that it has and is still below its ideal share. It *can be blamed* if it has run out, or its least, its most or its turn meets the rule above.
 
 These are **proved** of the allocation, for every outline and setting:
 
 - Every version has exactly the paper's length. In each version and at each difficulty, a branch's count is the sum of its parts'. All counts are whole.
 - No topic uses more easy, medium or hard questions than it has.
 - Every version keeps every guarantee.
-- There's an allocation whenever any choice of totals would fill the versions, fit the bank and keep the guarantees, and none otherwise.
+- With **Ask every topic** on, every topic has a question in at least one version.
+- There's an allocation whenever any choice of totals would fill the versions, fit the bank, keep the guarantees and give each topic any turn that it's owed, and none otherwise.
 - Unless some branch can be blamed, every count is its ideal rounded up or down.
 - A branch is flagged just when some version puts it more than one question from its ideal share, which is worked out in exact fractions.
 - A flagged branch has a reason, and so has an unasked topic that's worth a whole question or whose most is 0. Each branch that a reason names is in this outline and can be blamed for just the limit that's named. If it ran out, its versions' counts add up to all the questions that it has, or each version has them all if questions are shared. Which of the branches that can be blamed are named is only tested, except that one that has run out names itself.
-- Without guarantees, a branch is flagged as under only if it has run out.
-- There's no allocation just when there's a clash or the bank is too small. The clashes are just the branches that need more than their room and have none such inside them, or else the whole paper. Each clash's two figures are right and are at odds, and the limits that it lists add up to the one that they explain.
+- Without guarantees, and with **Ask every topic** off, a branch is flagged as under only if it has run out.
+- There's no allocation just when there's a clash or the bank is too small. The clashes are just the branches that need more than their room and have none such inside them, or else the whole paper. An exam with no subjects has none. Each clash's two figures are right and are at odds, and the limits that it lists add up to the one that they explain.
 - Any two versions are within one question of each other in every branch, so no version gets a second question on a small topic while another has none.
 - A reported score is flagged as thin just when some version gives it fewer questions than the minimum.
 - Allocating never loops forever.
@@ -79,8 +82,8 @@ These are **only tested**. The generated exams are of three sizes: small, ordina
 
 - At all three sizes, the balancing doesn't crash and isn't refused. The versions are within one question at each difficulty of each branch, and the mix of all the versions together is the closest that the topics' counts allow.
 - The topics that are too small for every version are shared out among the versions. With one difficulty, no version asks two more of them than another. With three, the versions' difficulty comes first, and about one ordinary exam in fifty is left with a wider gap.
-- The totals are those of a plain model that hands out one question at a time, with guarantees and without, so a tie goes to the earlier branch.
-- Guarantees that are already met change no count, in any version or at any difficulty.
+- The totals are those of a plain model that hands out one question at a time, with guarantees and turns and without, so a tie goes to the earlier branch.
+- Guarantees that are already met change no count, in any version or at any difficulty. Nor does turning on **Ask every topic** when every topic is asked already.
 - The branches that a reason names are the nearest ones that are responsible.
 - The preview of a guarantee shows the totals and flags that applying it gives, and one that would clash can't be applied.
 - The flags for the mix, for weights that don't add up and for topics that are never asked.
@@ -90,6 +93,8 @@ These are **only tested**. The generated exams are of three sizes: small, ordina
 - A weight means the same in the branch form and in the bank, with or without its percent sign. One that's refused is told what's allowed.
 - A paste is taken whole or changes nothing. The reason for a refusal in the bank is within the window, for 16 topics and for 200.
 - From 1024 pixels up, the bank's columns all fit without scrolling sideways. A long name still ends in "…".
+- From 1024 pixels up, a name in the outline comes before its badges, which wrap. The example's names are whole with eight versions.
+- In a window 720 pixels high, a clash or a shortage that's made low in the outline can be read without scrolling back. A long explanation scrolls in its own box.
 - The largest exam is allocated, and its figures rounded, without overflow.
 - All that's drawn, worded, saved or exported. Every count in the picture, the outline and the blueprint is read back for two ordinary exams, and in the CSV for generated ones.
 
@@ -98,8 +103,10 @@ These are **only tested**. The generated exams are of three sizes: small, ordina
 The owner hasn't seen these yet.
 
 - **A topic that can't be asked is a clash,** and isn't passed over. That's one with nothing in the bank or a most of 0. So with the switch on, a new topic takes the counts away until it has a question.
+- **Too few places for the turns is a clash too,** in the whole paper or under a subject's most. If there would be no clash with the switch off, the heading is "Not every topic can be asked". A remedy for a small bank is offered only if it leaves every topic its turn.
 - **An exam with no subjects has no topic to ask,** so it doesn't clash.
 - **A topic whose least gives it its turn is blamed for the least alone.**
+- **The side column explains a small bank too,** but the remedies' buttons are only at the top.
 
 ## Where the ticket on guarantees was silent
 
