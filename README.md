@@ -46,32 +46,44 @@ With **Ask every topic** on, every topic has a question in at least one version,
 
 ## The rules that it keeps
 
-A *branch* is any subject or topic. It has *run out* if it uses every question that it has and is still below its ideal share. It *can be blamed* if it has run out, or its least, its most or its turn meets the rule above.
+A *branch* is any subject or topic, and its *count* is how many questions it has in a version. It has *run out* if it uses every question that it has and is still below its ideal share. It *can be blamed* if it has run out, or if its least, its most or its turn keeps it from its ideal, as the two sections above say.
 
-These are **proved** of the allocation, for every outline and setting:
+The proofs begin with the exam as the page holds it, and end with the lists that the page draws from. Entering, saving and both previews are only tested. So is all that's drawn or worded, including the figures in a reason's or a clash's sentence, and the notice that the bank is too small. No proof rules out a crash, such as an overflow, or says how long anything takes.
 
-- Every version has exactly the paper's length. In each version and at each difficulty, a branch's count is the sum of its parts'. All counts are whole.
-- No topic uses more easy, medium or hard questions than it has.
+These are **proved** of the counts, for every outline and setting:
+
+- Every version has exactly the paper's length. All counts are whole.
+- In each version and at each difficulty, a branch has the sum of its parts' questions.
+- No topic uses more easy, medium or hard questions than it has. If versions share questions, that's for each version by itself. How near the difficulties come to the paper's mix is only tested.
 - Every version keeps every guarantee.
 - With **Ask every topic** on, every topic has a question in at least one version.
-- There's an allocation whenever any choice of totals would fill the versions, fit the bank, keep the guarantees and give each topic any turn that it's owed, and none otherwise.
-- Unless some branch can be blamed, every count is its ideal rounded up or down.
-- A branch is flagged just when some version puts it more than one question from its ideal share, which is worked out in exact fractions.
-- A flagged branch has a reason, and so has an unasked topic that's worth a whole question or whose most is 0. Each branch that a reason names is in this outline and can be blamed for just the limit that's named. If it ran out, its versions' counts add up to all the questions that it has, or each version has them all if questions are shared. Which of the branches that can be blamed are named is only tested, except that one that has run out names itself.
-- Without guarantees, and with **Ask every topic** off, a branch is flagged as under only if it has run out.
-- There's no allocation just when there's a clash or the bank is too small. The clashes are just the branches that need more than their room and have none such inside them, or else the whole paper. An exam with no subjects has none. Each clash's two figures are right and are at odds, and the limits that it lists add up to the one that they explain.
+- There's an allocation just when some choice of counts would fill the versions, fit the bank, keep the guarantees and give each topic any turn that it's owed.
+- If no branch in the exam can be blamed, every count is its ideal rounded up or down. If one can, how the others share the difference is only tested.
 - Any two versions are within one question of each other in every branch, so no version gets a second question on a small topic while another has none.
-- A reported score is flagged as thin just when some version gives it fewer questions than the minimum.
 - Allocating never loops forever.
+
+These are **proved** of the flags and their reasons:
+
+- A reported score is flagged as thin just when some version gives it fewer questions than the least per score.
+- A branch is flagged as off share just when some version puts it more than one question from its exact ideal.
+- A branch that's off share has a reason. So does an unasked topic whose most is 0, or that's worth a whole question in all the versions together.
+- A reason names only branches of this outline that can be blamed, each for the limit that's named. A branch that has run out names itself. That any other branch it names is the one responsible is only tested.
+- Without guarantees, and with **Ask every topic** off, a branch is more than one question below its ideal only if it has run out.
+
+These are **proved** of clashes:
+
+- There's no allocation just when there's a clash or the bank is too small.
+- The clashes are the branches that need more than their room and have no such branch inside them. If there are none of those, only the whole paper can clash, and only if it has a subject.
+- A clash's need and room, in all the versions together, are right, and the need is the greater. The limits that it lists add up to the figure that they explain. That they're the right branches' limits is only tested.
 
 These are **proved** of the lists that the page draws from:
 
-- Each branch has one line, in the outline's order, with its own counts and flags.
+- Each branch has one line, in the outline's order, with its own counts and its own thin and off-share flags.
 - A line's ideal is the exact one that its flag was judged by. Rounding gives the nearest hundredth, and a half goes up.
-- The list behind **Needs attention** has every branch that's off its share or thin, and calls no other branch so.
-- An exam earns "Every promise is kept" just when it has a subject, it has an allocation, and that list is empty. That the page then shows it is only tested.
+- The list behind **Needs attention** has every branch that's off share or thin, and calls no other branch so.
+- An exam earns "Every promise is kept" just when it has a subject, it has an allocation, and that list is empty. That the list also has the flags for difficulty, weights and topics that are never asked is only tested.
 
-The claims are on `Quota`, `Plan`, `Cause`, `Verdict`, `Clash`, `Source`, `Line`, `Fraction`, `allocate`, `review`, `clashes_in`, `lines_of` and `needs_and_rooms_rule_out_nothing`, in site/src/rules, and on `findings_in` and `is_all_clear`. They stop at those lists, so none says what a view draws or how a sentence is worded. Nor do they rule out a crash, such as an overflow, or say how long a call takes.
+The claims are on `Quota`, `Plan`, `Cause`, `Verdict`, `Clash`, `Source`, `Line`, `Fraction`, `allocate`, `review`, `clashes_in`, `lines_of` and `needs_and_rooms_rule_out_nothing`, in site/src/rules, and on `findings_in` and `is_all_clear`.
 
 These are **checked as the page runs**:
 
@@ -85,7 +97,7 @@ These are **only tested**. The generated exams are of three sizes: small, ordina
 - The totals are those of a plain model that hands out one question at a time, with guarantees and turns and without, so a tie goes to the earlier branch.
 - Guarantees that are already met change no count, in any version or at any difficulty. Nor does turning on **Ask every topic** when every topic is asked already.
 - The branches that a reason names are the nearest ones that are responsible.
-- The preview of a guarantee shows the totals and flags that applying it gives, and one that would clash can't be applied.
+- The preview of a guarantee shows the totals that applying it gives, and what would be thin or off share, but no other flag. One that would clash can't be applied.
 - The flags for the mix, for weights that don't add up and for topics that are never asked.
 - Combining changes no branch's exact ideal, stock or guarantee, and changes which scores are reported only for the chosen branches and their group. The preview's counts, shifts and thin scores are those of the combined exam.
 - Each topic keeps its own questions, and each branch its guarantee, when branches are added, moved, scaled or ungrouped. Scaled and ungrouped weights keep their total, if it's enough for 0.01 each.
