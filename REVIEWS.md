@@ -36,3 +36,38 @@ Two bugs were found, and neither is in the allocation. Each case starts from the
 - Odd numbers and names in the form and the bank, pastes in English and German, ragged and oversized blocks, copying the bank onto itself, and editing it while sorted.
 - Dragging, moving by keys, combining, deleting and Undo. Replacing an exam and getting it back. Files that are empty, cut short or nested 20,000 deep. Full storage.
 - Three exams at every limit, flat and five levels deep. A change or a preview took under a second.
+
+## 2027-01-09, a second review, of 3a571ed
+
+This one looked where the first didn't. It found two bugs, both in how the blueprint is shown, and none in the allocation or in saving. The code hasn't changed, so the two above are still open. Each case starts from the opening Biology example unless it says otherwise, and was seen in the built page in Chromium.
+
+### Bugs
+
+**1. The blueprint cuts the last digit off a count, so 40 hard questions read as 4.**
+
+- *Input.* In a window 1280 pixels wide, turn on **Versions may share questions**, and make 6 versions of 200. Open **Blueprint**, and read its last row, Whole paper.
+- *Right answer.* "200 60 · 100 · 40", as in the CSV. SPEC.md says that the counts add up to the paper's length, and this is the table that's handed on.
+- *What it did.* The versions show "200 60 · 100 · 4". The cut is at the cell's edge, with no "…", and scrolling sideways doesn't bring the digit back.
+- The figure overruns its cell at 1920 pixels too, and at 1060 five versions are enough. With 8 versions of 120, only the edge of the digit is lost.
+
+**2. Printing while a branch is selected puts its form over the counts, on every page.**
+
+- *Input.* In a window 1280 pixels wide, select Kidneys, open **Blueprint**, and print it on A4, upright. On the screen the form is in the side column, and covers nothing.
+- *Right answer.* Every row can be read, as it can when nothing is selected. README.md doesn't mention printing, but the page has styles for it, and a branch stays selected after it's been edited.
+- *What it did.* The form covers the bottom two fifths of all three pages. Ten of the blueprint's 23 rows, from Microscopy to Fossils, lose their counts and most of their names. Four of the five flags are covered too. **Outline** prints the same way.
+
+### For the owner to decide
+
+- **A reported score can be all hard questions, with no flag.** Make 1 version of 40, with two reported subjects: Algebra at 80%, with 50 easy, 50 medium and no hard, and Geometry at 20%, with 50 of each. Geometry gets 8 hard and nothing else, so that the paper has its 20%. The page says "Every promise is kept". Only the whole paper's mix is ever flagged.
+- **One more question in the bank can deal the whole paper again.** Give DNA and proteins 3 easy in place of 2. Only two topics' totals change, but 21 of the blueprint's 23 rows do, and Kidneys goes from versions C and D to A and B. That would matter once the papers are being put together, and nothing warns of it.
+- **In the bank, an arrow doesn't finish a cell as it does in a spreadsheet.** Click Heart and lungs' Easy, and type 5, Down, 6, Down, 7 and Enter. That one cell is saved as 567, and the two below it don't change. Right does the same. Enter and Tab do move on.
+- **A long name doesn't wrap in Needs attention.** At 1280 pixels, rename Ecology "Ecology, ecosystems and the interdependence of organisms". The name's end and its "Thin score" badge can be seen only by scrolling the side column sideways.
+
+### What was tried, and held
+
+- What's only tested, on 500 generated exams against a separate model. In the 219 with counts, the mix was the closest possible and rightly flagged, and the versions were within one at each difficulty of each branch. Small topics were two apart between versions in 3, and never more. Each reason's figures and its "includes", "part of", "gives way" or "makes up for" were true. In the other 281, the figures of all 403 clashes were right, and each of 86 remedies for a small bank brought the counts back.
+- 960 random clicks and keys, in eight sittings, without a crash. After each, a new tab showed the same exam, Undo went back to the start, and Redo came back to the end.
+- Leaving a field half typed by another row, the picture, Close, Escape or Save. Bad numbers in the paper's settings. The difficulty slider at both ends. Double clicks.
+- Fast typing down a bank of 285 topics, and pasting quotes, blank lines, or a block into an open cell. Names that look like formulas or dates, in the CSV and the clipboard.
+- Opening a file twice, or with a byte order mark. Storage that's blocked, which the page reports.
+- Scrolling and dragging in an outline of 300 branches whose rows wrap, a phone's width, and printing 8 versions or 210 branches with nothing selected.
