@@ -1,5 +1,5 @@
 // Steps and questions that several page tests share.
-import test_tabs { BrowserTab, css }
+import test_tabs { BrowserTab, css, open_tab }
 
 // Types in a field and presses Enter, as a person would.
 pub fn enter(tab: BrowserTab, field: Str, text: Str) {
@@ -37,12 +37,25 @@ pub fn row(tab: BrowserTab, index: Int) -> List<Text> {
   tab.texts(css("tbody tr:has(> :nth-child(2)) > *"))[index * width..(index + 1) * width]
 }
 
+pub fn open_bank() -> BrowserTab {
+  tab = open_tab("/")
+  tab.resize(1280, 800)
+  tab.click("Question bank")
+  tab
+}
+
 pub const bank_headings: List<Text> = ["Topic", "In", "Weight", "Easy", "Medium", "Hard", "Unused"]
 
 // A cell of the question bank. Its row is counted from 0.
 pub fn bank_cell(index: Int, heading: Str) -> Text {
   column = bank_headings.find(heading) else panic("the bank has that column")
   css("tbody tr[aria-rowindex='{index + 2}'] > :nth-child({column + 1})")
+}
+
+// Clicks a cell, and presses keys, which are written with spaces between them.
+pub fn type_at(tab: BrowserTab, index: Int, heading: Str, keys: Str) {
+  tab.click(bank_cell(index, heading))
+  for key in keys.split(' ') { tab.press(key) }
 }
 
 // Pastes rows as a spreadsheet gives them. They're written here with commas in place of tabs.

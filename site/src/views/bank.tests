@@ -5,16 +5,9 @@ import ../rules/mix { Mix }
 import ../rules/outline { Branch }
 import ../rules/paper { Paper }
 import ../rules/samples { group, outline_of, topic }
-import ../steps { bank_cell, bank_headings, notices_in_view, paste_at, row }
+import ../steps { bank_cell, bank_headings, notices_in_view, open_bank, paste_at, row }
 
 with test_tabs
-
-fn open_bank() -> BrowserTab {
-  tab = open_tab("/")
-  tab.resize(1280, 800)
-  tab.click("Question bank")
-  tab
-}
 
 fn open_bank_of(topics: List<Branch>) -> BrowserTab {
   exam = Exam { outline: outline_of([group("Subject", 100, topics)]), paper: Paper {} }
