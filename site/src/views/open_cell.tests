@@ -1,5 +1,11 @@
 // What becomes of a cell in the bank that's open, which is one that's being typed in.
-import test_tabs { BrowserTab, css, open_tab, wait }
+import random
+import test_tabs { BrowserTab, css, wait }
+import ../examples
+import ../rules/editing
+import ../rules/exam { Exam, to_json }
+import ../rules/mix { Mix }
+import ../rules/outline { Id, Weight }
 import ../steps { bank_cell, notices_in_view, open_bank, row, type_at }
 
 with test_tabs
@@ -44,5 +50,75 @@ test "a cell that's open when another tab opens another exam doesn't reach that 
   for tab in [first, second] {
     expect row(tab, 0)[0] == "Warning signs" and row(tab, 0)[2..6] == ["40%", "6", "4", "1"]
     expect not tab.has_text(css(".bank"), "Nerves and hormones")
+  }
+}
+
+const editable: List<Str> = ["Topic", "Weight", "Easy", "Medium", "Hard"]
+
+// The ids of the opening example's first four topics begin here.
+const first_topic = 2
+
+// The exam with one cell of the bank set to a number.
+fn with_cell(take exam: Exam, id: Id, heading: Str, number: Int) -> Exam {
+  var outline = exam.outline
+  outline.change(id, topic => match heading {
+    "Topic" => topic.name = "{number}"
+    "Weight" => topic.weight = Weight.units(100 * number)
+    "Easy" => topic.stock.easy = number
+    "Medium" => topic.stock.medium = number
+    else => topic.stock.hard = number
+  })
+
+  Exam { ..exam, outline }
+}
+
+type Work = same_row | other_row | deleted_row | settings | other_exam | blank_exam
+
+// What another tab saves while a cell of this topic is open.
+fn saved_after(work: Work, id: Id) -> Exam {
+  var exam = examples.biology()
+  match work {
+    :same_row => for heading in editable { exam = with_cell(exam, id, heading, 33) }
+    :other_row => exam = with_cell(exam, id + 5, "Hard", 33)
+    :deleted_row => editing.remove(edit exam.outline, id)
+    :settings => exam.paper.versions = 3
+    :other_exam => exam = examples.driving()
+    :blank_exam => exam = examples.blank()
+  }
+
+  exam
+}
+
+test "whatever another tab saves while any cell is open is kept, and the window says so" {
+  set_time_limit(120s)
+  (tab, is_heard) = (open_bank(), each(true, false))
+  var rng = random.new(if is_heard { 1 } else { 2 })
+  for work in Work.all {
+    for ending in ["enter", "tab", "a click"] {
+      (index, heading) = (rng.below(4), editable[rng.below(5)])
+      tab.store(:local, "exam", to_json(examples.biology()))
+      type_at(tab, index, heading, "7 7")
+      theirs = to_json(saved_after(work, first_topic + index))
+      tab.store(:local, "exam", theirs, is_heard: is_heard)
+      if is_open(tab) {
+        if ending == "a click" { tab.click(css(".hint")) } else { tab.press(ending) }
+      }
+
+      expect tab.stored(:local, "exam") == theirs
+      expect not is_open(tab) and blames_another_tab(tab)
+      tab.click("Dismiss")
+    }
+  }
+}
+
+test "finishing a cell changes that cell alone" {
+  set_time_limit(120s)
+  tab = open_bank()
+  var rng = random.new(1), exam = examples.biology()
+  for _ in 0..20 {
+    (index, heading, number) = (rng.below(4), editable[rng.below(5)], 1 + rng.below(9))
+    type_at(tab, index, heading, "{number} {["enter", "tab"][rng.below(2)]}")
+    exam = with_cell(exam, first_topic + index, heading, number)
+    expect (tab.stored(:local, "exam") else to_json(examples.biology())) == to_json(exam)
   }
 }
