@@ -13,18 +13,17 @@ import ./shortage_words { shortfall_in }
 
 const storage_key = "exam"
 
-live saved = storage.slot(
-  storage_key,
-  examples.biology(),
-  to_text: to_json,
-  on.outside_change: forget_history(),
-)
+live saved =
+  storage.slot(storage_key, examples.biology(), to_text: to_json, on.outside_change: give_way())
 
 var history = undo.History<Exam>.new(max_steps: 200)
 var selected_id: Id? = none
 pub var reveals_selected = true
 var combining_id: Id? = none
 var guaranteeing_id: Id? = none
+
+// How many times another tab has changed the exam.
+pub var outside_changes = 0
 
 pub live exam = @saved.value
 pub live is_unreadable = @saved.is_unreadable
@@ -119,11 +118,14 @@ pub fn step_forward() {
   if confirm_newest() and @history.redo(edit later) { @saved.set(later) }
 }
 
-// A tab that's been frozen isn't told what the others saved, so this comes before every save. If it
-// finds a newer exam, it shows that and returns false, since the change was meant for the old one.
+// A tab that's been frozen isn't told what the others saved.
+pub fn catch_up() { @saved.read_again() }
+
+// This comes before every save. If it finds a newer exam, it shows that and returns false, since
+// the change was meant for the old one.
 fn confirm_newest() -> Bool {
   shown = copy @exam
-  @saved.read_again()
+  catch_up()
   if @exam == shown { return true }
   toasts.show(
     "Another tab has changed the exam, so that wasn't done. This is the newest.",
@@ -132,8 +134,10 @@ fn confirm_newest() -> Bool {
   false
 }
 
-// Another tab has changed the exam, and Undo here would erase its work.
-fn forget_history() {
+// Another tab has changed the exam. Undo here would erase its work, and so might a change that's
+// under way.
+fn give_way() {
+  @outside_changes += 1
   @history.clear()
   (@combining_id, @guaranteeing_id) = (none, none)
 }

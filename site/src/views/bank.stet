@@ -8,8 +8,8 @@ import extra/data_table/grid
 import ../desk
 import ../entering
 import ../rules/lines { Line, names_above }
-import ../rules/mix { Difficulty, Mix }
-import ../rules/outline { Id, Name, StockCount, Weight, weight_text }
+import ../rules/mix { Difficulty }
+import ../rules/outline { Branch, Id, Name, StockCount, Weight, weight_text }
 import ../rules/reading { read_weight, weight_rule }
 
 data Entry {
@@ -56,14 +56,34 @@ pub view Bank() {
   )
 
   var last_edit: grid.Editing<Entry>? = none
+  var was_open = false
+  var outside_changes = desk.outside_changes
 
   // A refusal that's repeated leaves the grid's news as it was, so this tells the two apart.
   var attempts = 0
 
-  task remember_the_edit {
-    restart on @cursor.editing
+  // What was typed was meant for the exam as it stood, so it's dropped if another tab changes that.
+  // If its row has gone, the grid has closed it already. The reason waits for the designer's
+  // return.
+  task follow_the_edit {
+    restart on @cursor.editing, desk.outside_changes
 
-    if @cursor.editing is not none { @last_edit = @cursor.editing }
+    if @was_open and @outside_changes != desk.outside_changes and @last_edit is some(dropped) {
+      @cursor.cancel()
+      entering.refuse(overtaken(dropped), duration: 0s)
+    }
+
+    (@was_open, @outside_changes) = (@cursor.editing is not none, desk.outside_changes)
+    if @was_open { @last_edit = @cursor.editing }
+  }
+
+  task catch_up_on_return {
+    run while @cursor.editing is not none
+
+    loop {
+      await Window.wait_for(["visibilitychange"])
+      desk.catch_up()
+    }
   }
 
   // The grid gives its news under its last row, which may be off the screen.
@@ -131,17 +151,22 @@ fn save(edits: [grid.Edit<Entry>]) {
   entering.withdraw_refusal()
   desk.change_outline(
     outline => for change in edits {
-      entry = change.after
-      outline.change(entry.id, topic => {
-        (topic.name, topic.weight) = (entry.topic, weight_of(entry))
-        topic.stock = Mix {
-          easy: entry.easy else 0,
-          medium: entry.medium else 0,
-          hard: entry.hard else 0,
-        }
-      })
+      for field in change.fields {
+        outline.change(change.after.id, topic => set_cell(edit topic, change.after, field))
+      }
     }
   )
+}
+
+fn set_cell(edit topic: Branch, entry: Entry, field: Str) {
+  match field {
+    "topic" => topic.name = entry.topic
+    "weight" => topic.weight = weight_of(entry)
+    "easy" => topic.stock.easy = entry.easy else 0
+    "medium" => topic.stock.medium = entry.medium else 0
+    "hard" => topic.stock.hard = entry.hard else 0
+    else => panic("no other column can be edited")
+  }
 }
 
 // Says why a paste wouldn't be taken whole. It may pass over a column that can't be edited if it's
@@ -189,6 +214,11 @@ fn refusal_in(news: Str, editing: grid.Editing<Entry>?, last_edit: grid.Editing<
   dropped = try last_edit
   reason = "In {dropped.record.topic}, {dropped.column.label}: {news}"
   if dropped.column.field == "weight" { "{reason} {weight_rule}" } else { reason }
+}
+
+fn overtaken(dropped: grid.Editing<Entry>) -> Text {
+  place = "{dropped.record.topic}, {dropped.column.label}"
+  "Another tab has changed the exam, so “{dropped.text}” wasn't kept in {place}."
 }
 
 view Usage(line: Line, difficulty: Difficulty) {

@@ -21,8 +21,10 @@ test "a cell that's open when another tab changes its row is dropped, and that w
   type_at(first, 0, "Easy", each("1 2 x", "1 2 x enter"))
   expect is_open(first)
   first.hide()
-  type_at(second, 0, "Topic", "C i r c u l a t i o n tab tab 4 5 tab tab 9 9 enter")
-  wait(10m)
+  type_at(second, 0, "Topic", "C i r c u l a t i o n enter")
+  type_at(second, 0, "Weight", "4 5 enter")
+  type_at(second, 0, "Medium", "9 9 enter")
+  wait(1m)
   first.show()
   expect not is_open(first)
   expect notices_in_view(first)
@@ -51,6 +53,22 @@ test "a cell that's open when another tab opens another exam doesn't reach that 
     expect row(tab, 0)[0] == "Warning signs" and row(tab, 0)[2..6] == ["40%", "6", "4", "1"]
     expect not tab.has_text(css(".bank"), "Nerves and hormones")
   }
+}
+
+test "a tab that was frozen drops its open cell as it comes back" {
+  tab = open_bank()
+  type_at(tab, 0, "Easy", "1 2 x")
+  tab.hide()
+  tab.store(:local, "exam", to_json(examples.driving()), is_heard: false)
+  tab.show()
+  expect not is_open(tab) and blames_another_tab(tab) and row(tab, 0)[0] == "Warning signs"
+}
+
+test "another tab's work brings no notice if no cell is open" {
+  tab = open_bank()
+  type_at(tab, 0, "Easy", each("5 enter", "5 escape"))
+  tab.store(:local, "exam", to_json(examples.driving()))
+  expect row(tab, 0)[0] == "Warning signs" and notices_in_view(tab).is_empty()
 }
 
 const editable: List<Str> = ["Topic", "Weight", "Easy", "Medium", "Hard"]
@@ -104,6 +122,8 @@ test "whatever another tab saves while any cell is open is kept, and the window 
         if ending == "a click" { tab.click(css(".hint")) } else { tab.press(ending) }
       }
 
+      // Leaving the tab finishes a cell too, so the reason has to outlast a passing notice.
+      wait(1m)
       expect tab.stored(:local, "exam") == theirs
       expect not is_open(tab) and blames_another_tab(tab)
       tab.click("Dismiss")
