@@ -142,3 +142,47 @@ test "finishing a cell changes that cell alone" {
     expect (tab.stored(:local, "exam") else to_json(examples.biology())) == to_json(exam)
   }
 }
+
+fn is_current(tab: BrowserTab, index: Int, heading: Str) -> Bool {
+  tab.attribute(bank_cell(index, heading), "id")
+    == tab.attribute(css("[role=grid]"), "aria-activedescendant")
+}
+
+test "Down finishes a cell and moves, and each cell is a change of its own" {
+  tab = open_bank()
+  type_at(tab, 0, "Easy", "5 down 6 down 7 enter")
+  expect List.filled_by(3, index => row(tab, index)[3]) == ["5", "6", "7"]
+  tab.click("Undo")
+  expect List.filled_by(3, index => row(tab, index)[3]) == ["5", "6", "6"]
+}
+
+test "so does Right, in a cell that was typed over" {
+  tab = open_bank()
+  type_at(tab, 0, "Easy", "5 right 6 right 7 enter")
+  expect row(tab, 0)[2..6] == ["40%", "5", "6", "7"]
+}
+
+test "Left moves the caret in a cell that was opened" {
+  tab = open_bank()
+  type_at(tab, 0, "Easy", "enter end left 1 enter")
+  expect row(tab, 0)[3] == "19"
+}
+
+test "at the bank's edge, a cell is finished and stays current" {
+  tab = open_bank()
+  (index, heading, arrow) = each((0, "Easy", "up"), (15, "Hard", "down"), (2, "Topic", "left"))
+  type_at(tab, index, heading, "5 {arrow}")
+  expect tab.texts(bank_cell(index, heading)) == ["5"]
+  expect not is_open(tab) and is_current(tab, index, heading)
+}
+
+test "an arrow refuses a bad entry, each time" {
+  tab = open_bank()
+  type_at(tab, 0, "Easy", "1 2 x")
+  for arrow in ["down", "down", "up", "left", "right"] {
+    tab.press(arrow)
+    expect tab.value(css("[role=grid] input")) == "12x" and tab.is_disabled("Undo")
+    expect notices_in_view(tab) == ["In Heart and lungs, Easy: This isn't in the right format."]
+    wait(30s)
+  }
+}
