@@ -186,3 +186,57 @@ test "an arrow refuses a bad entry, each time" {
     wait(30s)
   }
 }
+
+type Opening = typing | enter | f2 | double_click
+
+// The corner of the bank that's walked over, as it's shown.
+fn corner(tab: BrowserTab) -> List<List<Text>> {
+  List.filled_by(3, index => row(tab, index)[3..6].list())
+}
+
+test "however a cell is opened and left, what's typed lands in that cell and no other" {
+  set_time_limit(120s)
+  tab = open_bank()
+  var rng = random.new(1), expected = corner(tab)
+  for arrow in ["up", "down", "left", "right", "shift+down", "shift+right"] {
+    for opening in Opening.all {
+      (first, second) = ("{1 + rng.below(9)}", "{1 + rng.below(9)}")
+      if opening == :double_click {
+        tab.double_click(bank_cell(1, "Medium"))
+      } else {
+        type_at(tab, 1, "Medium", if opening == :typing { first } else { opening.name })
+      }
+
+      if opening != :typing {
+        for key in ["ctrl+a", first] { tab.press(key) }
+      }
+
+      for key in [arrow, second, "enter"] { tab.press(key) }
+      (down, across) = match arrow.replace("shift+", "") {
+        "up" => (-1, 0)
+        "down" => (1, 0)
+        "left" => (0, -1)
+        else => (0, 1)
+      }
+
+      if opening == :typing or down != 0 {
+        (expected[1][1], expected[1 + down][1 + across]) = (first, second)
+      } else {
+        expected[1][1] = if across < 0 { second + first } else { first + second }
+      }
+
+      expect corner(tab) == expected
+    }
+  }
+}
+
+test "in a sorted bank, Down goes where Enter does, though the row that's left moves" {
+  tab = open_bank()
+  tab.click("Easy")
+  names = List.filled_by(3, index => row(tab, index)[0])
+  key = each("enter", "down")
+  type_at(tab, 0, "Easy", "5 0 {key} 6 0 {key} 7 0 {key}")
+  for i, name in names {
+    expect row(tab, 13 + i)[0] == name and row(tab, 13 + i)[3] == "{50 + 10 * i}"
+  }
+}
