@@ -23,6 +23,8 @@ If there are no counts, the reason is at the top of the page and in the side col
 
 Wherever a weight is typed or pasted, it may have one percent sign after it, with or without a space. That changes nothing, so `0.45` is 0.45%. It may have a decimal comma if the browser's language does. A count takes no percent sign. In the bank, a blank count is 0, and a blank name or weight is refused.
 
+In the bank, Up and Down finish an open cell and move, as Enter does. So do Left and Right if the cell was typed over. If it was opened by Enter, F2 or a double click, they move the caret.
+
 A paste is taken whole, as one change, or not at all. So one that reaches **In** or **Unused** is refused, unless it's blank there or matches what they show. The bank's reason for a refusal appears in the window's corner, and names the topic and the column of a cell that's at fault.
 
 The browser keeps one exam, and the last 200 changes can be undone until the page is reloaded or another tab changes it. **Save** and **Open** move it to and from a file. If a tab finds that another has saved since it last heard, it shows the newer exam and refuses that one change. If another tab changes the exam while a cell of the bank is open, what was typed there is dropped, and the reason stays in the window until it's dismissed or the next entry is made. If the kept exam can't be read, the page says so and offers it as a download.
@@ -102,7 +104,7 @@ These are **only tested**. The generated exams are of three sizes: small, ordina
 - Combining changes no branch's exact ideal, stock or guarantee, and changes which scores are reported only for the chosen branches and their group. The preview's counts, shifts and thin scores are those of the combined exam.
 - Each topic keeps its own questions, and each branch its guarantee, when branches are added, moved, scaled or ungrouped. Scaled and ungrouped weights keep their total, if it's enough for 0.01 each.
 - No change is saved over another tab's work that this one hasn't shown. Two saves within a few milliseconds aren't covered.
-- Finishing a cell changes that cell alone. One that's open when another tab saves is dropped, with the reason in the window.
+- Finishing a cell changes that cell alone, however it was opened and left. One that's open when another tab saves is dropped, with the reason in the window.
 - A weight means the same in the branch form and in the bank, with or without its percent sign. One that's refused is told what's allowed.
 - A paste is taken whole or changes nothing. The reason for a refusal in the bank is within the window, for 16 topics and for 200.
 - From 1024 pixels up, the bank's columns all fit without scrolling sideways. A long name still ends in "…".

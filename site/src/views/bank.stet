@@ -57,6 +57,7 @@ pub view Bank() {
 
   var last_edit: grid.Editing<Entry>? = none
   var was_open = false
+  var is_typed_over = false
   var outside_changes = desk.outside_changes
 
   // A refusal that's repeated leaves the grid's news as it was, so this tells the two apart.
@@ -95,6 +96,30 @@ pub view Bank() {
     }
   }
 
+  // The grid doesn't say how a cell was opened, and keeps that key to itself, so this hears it first.
+  fn watch_openings(box: HTMLElement) {
+    box.on_keydown(
+      key => if @cursor.editing is none { @is_typed_over = key.key is not "Enter" | "F2" },
+      capture: true,
+    )
+    box.on_pointerdown(_ => if @cursor.editing is none { @is_typed_over = false }, capture: true)
+  }
+
+  // The grid leaves the arrows to an open cell's caret. Enter and Tab finish the cell and move on, or
+  // back with Shift, so an arrow is passed to it as one of those.
+  fn finish_by_arrow(key: KeyEvent) {
+    if @cursor.editing is none { return }
+    finishing = match key.key {
+      "ArrowUp" | "ArrowDown" => "Enter"
+      "ArrowLeft" | "ArrowRight" if @is_typed_over => "Tab"
+      else => return
+    }
+
+    is_backward = key.key is "ArrowUp" | "ArrowLeft"
+    @cursor.press_in_editor(KeyEvent { key: finishing, shift: is_backward, handle: key.handle })
+    @attempts += 1
+  }
+
   // The grid would skip the cells that can't be edited and take the rest, so this hears it first.
   fn screen_pastes(box: HTMLElement) {
     box.on_paste(paste => {
@@ -115,8 +140,12 @@ pub view Bank() {
     label="Question bank"
     empty="There are no topics yet."
     class="bank pin-first"
-    on.mount={screen_pastes(element)}
+    on.mount={
+      screen_pastes(element)
+      watch_openings(element)
+    }
     on.paste={@attempts += 1}
+    on.keydown={finish_by_arrow(event)}
     on.keyup={if event.key is "Enter" | "Delete" | "Backspace" { @attempts += 1 }}
   >
     view cell(entry, field) {
