@@ -1,5 +1,10 @@
 // Every count that's shown or printed can be read whole.
-import test_tabs { BoundingBox, BrowserTab, css, open_tab }
+import test_tabs { BoundingBox, BrowserTab, css, open_blank_tab, open_tab }
+import ./rules/drawn { ordinary_exam }
+import ./rules/exam { Exam, to_json }
+import ./rules/mix { Mix }
+import ./rules/paper { Paper }
+import ./rules/samples { group, guaranteed, outline_of, topic }
 import ./steps { enter, row }
 
 with test_tabs
@@ -47,4 +52,70 @@ test "the blueprint's figures are whole when they have three digits" {
   }
 
   expect not tab.overflows_horizontally(css("html, .blueprint"))
+}
+
+const most = Mix { easy: 9999, medium: 9999, hard: 9999 }
+
+// No exam has wider figures, or less room for them.
+fn widest_exam(versions: Int) -> Exam {
+  var nested = guaranteed(topic("Photosynthesis", 100, stock: most), least: 288, most: 300)
+  for _ in 0..4 {
+    nested = guaranteed(group("Group", 100, [nested]), least: 288, most: 300)
+  }
+
+  Exam {
+    outline: outline_of([nested, topic("Small", 0.13, stock: most)]),
+    paper: Paper { length: 300, versions, mix: Mix { easy: 34, medium: 33, hard: 33 } },
+  }
+}
+
+// A bank that's longer than a sheet of paper.
+fn long_exam() -> Exam {
+  Exam { outline: outline_of(List.filled_by(120, i => topic("Topic {i}", 1))), paper: Paper {} }
+}
+
+fn expect_clear_outline(tab: BrowserTab) {
+  expect not tab.overflows_horizontally(css(".outline :is(.figures, .counts, .ideal)"))
+  rows = tab.bounding_boxes(css(".figures:has(data)"))
+  counts = tab.bounding_boxes(css(".figures data"))
+  versions = counts.size / rows.size
+  for i, box in counts {
+    expect holds(rows[i / versions], box)
+    if i % versions == 0 { continue }
+    before = counts[i - 1]
+    expect before.y < box.y or before.x + before.width + 4.0 <= box.x
+  }
+}
+
+fn expect_clear(tab: BrowserTab, view: Str) {
+  expect not tab.overflows_horizontally(css("html, .tally span, td.numeric, .available"))
+  if view == "Outline" { expect_clear_outline(tab) }
+  if view == "Blueprint" { expect_clear_blueprint(tab) }
+}
+
+test "in every view of any exam, every count is whole at any width and on paper" {
+  set_time_limit(120s)
+  exam = each(widest_exam(8), widest_exam(5), ordinary_exam(5), long_exam())
+  tab = open_blank_tab()
+  tab.store(:local, "exam", to_json(exam))
+  tab.visit("/")
+  for view in ["Outline", "Question bank", "Scores", "Blueprint"] {
+    tab.set_printing(false)
+    tab.click(view)
+
+    // These are the narrowest for each of the page's layouts.
+    for width in [320, 720, 1060, 1200] {
+      tab.resize(width, 1600)
+      expect_clear(tab, view)
+    }
+
+    // Paper can't be scrolled. These are A4 with wide margins, upright and on its side.
+    tab.set_printing(true)
+    for width in [650, paper_width, 1060] {
+      tab.resize(width, 1050)
+      expect_clear(tab, view)
+      if view == "Outline" { continue }
+      expect holds(tab.bounding_box(css(".data-table")), tab.bounding_box(css("table")))
+    }
+  }
 }
