@@ -107,6 +107,7 @@ These are **only tested**. The generated exams are of three sizes: small, ordina
 - Finishing a cell changes that cell alone, however it was opened and left. One that's open when another tab saves is dropped, with the reason in the window.
 - A weight means the same in the branch form and in the bank, with or without its percent sign. One that's refused is told what's allowed.
 - A paste is taken whole or changes nothing. The reason for a refusal in the bank is within the window, for 16 topics and for 200.
+- Every count is whole and clear of its neighbours, from 320 pixels up and with the print styles at A4's widths. That's measured for the widest figures that the limits allow. On a screen, a table may have to be scrolled sideways.
 - From 1024 pixels up, the bank's columns all fit without scrolling sideways. A long name still ends in "…".
 - From 1024 pixels up, a name in the outline comes before its badges, which wrap. The example's names are whole with eight versions.
 - In a window 720 pixels high, a clash or a shortage that's made low in the outline can be read without scrolling back. A long explanation scrolls in its own box.

@@ -79,6 +79,10 @@ aside { display: grid; grid-template-columns: minmax(0, 1fr); gap: 18px; }
   .sheet { padding: 14px 12px; }
 }
 
+@media print {
+  .page { padding: 0; }
+}
+
 @media (prefers-reduced-motion: reduce) {
   * { transition: none !important; }
 }

@@ -16,7 +16,7 @@ Entry is fields.Fields
 
 pub view Blueprint() {
   live entries = entries_in(desk.lines)
-  live columns = columns_for(desk.whole.versions().size)
+  live columns = columns_for(desk.whole.versions())
   live table = data_table.table(@entries, entry => "{entry.id}", @columns, is_paged: false)
 
   <div class="row">
@@ -59,11 +59,13 @@ fn entries_in(lines: [Line]) -> List<Entry> {
   branches + [Entry { id: lines[0].id, name: "Whole paper" }]
 }
 
-// A version's column has its number as its field.
-fn columns_for(versions: Size) -> List<data_table.Column> {
+// A version's column has its number as its field. No branch has more digits than the whole paper.
+fn columns_for(versions: [Mix]) -> List<data_table.Column> {
+  digits = versions.map(mix => "{mix.total()}{mix.easy}{mix.medium}{mix.hard}".size).max() else 0
+  width = max(104, 48 + 8 * digits)
   [data_table.column("name", "Subject or topic", sortable: false, width: 200)] + List.filled_by(
-    versions,
-    it => data_table.column("{it}", "Version {version_name(it)}", width: 104, has_data: false),
+    versions.size,
+    it => data_table.column("{it}", "Version {version_name(it)}", width: width, has_data: false),
   )
 }
 

@@ -47,8 +47,9 @@ footer { display: flex; flex-wrap: wrap; gap: 8px 14px; align-items: center; mar
   .branches .figures { padding-block: 3px; }
   .name { flex-basis: 100%; }
   .weight, .ideal { width: 2.8rem; font-size: 0.82rem; }
-  .counts { gap: 2px; margin-inline-start: 2px; }
-  .counts > span { width: 1.6rem; line-height: 21px; }
-  .counts:has(> :nth-child(6)) > span { width: 1.3rem; font-size: 0.75rem; }
+  .counts { flex-wrap: wrap; gap: 2px; justify-content: end; margin-inline-start: 2px; }
+  .counts > span { width: calc(1.6rem + var(--third-digit, 0rem)); line-height: 21px; }
+  .counts:has(> :nth-child(6)) > span { width: calc(1.3rem + var(--third-digit, 0rem)); font-size: 0.75rem; }
+  .three-digits { --third-digit: 0.3rem; }
   .heading .name { display: none; }
 }

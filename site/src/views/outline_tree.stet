@@ -31,7 +31,7 @@ pub view OutlineTree() {
     return
   }
 
-  <div class="outline">
+  <div class="outline" class.three-digits={desk.exam.paper.length >= 100}>
     <div class="figures heading" aria-hidden="true">
       <span class="name">"Subject or topic"</span>
       <span class="weight">"Weight"</span>

@@ -19,7 +19,7 @@
 
 .subjects .promise > div { padding-bottom: 4px; border-bottom: 4px solid var(--solid); line-height: 1.25; }
 .subjects span { color: var(--ink); font-size: 0.85rem; font-weight: 600; }
-.subjects small { color: var(--muted-foreground); }
+.subjects small { display: block; overflow: hidden; color: var(--muted-foreground); text-overflow: ellipsis; }
 
 .topics { margin-bottom: 10px; }
 .topics .promise > div { height: 24px; border-radius: 3px; background: var(--wash); }
