@@ -5,12 +5,9 @@ import ./rules/exam { Exam, to_json }
 import ./rules/mix { Mix }
 import ./rules/paper { Paper }
 import ./rules/samples { group, guaranteed, outline_of, topic }
-import ./steps { enter, row }
+import ./steps { enter, paper_width, row }
 
 with test_tabs
-
-// This is what's left of upright A4 inside a browser's usual margins.
-const paper_width = 720
 
 // Tall enough for every row to be drawn.
 const height = 4000

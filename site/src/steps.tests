@@ -1,6 +1,9 @@
 // Steps and questions that several page tests share.
 import test_tabs { BrowserTab, css, open_tab }
 
+// This is what's left of upright A4 inside a browser's usual margins.
+pub const paper_width = 720
+
 // Types in a field and presses Enter, as a person would.
 pub fn enter(tab: BrowserTab, field: Str, text: Str) {
   tab.type(field, text)
