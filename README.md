@@ -19,6 +19,8 @@ It opens on an example, and **New** starts a blank one.
 4. Work through **Needs attention**. For a thin score, **Preview combining** shows what joining it to its siblings would do, and **Preview a guarantee** what giving it the least per score would.
 5. **Blueprint** has the counts to hand on, and downloads them as CSV.
 
+The page prints in one column, with the view that's open, and the same whether or not a branch is selected.
+
 If there are no counts, the reason is at the top of the page and in the side column. Under 1060 pixels there's no side column, so it's at the top of the selected branch's form.
 
 Wherever a weight is typed or pasted, it may have one percent sign after it, with or without a space. That changes nothing, so `0.45` is 0.45%. It may have a decimal comma if the browser's language does. A count takes no percent sign. In the bank, a blank count is 0, and a blank name or weight is refused.
@@ -108,6 +110,7 @@ These are **only tested**. The generated exams are of three sizes: small, ordina
 - A weight means the same in the branch form and in the bank, with or without its percent sign. One that's refused is told what's allowed.
 - A paste is taken whole or changes nothing. The reason for a refusal in the bank is within the window, for 16 topics and for 200.
 - Every count is whole and clear of its neighbours, from 320 pixels up and with the print styles at A4's widths. That's measured for the widest figures that the limits allow. On a screen, a table may have to be scrolled sideways.
+- With the print styles, every view has the same words in the same places whether or not a branch is selected. Its colours, and how it breaks across sheets, were only looked at.
 - From 1024 pixels up, the bank's columns all fit without scrolling sideways. A long name still ends in "…".
 - From 1024 pixels up, a name in the outline comes before its badges, which wrap. The example's names are whole with eight versions.
 - In a window 720 pixels high, a clash or a shortage that's made low in the outline can be read without scrolling back. A long explanation scrolls in its own box.

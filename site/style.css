@@ -47,7 +47,7 @@ aside { display: grid; grid-template-columns: minmax(0, 1fr); gap: 18px; }
   aside:has(.no-counts) { max-height: calc(100dvh - 60px); scroll-padding-top: 30dvh; }
 }
 
-@media (width < 1060px) {
+@media screen and (width < 1060px) {
   /* With one column, the outline is too long to have the form after it, so it stays in view. */
   .in-view {
     position: fixed;
@@ -79,8 +79,12 @@ aside { display: grid; grid-template-columns: minmax(0, 1fr); gap: 18px; }
   .sheet { padding: 14px 12px; }
 }
 
+/* Paper has one column. It isn't a grid, whose rows can overlap when they break across sheets. */
 @media print {
   .page { padding: 0; }
+  main, .workbench, aside { display: flex; flex-direction: column; align-items: stretch; }
+  aside { order: -1; }
+  .in-view { display: none; }
 }
 
 @media (prefers-reduced-motion: reduce) {

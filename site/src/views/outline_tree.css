@@ -53,3 +53,7 @@ footer { display: flex; flex-wrap: wrap; gap: 8px 14px; align-items: center; mar
   .three-digits { --third-digit: 0.3rem; }
   .heading .name { display: none; }
 }
+
+@media print {
+  .branches :global([role="treeitem"]) { background: none; outline: none; break-inside: avoid; }
+}

@@ -11,7 +11,6 @@
 .strip { grid-column: 2; display: flex; }
 
 .promise, .run { flex: none; min-width: 0; cursor: pointer; transition: opacity 0.15s, width 0.25s; }
-.dimmed { opacity: 0.22; }
 
 .promise { container-type: inline-size; }
 .promise > div { margin-inline: min(2px, 10%); overflow: hidden; white-space: nowrap; }
@@ -76,7 +75,12 @@
 }
 
 .turn-chip small { color: inherit; white-space: nowrap; }
-.turn-chip[aria-pressed="true"] { box-shadow: 0 0 0 2px var(--solid); }
+
+/* What's selected doesn't show on paper. */
+@media screen {
+  .dimmed { opacity: 0.22; }
+  .turn-chip[aria-pressed="true"] { box-shadow: 0 0 0 2px var(--solid); }
+}
 
 @media (width < 720px) {
   .papers { grid-template-columns: auto minmax(0, 1fr); column-gap: 8px; }
