@@ -3,12 +3,13 @@ import ../rules/exam { Exam, to_json }
 import ../rules/mix { Mix }
 import ../rules/paper { Paper }
 import ../rules/samples { outline_of, topic }
-import ../steps { enter, give, paste_at, select }
+import ../steps { choose, enter, give, paste_at, select, tiles }
 
 with test_tabs
 
 // The explanation's headings and sentences that can be read in a window that's 720 pixels high.
 fn in_view(tab: BrowserTab) -> List<Text> {
+  if not tab.is_visible(css(".no-counts")) { return [] }
   (pieces, frame) = (css(".no-counts :is(h2, h3, p)"), tab.bounding_box(css(".no-counts")))
   (top, bottom) = (max(frame.y, 0.0), min(frame.y + frame.height, 720.0))
   boxes = tab.bounding_boxes(pieces)
@@ -78,4 +79,25 @@ test "hundreds of clashes leave room for the form, even at the end of the page" 
   expect tab.count(css(".no-counts li")) == 300
   field = tab.bounding_box("Medium")
   expect 0.0 < field.y < 720.0 - field.height
+}
+
+test "with one column, a shortage that's made by deleting a branch is in the window" {
+  tab = open_tab("/")
+  tab.resize(1024, 720)
+  enter(tab, "Versions", "6")
+  select(tab, "Evolution")
+  choose(tab, "Delete")
+  expect is_above_the_window(tab, ".shortage p")
+  expect in_view(tab).first() == "The bank is 4 questions short"
+}
+
+test "so is a clash that's made in the bank, until it's undone" {
+  tab = open_tab("/")
+  tab.resize(1024, 720)
+  tab.click("Ask every topic")
+  tab.click("Question bank")
+  paste_at(tab, 15, "Easy", ["0,0,0"])
+  expect in_view(tab) is ["Not every topic can be asked", "Safety", _]
+  tab.click("Undo")
+  expect tiles(tab) == [40, 40, 40, 40] and tab.count(css(".no-counts")) == 0
 }
