@@ -1,20 +1,24 @@
 import test_tabs { BrowserTab, css, open_blank_tab, open_tab }
+import ../examples
 import ../rules/exam { Exam, to_json }
 import ../rules/mix { Mix }
 import ../rules/paper { Paper }
 import ../rules/samples { outline_of, topic }
-import ../steps { choose, enter, give, paste_at, select, tiles }
+import ../steps { bank_cell, choose, enter, give, paste_at, select, tiles, type_at }
 
 with test_tabs
 
-// The explanation's headings and sentences that can be read in a window that's 720 pixels high.
+// The explanation's headings and sentences that can be read in a window that's 720 pixels high,
+// and that no toast covers.
 fn in_view(tab: BrowserTab) -> List<Text> {
   if not tab.is_visible(css(".no-counts")) { return [] }
   (pieces, frame) = (css(".no-counts :is(h2, h3, p)"), tab.bounding_box(css(".no-counts")))
   (top, bottom) = (max(frame.y, 0.0), min(frame.y + frame.height, 720.0))
   boxes = tab.bounding_boxes(pieces)
+  toasts = if tab.is_visible(css(".toast")) { tab.bounding_boxes(css(".toast")) } else { [] }
   var seen = List<Text>()
   for i, text in tab.texts(pieces) {
+    if toasts.any(toast => toast.overlaps(boxes[i])) { continue }
     if top <= boxes[i].y <= bottom - boxes[i].height { seen.push(text) }
   }
 
@@ -100,4 +104,63 @@ test "so is a clash that's made in the bank, until it's undone" {
   expect in_view(tab) is ["Not every topic can be asked", "Safety", _]
   tab.click("Undo")
   expect tiles(tab) == [40, 40, 40, 40] and tab.count(css(".no-counts")) == 0
+}
+
+// The ways to take the counts away from low in the page.
+type Change = in_form | form_closed | deleted | redone | pasted | typed | cleared | by_another_tab
+
+fn make(tab: BrowserTab, change: Change) {
+  match change {
+    :in_form | :form_closed | :redone => {
+      select(tab, "Safety")
+      enter(tab, "Easy", "0")
+      if change != :in_form { tab.click("Close") }
+      if change == :redone {
+        for key in ["ctrl+z", "ctrl+shift+z"] { tab.press(key) }
+      }
+    }
+    :deleted => {
+      select(tab, "Safety")
+      choose(tab, "Delete")
+    }
+    :pasted => paste_at(tab, 15, "Easy", ["0,0,0"])
+    :typed => type_at(tab, 15, "Easy", "0 up")
+    :cleared => type_at(tab, 15, "Easy", "delete")
+    :by_another_tab => {
+      type_at(tab, 15, "Easy", "x")
+      tab.store(:local, "exam", to_json(Exam { ..examples.biology(), paper: Paper { length: 65 } }))
+    }
+  }
+}
+
+test "whatever takes the counts away, the reason is in the window, with or without a selection" {
+  set_time_limit(120s)
+  tab = open_blank_tab()
+  tab.resize(each(390, 1024, 1280), 720)
+  for change in Change.all {
+    is_in_bank = change is :pasted | :typed | :cleared | :by_another_tab
+    for is_selected in if is_in_bank { [false, true].list() } else { [false].list() } {
+      // The bank has just three questions to spare.
+      tab.store(:local, "exam", to_json(Exam { ..examples.biology(), paper: Paper { length: 64 } }))
+      tab.visit("/")
+      if is_selected { select(tab, "Kidneys") }
+      if is_in_bank { tab.click("Question bank") }
+      make(tab, change)
+      expect in_view(tab) is [heading, _] and heading.starts_with("The bank is")
+    }
+  }
+}
+
+test "the reason doesn't cover the cell that's being filled in" {
+  set_time_limit(120s)
+  tab = open_tab("/")
+  tab.resize(each(390, 1024), 720)
+  enter(tab, "Questions", "200")
+  tab.click("Question bank")
+  tab.click(bank_cell(0, "Easy"))
+  for index in 1..16 {
+    for key in ["1", "down"] { tab.press(key) }
+    cell = tab.bounding_box(bank_cell(index, "Easy"))
+    expect 0.0 <= cell.y and cell.y + cell.height <= tab.bounding_box(css(".no-counts")).y + 1.0
+  }
 }
