@@ -21,7 +21,7 @@ It opens on an example, and **New** starts a blank one.
 
 The page prints in one column, with the view that's open, and the same whether or not a branch is selected.
 
-If there are no counts, the reason is at the top of the page and in the side column. Under 1060 pixels there's no side column, so it's at the top of the selected branch's form.
+If there are no counts, the reason is at the top of the page and in the side column. Under 1060 pixels there's no side column, so it's at the foot of the window, above the selected branch's form if there is one.
 
 Wherever a weight is typed or pasted, it may have one percent sign after it, with or without a space. That changes nothing, so `0.45` is 0.45%. It may have a decimal comma if the browser's language does. A count takes no percent sign. In the bank, a blank count is 0, and a blank name or weight is refused.
 
@@ -113,7 +113,7 @@ These are **only tested**. The generated exams are of three sizes: small, ordina
 - With the print styles, every view has the same words in the same places whether or not a branch is selected. Its colours, and how it breaks across sheets, were only looked at.
 - From 1024 pixels up, the bank's columns all fit without scrolling sideways. A long name still ends in "…".
 - From 1024 pixels up, a name in the outline comes before its badges, which wrap. The example's names are whole with eight versions.
-- In a window 720 pixels high, a clash or a shortage that's made low in the outline can be read without scrolling back. A long explanation scrolls in its own box.
+- In a window 720 pixels high, a clash or a shortage that's made low in the outline or the bank can be read without scrolling back, with or without a selected branch. A long explanation scrolls in its own box.
 - The largest exam is allocated, and its figures rounded, without overflow.
 - All that's drawn, worded, saved or exported. Every count in the picture, the outline and the blueprint is read back for two ordinary exams, and in the CSV for generated ones.
 

@@ -48,7 +48,8 @@ aside { display: grid; grid-template-columns: minmax(0, 1fr); gap: 18px; }
 }
 
 @media screen and (width < 1060px) {
-  /* With one column, the outline is too long to have the form after it, so it stays in view. */
+  /* With one column, the outline is too long to have the form after it, so it stays in view.
+     So does the reason that there are no counts. */
   .in-view {
     position: fixed;
     inset: auto 0 0;
@@ -64,12 +65,15 @@ aside { display: grid; grid-template-columns: minmax(0, 1fr); gap: 18px; }
   }
 
   .in-view:has(.no-counts) { scroll-padding-top: 20dvh; }
-  .in-view:not(:has(.inspector)) { display: none; }
-  .in-view > .inspector { border-end-start-radius: 0; border-end-end-radius: 0; }
+  .in-view:not(:has(.inspector, .no-counts)) { display: none; }
+  .in-view > :last-child { border-end-start-radius: 0; border-end-end-radius: 0; }
 
-  /* The selected branch's form covers the bottom of the window. */
+  /* They cover the bottom of the window. */
+  :root:has(.no-counts) { scroll-padding-bottom: 20dvh; }
+  .page:has(.no-counts) { padding-bottom: calc(20dvh + 1rem); }
   :root:has(.inspector) { scroll-padding-bottom: 55dvh; }
   .page:has(.inspector) { padding-bottom: 55dvh; }
+  .toasts.above-the-reason { --toasts-inset: auto 1rem calc(20dvh + 0.5rem) auto; }
   aside { order: -1; }
   .workbench { grid-template-columns: minmax(0, 1fr); }
 }

@@ -60,7 +60,7 @@ view Page() {
     if desk.combining is some(line) { <CombineDialog key={line.id} line={line}/> }
     if desk.guaranteeing is some(line) { <GuaranteeDialog key={line.id} line={line}/> }
     <dialog.ConfirmDialog/>
-    <toasts.ToastList/>
+    <toasts.ToastList class.above-the-reason={desk.is_blocked and desk.selected is none}/>
     <tooltips.Tooltips/>
   </div>
 }

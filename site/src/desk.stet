@@ -35,6 +35,7 @@ pub live topics = @lines.filter(line => line.is_topic())
 pub live findings = findings_in(@lines, @exam.paper)
 pub live shortfall = shortfall_in(@exam)
 pub live clashes = clashes_in(@exam)
+pub live is_blocked = @shortfall is not none or not @clashes.is_empty()
 
 // Whether there would be no clash if every topic didn't have to be asked.
 pub live is_only_turns = not @clashes.is_empty()

@@ -4,7 +4,7 @@ import ../desk
 import ./clashes { ClashList }
 
 pub view NoCounts() {
-  if desk.clashes.is_empty() and desk.shortfall is none { return }
+  if not desk.is_blocked { return }
   <section class="no-counts" aria-label="Why there are no counts" tabindex="0">
     if desk.shortfall is some(shortfall) {
       <div>
