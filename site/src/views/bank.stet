@@ -96,7 +96,8 @@ pub view Bank() {
     }
   }
 
-  // The grid doesn't say how a cell was opened, and keeps that key to itself, so this hears it first.
+  // The grid doesn't say how a cell was opened, and keeps that key to itself, so this hears it
+  // first.
   fn watch_openings(box: HTMLElement) {
     box.on_keydown(
       key => if @cursor.editing is none { @is_typed_over = key.key is not "Enter" | "F2" },
@@ -105,8 +106,8 @@ pub view Bank() {
     box.on_pointerdown(_ => if @cursor.editing is none { @is_typed_over = false }, capture: true)
   }
 
-  // The grid leaves the arrows to an open cell's caret. Enter and Tab finish the cell and move on, or
-  // back with Shift, so an arrow is passed to it as one of those.
+  // The grid leaves the arrows to an open cell's caret. Enter and Tab finish the cell and move on,
+  // or back with Shift, so an arrow is passed to it as one of those.
   fn finish_by_arrow(key: KeyEvent) {
     if @cursor.editing is none { return }
     finishing = match key.key {

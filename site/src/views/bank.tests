@@ -1,5 +1,6 @@
 import random
 import test_tabs { BrowserTab, css, open_blank_tab, open_tab, wait }
+import ../examples
 import ../rules/exam { Exam, to_json }
 import ../rules/mix { Mix }
 import ../rules/outline { Branch }
@@ -292,4 +293,26 @@ test "from 1024 pixels up, no column of the bank is cut off, and nothing scrolls
     tab.click(heading)
     expect not tab.overflows_horizontally(css(".bank th, .bank th *"))
   }
+}
+
+// What it says under the bank.
+fn news(tab: BrowserTab) -> Text { tab.texts(css("[role=tabpanel] [role=status]")).join("") }
+
+test "a paste counts only the cells that it changes" {
+  tab = open_bank()
+  paste_at(tab, 0, "Weight", ["40%,9,14,6"])
+  expect news(tab) == "Changed 0 cells" and tab.is_disabled("Undo")
+  paste_at(tab, 7, "Easy", ["3,2,"])
+  expect news(tab) == "Changed 0 cells" and tab.is_disabled("Undo")
+  paste_at(tab, 0, "Weight", ["40%,10,14,6"])
+  expect news(tab) == "Changed 1 cell"
+}
+
+test "a paste that's refused because another tab has saved claims no change" {
+  tab = open_bank()
+  tab.store(:local, "exam", to_json(examples.driving()), is_heard: false)
+  paste_at(tab, 0, "Weight", ["45%,10,14,6"])
+  expect news(tab) == ""
+  expect notices_in_view(tab)
+    == ["Another tab has changed the exam, so that wasn't done. This is the newest."]
 }
