@@ -6,7 +6,7 @@ import ../rules/mix { Mix }
 import ../rules/outline { Branch }
 import ../rules/paper { Paper }
 import ../rules/samples { group, outline_of, topic }
-import ../steps { bank_cell, bank_headings, notices_in_view, open_bank, paste_at, row }
+import ../steps { bank_cell, bank_headings, notices_in_view, open_bank, paste_at, row, type_at }
 
 with test_tabs
 
@@ -315,4 +315,53 @@ test "a paste that's refused because another tab has saved claims no change" {
   expect news(tab) == ""
   expect notices_in_view(tab)
     == ["Another tab has changed the exam, so that wasn't done. This is the newest."]
+}
+
+// The weights and counts of the first three rows.
+fn figures(tab: BrowserTab) -> List<Text> {
+  List.filled_by(3, index => row(tab, index)[2..6].list()).flat_map(cells => cells)
+}
+
+// Few values, each with several spellings, so that a cell often gets the value that it has.
+const weights: List<Str> = ["40", "40%", "40.00", "40.0 %", "7.5", "7.50%"]
+const stocks: List<Str> = ["", "0", "00", " 9", "9"]
+
+type Attempt = pasted | cleared | misspelled | too_wide | overtaken
+
+test "whatever is pasted or cleared, the bank claims just the cells that then read differently" {
+  set_time_limit(120s)
+  tab = open_bank()
+  var rng = random.new(1)
+  for round in 0..5 {
+    for attempt in Attempt.all {
+      var rows = List<Text>()
+      for _ in 0..1 + rng.below(3) {
+        counts = List.filled_by(3, _ => stocks[rng.below(stocks.size)])
+        rows.push("{weights[rng.below(weights.size)]},{counts.join(",")}")
+      }
+
+      // A refusal comes after a change, whose news it mustn't leave standing.
+      if attempt is not :pasted | :cleared { paste_at(tab, 3, "Easy", ["{20 + rng.below(900)}"]) }
+      before = figures(tab)
+      match attempt {
+        :pasted => paste_at(tab, 0, "Weight", rows)
+        :cleared => type_at(tab, rng.below(2), "Easy", "shift+down shift+right delete")
+        :misspelled => paste_at(tab, 0, "Weight", rows + ["x"])
+        :too_wide => paste_at(tab, 0, "Weight", rows + ["40,1,1,1,77"])
+        :overtaken => {
+          saved = tab.stored(:local, "exam") else panic("a change has been saved")
+          tab.store(:local, "exam", saved.replace("Paper 1", "Paper 1{round}"), is_heard: false)
+          paste_at(tab, 0, "Weight", rows + ["1"])
+        }
+      }
+
+      after = figures(tab)
+      changed = List.filled_by(after.size, i => before[i] != after[i]).count(it => it)
+      if attempt is :pasted | :cleared {
+        expect news(tab) == "Changed {changed.with_noun("cell", "cells")}"
+      } else {
+        expect changed == 0 and not news(tab).starts_with("Changed")
+      }
+    }
+  }
 }
