@@ -27,7 +27,7 @@ Wherever a weight is typed or pasted, it may have one percent sign after it, wit
 
 In the bank, Up and Down finish an open cell and move, as Enter does. So do Left and Right if the cell was typed over. If it was opened by Enter, F2 or a double click, they move the caret.
 
-A paste is taken whole, as one change, or not at all. So one that reaches **In** or **Unused** is refused, unless it's blank there or matches what they show. The bank's reason for a refusal appears in the window's corner, and names the topic and the column of a cell that's at fault.
+A paste is taken whole, as one change, or not at all. So one that reaches **In** or **Unused** is refused, unless it's blank there or matches what they show. The bank's reason for a refusal appears in the window's corner, and names the topic and the column of a cell that's at fault. After a paste or Delete, the line under the bank counts the cells whose value changed.
 
 The browser keeps one exam, and the last 200 changes can be undone until the page is reloaded or another tab changes it. **Save** and **Open** move it to and from a file. If a tab finds that another has saved since it last heard, it shows the newer exam and refuses that one change. If another tab changes the exam while a cell of the bank is open, what was typed there is dropped, and the reason stays in the window until it's dismissed or the next entry is made. If the kept exam can't be read, the page says so and offers it as a download.
 
@@ -108,7 +108,7 @@ These are **only tested**. The generated exams are of three sizes: small, ordina
 - No change is saved over another tab's work that this one hasn't shown. Two saves within a few milliseconds aren't covered.
 - Finishing a cell changes that cell alone, however it was opened and left. One that's open when another tab saves is dropped, with the reason in the window.
 - A weight means the same in the branch form and in the bank, with or without its percent sign. One that's refused is told what's allowed.
-- A paste is taken whole or changes nothing. The reason for a refusal in the bank is within the window, for 16 topics and for 200.
+- A paste is taken whole or changes nothing, and the bank counts just the cells that it changed. The reason for a refusal in the bank is within the window, for 16 topics and for 200.
 - Every count is whole and clear of its neighbours, from 320 pixels up and with the print styles at A4's widths. That's measured for the widest figures that the limits allow. On a screen, a table may have to be scrolled sideways.
 - With the print styles, every view has the same words in the same places whether or not a branch is selected. Its colours, and how it breaks across sheets, were only looked at.
 - From 1024 pixels up, the bank's columns all fit without scrolling sideways. A long name still ends in "…".

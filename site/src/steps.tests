@@ -70,7 +70,7 @@ pub fn paste_at(tab: BrowserTab, index: Int, heading: Str, rows: [Str]) {
 // What the page says, in a toast or under the bank, that's wholly in a window of 1280 by 800.
 // A toast's buttons are left out.
 pub fn notices_in_view(tab: BrowserTab) -> List<Text> {
-  notices = css(".toast, .grid-news:not(:empty)")
+  notices = css(".toast, .news:not(:empty)")
   var seen = List<Text>()
   for i, text in tab.texts(notices) {
     box = tab.bounding_boxes(notices)[i]

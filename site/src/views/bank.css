@@ -10,6 +10,10 @@
    row, so this margin makes the grid count as in view already. */
 .bank, .bank :global([role="grid"]) { scroll-margin-block: 100vh; }
 
+/* The bank gives the grid's news itself, with the count put right. */
+.bank ~ :global(.grid-news) { display: none; }
+.news { min-height: 1lh; margin: 8px 0 0; }
+
 .usage { display: inline-flex; max-width: 100%; gap: 6px; align-items: center; }
 .available { flex: none; min-width: 1.3rem; }
 .meter { width: 1.6rem; height: 6px; overflow: hidden; border-radius: 3px; background: var(--wash); }

@@ -52,9 +52,10 @@ pub view Bank() {
   live cursor = grid.cursor(
     @table,
     can_edit: (entry, field) => fixed_text(entry, field) is none,
-    on.edit: save(value),
+    on.edit: @changed = save(value),
   )
 
+  var changed: Size? = none
   var last_edit: grid.Editing<Entry>? = none
   var was_open = false
   var is_typed_over = false
@@ -128,6 +129,7 @@ pub view Bank() {
       text = paste.clipboard_data?.get_data("text/plain") else ""
       reason = loss_in(text, @cursor.block else return, @table.matching_rows()) else return
       paste.stop_propagation()
+      @changed = none
       entering.refuse(reason)
     }, capture: true)
   }
@@ -159,6 +161,7 @@ pub view Bank() {
       }
     }
   </grid.Grid>
+  <p class="news" role="status">{corrected(@cursor.news, @changed)}</p>
 }
 
 fn entry_for(line: Line) -> Entry {
@@ -176,16 +179,24 @@ fn entry_for(line: Line) -> Entry {
   }
 }
 
-// A paste is one change, however many rows it covers.
-fn save(edits: [grid.Edit<Entry>]) {
+// A paste is one change, however many rows it covers. Returns how many cells got a new value, or
+// none if the change was refused.
+fn save(edits: [grid.Edit<Entry>]) -> Size? {
   entering.withdraw_refusal()
-  desk.change_outline(
+  var changed = 0
+  is_saved = desk.change_outline(
     outline => for change in edits {
       for field in change.fields {
-        outline.change(change.after.id, topic => set_cell(edit topic, change.after, field))
+        outline.change(change.after.id, topic => {
+          was = copy topic
+          set_cell(edit topic, change.after, field)
+          if topic != was { changed += 1 }
+        })
       }
     }
   )
+
+  if is_saved { changed } else { none }
 }
 
 fn set_cell(edit topic: Branch, entry: Entry, field: Str) {
@@ -234,6 +245,15 @@ fn fixed_text(entry: Entry, field: Str) -> Text? {
     "spare" => "{entry.spare}"
     else => none
   }
+}
+
+// The grid counts each cell that's spelled differently, such as a blank for a 0, and doesn't know
+// whether the change was saved. If it found none, there was nothing to save.
+fn corrected(news: Str, changed: Size?) -> Text {
+  if not news.starts_with("Changed ") or news.starts_with("Changed 0 ") { return news }
+  count = changed else return ""
+  summary = "Changed {count.with_noun("cell", "cells")}"
+  if news.cut('.').1 is some(rest) { "{summary}.{rest}" } else { summary }
 }
 
 // The grid only tells a refusal from its other news by its words.

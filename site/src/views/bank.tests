@@ -96,7 +96,7 @@ test "a blank name or weight is refused" {
   tab = open_bank()
   (heading, cells) = each(("Weight", ",10,14,6"), ("Topic", ",Physiology,45"))
   paste_at(tab, 0, heading, [cells])
-  expect tab.has_text(css(".grid-news"), "Nothing was changed. In Heart and lungs, {heading}:")
+  expect tab.has_text(css(".news"), "Nothing was changed. In Heart and lungs, {heading}:")
   tab.press("delete")
   expect row(tab, 0)[..6] == ["Heart and lungs", "Physiology", "40%", "9", "14", "6"]
   expect tab.is_disabled("Undo")
@@ -364,4 +364,10 @@ test "whatever is pasted or cleared, the bank claims just the cells that then re
       }
     }
   }
+}
+
+test "a cleared block still says which of its cells can't be edited" {
+  tab = open_bank()
+  type_at(tab, 7, "Medium", "shift+end delete")
+  expect news(tab) == "Changed 1 cell. 1 cell can't be edited."
 }
