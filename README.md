@@ -109,17 +109,33 @@ These are **only tested**. The generated exams are of three sizes: small, ordina
 - Finishing a cell changes that cell alone, however it was opened and left. One that's open when another tab saves is dropped, with the reason in the window.
 - A weight means the same in the branch form and in the bank, with or without its percent sign. One that's refused is told what's allowed.
 - A paste is taken whole or changes nothing, and the bank counts just the cells that it changed. The reason for a refusal in the bank is within the window, for 16 topics and for 200.
-- Every count is whole and clear of its neighbours, from 320 pixels up and with the print styles at A4's widths. That's measured for the widest figures that the limits allow. On a screen, a table may have to be scrolled sideways.
-- With the print styles, every view has the same words in the same places whether or not a branch is selected. Its colours, and how it breaks across sheets, were only looked at.
+- Every count is whole and clear of its neighbors, from 320 pixels up and with the print styles at A4's widths. That's measured for the widest figures that the limits allow. On a screen, a table may have to be scrolled sideways.
+- With the print styles, every view has the same words in the same places whether or not a branch is selected. How it's colored, and how it breaks across sheets, were only looked at.
 - From 1024 pixels up, the bank's columns all fit without scrolling sideways. A long name still ends in "…".
 - From 1024 pixels up, a name in the outline comes before its badges, which wrap. The example's names are whole with eight versions.
 - In a window 720 pixels high, a clash or a shortage that's made low in the outline or the bank can be read without scrolling back, with or without a selected branch. A long explanation scrolls in its own box.
 - The largest exam is allocated, and its figures rounded, without overflow.
 - All that's drawn, worded, saved or exported. Every count in the picture, the outline and the blueprint is read back for two ordinary exams, and in the CSV for generated ones.
 
-## Where the ticket on asking every topic was silent
+## Limits
+
+- The previews don't list every flag that would change.
+- Only the whole paper's mix is flagged, so one score may be all hard questions.
+- Any change may deal the versions again, so download the blueprint before assembling papers.
+- A click can miss when a new message moves the form, and a long name doesn't wrap in **Needs attention**.
+
+## Where the ticket on saving what was typed was silent
 
 The owner hasn't seen these yet.
+
+- **Any change by another tab drops an open cell,** even one to another row or to the paper's settings.
+- **An arrow finishes a cell with Shift or Control held too,** and moves by one cell.
+- **On paper, a version's difficulties go under its total** if there's no room beside it, so that eight versions fit upright A4.
+- **A subject's percentage in the picture isn't a count,** so it may end in "…". Its tip has the whole figure.
+
+## Where the ticket on asking every topic was silent
+
+The owner has accepted these.
 
 - **A topic that can't be asked is a clash,** and isn't passed over. That's one with nothing in the bank or a most of 0. So with the switch on, a new topic takes the counts away until it has a question.
 - **Too few places for the turns is a clash too,** in the whole paper or under a subject's most. If there would be no clash with the switch off, the heading is "Not every topic can be asked". A remedy for a small bank is offered only if it leaves every topic its turn.
