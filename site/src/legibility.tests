@@ -3,6 +3,7 @@ import test_tabs { BoundingBox, BrowserTab, css, open_blank_tab, open_tab }
 import ./rules/drawn { ordinary_exam }
 import ./rules/exam { Exam, to_json }
 import ./rules/mix { Mix }
+import ./rules/outline { max_name_length }
 import ./rules/paper { Paper }
 import ./rules/samples { group, guaranteed, outline_of, topic }
 import ./steps { enter, paper_width, row }
@@ -55,11 +56,13 @@ const most = Mix { easy: 9999, medium: 9999, hard: 9999 }
 
 // No exam has wider figures, or less room for them.
 fn widest_exam(versions: Int) -> Exam {
-  var nested = guaranteed(topic("Photosynthesis", 100, stock: most), least: 288, most: 300)
+  name = "W".repeat(max_name_length)
+  var nested = guaranteed(topic(name, 100, stock: most), least: 288, most: 300)
   for _ in 0..4 {
-    nested = guaranteed(group("Group", 100, [nested]), least: 288, most: 300)
+    nested = guaranteed(group(name, 100, [nested]), least: 288, most: 300)
   }
 
+  nested.is_reported = true
   Exam {
     outline: outline_of([nested, topic("Small", 0.13, stock: most)]),
     paper: Paper { length: 300, versions, mix: Mix { easy: 34, medium: 33, hard: 33 } },
