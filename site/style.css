@@ -89,6 +89,9 @@ aside { display: grid; grid-template-columns: minmax(0, 1fr); gap: 18px; }
   main, .workbench, aside { display: flex; flex-direction: column; align-items: stretch; }
   aside { order: -1; }
   .in-view { display: none; }
+
+  /* A long name would push a table's counts off the sheet. */
+  .data-table td:first-child, .bank td:nth-child(2) { overflow-wrap: anywhere; }
 }
 
 @media (prefers-reduced-motion: reduce) {

@@ -23,6 +23,5 @@ small { color: var(--muted-foreground); font-weight: 400; white-space: normal; }
   .blueprint :global(:is(th, td)) { padding-inline: 4px; }
   .blueprint :global(:is(th, td):not(:first-child)) { border-inline-start: 1px solid var(--border); }
   .blueprint :global(tr) { break-inside: avoid; }
-  .label { overflow-wrap: anywhere; }
   .cell small { font-size: 0.72rem; word-spacing: -0.08em; }
 }
