@@ -1,12 +1,12 @@
-import test_tabs { BrowserTab, css, open_blank_tab, open_tab }
+import test_tabs { BrowserTab, css, open_tab }
 import ./rules/drawn { ordinary_exam }
-import ./rules/exam { Exam, to_json }
+import ./rules/exam { Exam }
 import ./rules/lines { Line, lines_of }
 import ./rules/mix { Mix }
+import ./rules/outline { Branch }
 import ./rules/paper { Paper, version_name }
 import ./rules/samples { group, guaranteed, outline_of, topic }
-import ./rules/outline { Branch }
-import ./steps { counts, enter, select, tiles }
+import ./steps { WindowSize, counts, enter, open_exam, select, tiles }
 import ./words { column_figure }
 
 with test_tabs
@@ -58,9 +58,7 @@ test "the largest exam is drawn" {
   }))
 
   outline = outline_of(List.filled_by(15, i => group("Subject {i}", 6, topics)))
-  tab = open_blank_tab()
-  tab.store(:local, "exam", to_json(Exam { outline, paper: Paper { length: 300, versions: 8 } }))
-  tab.visit("/")
+  tab = open_exam(Exam { outline, paper: Paper { length: 300, versions: 8 } })
   expect tiles(tab) == List.filled(8, 300)
 }
 
@@ -71,9 +69,7 @@ test "the largest exam is drawn with guarantees, previewed and made to clash" {
   squeezed = List.filled_by(150, i => topic("Squeezed {i}", 100))
   outline = outline_of([Branch { ..topic("Thin", 100), is_reported: true }] + raised + squeezed)
   paper = Paper { length: 300, versions: 8, score_minimum: 2 }
-  tab = open_blank_tab()
-  tab.store(:local, "exam", to_json(Exam { outline, paper }))
-  tab.visit("/")
+  tab = open_exam(Exam { outline, paper })
   expect tiles(tab) == List.filled(8, 300)
   tab.click("Preview a guarantee for Thin")
   tab.click("Guarantee")
@@ -89,10 +85,8 @@ test "the largest exam is drawn with every topic asked, to its last row in a nar
   var nested = small
   for level in 0..4 { nested = [group("Level {4 - level}", 0.01, nested)] }
   outline = outline_of([topic("Big", 100)] + nested)
-  tab = open_blank_tab()
-  tab.store(:local, "exam", to_json(Exam { outline, paper: Paper { length: 300, versions: 8 } }))
-  tab.resize(1060, 720)
-  tab.visit("/")
+  exam = Exam { outline, paper: Paper { length: 300, versions: 8 } }
+  tab = open_exam(exam, window: WindowSize { width: 1060, height: 720 })
   tab.click("Ask every topic")
   expect tiles(tab) == List.filled(8, 300) and counts(tab, "Big").sum() == 2400 - 295
   tab.press_in(css(".branches"), "end")
@@ -116,10 +110,7 @@ test "every row and column shows its own branch's counts in its own version" {
   expect lines.any(line => line.is_thin()) and lines.any(line => line.is_off_share())
   expect lines.any(line => line.takes_turns())
 
-  tab = open_blank_tab()
-  tab.store(:local, "exam", to_json(exam))
-  tab.resize(1600, 4000)
-  tab.visit("/")
+  tab = open_exam(exam, window: WindowSize { width: 1600, height: 4000 })
   expect_picture(tab, lines)
   expect_outline(tab, lines[1..])
   tab.click("Blueprint")

@@ -1,5 +1,5 @@
 import test_tabs { css, open_blank_tab, open_tab }
-import ./steps { choose, enter, names, tiles }
+import ./steps { choose, enter, names, store_exam, tiles }
 
 with test_tabs
 
@@ -82,7 +82,7 @@ test "no kind of change saves over work that the tab hasn't shown" {
 
 test "the slider goes back if its change isn't made" {
   tab = open_tab("/")
-  tab.store(:local, "exam", to_json(examples.blank()), is_heard: false)
+  store_exam(tab, examples.blank(), is_heard: false)
   tab.type("Percent that are easy", "10")
   tab.press("tab")
   expect tab.value("Exam title") == "Untitled exam"

@@ -1,5 +1,5 @@
-import test_tabs { css, open_tab }
-import ./steps { counts, enter, names, tiles }
+import test_tabs { open_tab }
+import ./steps { counts, enter, names, open_file, tiles }
 
 with test_tabs
 
@@ -41,16 +41,14 @@ test "a saved file opens in another browser" {
   [file] = tab.downloads() else panic("there's one download")
   expect file.name == "Biology, Paper 1.json"
   other = open_tab("/", browser: "other")
-  other.add_file("exam.json", "application/json", file.body)
-  other.type(css("input[type=file]"), "exam.json")
+  open_file(other, file.body)
   expect tiles(other) == [40, 40, 40] and names(other) == names(tab)
 }
 
 test "a file that breaks a rule is refused" {
   tab = open_tab("/")
   repeated_id = `{"outline":{"id":0,"name":"X","parts":[{"id":0,"name":"Y"}]},"paper":{}}`
-  tab.add_file("bad.json", "application/json", repeated_id.bytes)
-  tab.type(css("input[type=file]"), "bad.json")
+  open_file(tab, repeated_id.bytes)
   expect tab.is_visible("That file isn't an exam that this page saved.")
   expect tab.value("Exam title") == "Biology, Paper 1"
 }

@@ -2,7 +2,7 @@
 import random
 import test_tabs { BrowserTab, css, open_blank_tab, wait }
 import ./rules/outline { weight_text }
-import ./steps { bank_cell, branch, enter, notices_in_view, row, select }
+import ./steps { bank_cell, branch, enter, notices_in_view, row, select, usual_window }
 
 with test_tabs
 
@@ -11,7 +11,7 @@ type Place = form | typed_in_bank | pasted_in_bank
 fn open_at(place: Place, language: Str = "en") -> BrowserTab {
   tab = open_blank_tab()
   tab.set_language(language)
-  tab.resize(1280, 800)
+  tab.resize(usual_window.width, usual_window.height)
   tab.visit("/")
   if place == :form { select(tab, "Kidneys") } else { tab.click("Question bank") }
   tab

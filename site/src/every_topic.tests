@@ -1,24 +1,19 @@
 // The cases of the ticket that brought in Ask every topic.
 import csv
-import test_tabs { BrowserTab, css, open_blank_tab, open_tab, role }
-import ./rules/exam { Exam, to_json }
+import test_tabs { BrowserTab, css, open_tab, role }
+import ./rules/exam { Exam }
 import ./rules/mix { Mix }
 import ./rules/outline { Branch }
 import ./rules/paper { Paper }
 import ./rules/samples { outline_of, topic }
-import ./steps { blueprint, counts, enter, flagged, give, names, subjects, tiles, totals }
+import ./steps {
+  blueprint, counts, enter, flagged, give, names, open_exam, open_example, open_file, set_paper,
+  subjects, tall_window, tiles, totals,
+}
 
 with test_tabs
 
 const the_switch = "Ask every topic"
-
-fn open_example(length: Int, versions: Int) -> BrowserTab {
-  tab = open_tab("/")
-  tab.resize(1280, 1600)
-  enter(tab, "Questions", "{length}")
-  enter(tab, "Versions", "{versions}")
-  tab
-}
 
 // Turns the switch on, and lists the totals that changed.
 fn turn_on(tab: BrowserTab) -> List<Text> {
@@ -30,13 +25,8 @@ fn turn_on(tab: BrowserTab) -> List<Text> {
   })
 }
 
-fn open_file(tab: BrowserTab, body: [u8]) {
-  tab.add_file("exam.json", "application/json", body)
-  tab.type(css("input[type=file]"), "exam.json")
-}
-
 test "the switch starts off, and changes no count while every topic is asked already" {
-  tab = open_example(40, 4)
+  tab = open_example(window: tall_window)
   cells = blueprint(tab)
   expect not tab.is_checked(the_switch) and cells.size == 23 * 4
   tab.click(the_switch)
@@ -49,7 +39,8 @@ test "the switch starts off, and changes no count while every topic is asked alr
 }
 
 test "each topic that was never asked gets one turn, and one Undo takes them back" {
-  tab = open_example(20, 2)
+  tab = open_example(window: tall_window)
+  set_paper(tab, 20, 2)
   expect flagged(tab, "Never asked").keys() == ["Microscopy", "Safety"]
   expect turn_on(tab)
     == ["Transport 4 to 3", "Microscopy 0 to 1", "Reading data 2 to 1", "Safety 0 to 1"]
@@ -78,7 +69,8 @@ fn expect_csv_to_match(tab: BrowserTab) {
 }
 
 test "a subject is raised by its topics' turns, and the switch is kept with the exam" {
-  tab = open_example(30, 1)
+  tab = open_example(window: tall_window)
+  set_paper(tab, 30, 1)
   expect totals(tab, subjects) == [9, 8, 6, 4, 2, 1]
   expect turn_on(tab) == [
     "Heart and lungs 4 to 3",
@@ -99,8 +91,7 @@ test "a subject is raised by its topics' turns, and the switch is kept with the 
   expect tab.is_checked(the_switch) and blueprint(tab) == cells
 
   tab.click("Save")
-  other = open_tab("/", browser: "other")
-  other.resize(1280, 1600)
+  other = open_example(window: tall_window, browser: "other")
   open_file(other, tab.downloads()[0].body)
   expect other.is_checked(the_switch) and blueprint(other) == cells
 }
@@ -122,9 +113,7 @@ test "a subject with no topics gets a turn, even if that makes another's score t
     topic("Logic", 2, stock: stock),
   ]
   outline = outline_of(parts.map(part => Branch { ..part, is_reported: true }))
-  tab = open_blank_tab()
-  tab.store(:local, "exam", to_json(Exam { outline, paper: Paper { length: 10, versions: 2 } }))
-  tab.visit("/")
+  tab = open_exam(Exam { outline, paper: Paper { length: 10, versions: 2 } })
   expect totals(tab, ["Algebra", "Geometry", "Logic"]) == [10, 10, 0]
   expect flagged(tab, "Thin score").keys() == ["Logic"]
   expect turn_on(tab) == ["Geometry 10 to 9", "Logic 0 to 1"]
@@ -132,7 +121,8 @@ test "a subject with no topics gets a turn, even if that makes another's score t
 }
 
 test "the preview of a guarantee follows the switch" {
-  tab = open_example(20, 2)
+  tab = open_example(window: tall_window)
+  set_paper(tab, 20, 2)
   enter(tab, "Least per score", "3")
   tab.click(the_switch)
   tab.click("Preview a guarantee for Ecology")
@@ -156,7 +146,8 @@ test "the preview of a guarantee follows the switch" {
 
 test "the preview of combining follows the switch" {
   // Together their ideal is 2.6, and they have four topics.
-  tab = open_example(20, 1)
+  tab = open_example(window: tall_window)
+  set_paper(tab, 20, 1)
   for expected in ["3 questions", "4 questions"] {
     tab.click("Preview combining Lab skills")
     for name in subjects[..5] {
@@ -172,7 +163,8 @@ test "the preview of combining follows the switch" {
 }
 
 test "a paper with too few places for every topic says so, and blames no guarantee" {
-  tab = open_example(7, 2)
+  tab = open_example(window: tall_window)
+  set_paper(tab, 7, 2)
   tab.click(the_switch)
   expect tiles(tab).is_empty() and tab.texts(css(".clashes h2")) == ["Not every topic can be asked"]
   expect tab.has_text(
@@ -204,10 +196,7 @@ test "a blank exam doesn't clash, and a new subject does until it has a question
 
 test "a remedy for a small bank isn't offered if it would leave a topic without its turn" {
   parts = List.filled(12, topic("T", 1, stock: Mix { easy: 1 }))
-  tab = open_blank_tab()
-  paper = Paper { length: 10, versions: 2 }
-  tab.store(:local, "exam", to_json(Exam { outline: outline_of(parts), paper }))
-  tab.visit("/")
+  tab = open_exam(Exam { outline: outline_of(parts), paper: Paper { length: 10, versions: 2 } })
   expect tab.texts(css(".shortage button")).has("Make 1 version")
   tab.click(the_switch)
   expect tab.texts(css(".shortage button"))

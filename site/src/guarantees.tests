@@ -1,21 +1,15 @@
 // The cases of the ticket that brought in guarantees.
-import test_tabs { BrowserTab, css, open_tab, role, wait }
+import test_tabs { css, role, wait }
 import ./steps {
-  blueprint, choose, counts, flagged, give, names, notices_in_view, physiology, select, subjects,
-  totals,
+  blueprint, choose, counts, flagged, give, names, notices_in_view, open_example, physiology,
+  select, subjects, tall_window, totals,
 }
 
 with test_tabs
 
-fn open_example() -> BrowserTab {
-  tab = open_tab("/")
-  tab.resize(1280, 1600)
-  expect totals(tab, subjects) == [48, 40, 32, 19, 13, 8]
-  tab
-}
-
 test "a least puts a small topic in every version, and guarantees that are met change nothing" {
-  tab = open_example()
+  tab = open_example(window: tall_window)
+  expect totals(tab, subjects) == [48, 40, 32, 19, 13, 8]
   others = names(tab).filter(name => not physiology.has(name))
   before = others.map(name => counts(tab, name).sum())
   give(tab, "Kidneys", "At least", "1")
@@ -31,7 +25,7 @@ test "a least puts a small topic in every version, and guarantees that are met c
 }
 
 test "a subject's least is the reason for all that it puts off share" {
-  tab = open_example()
+  tab = open_example(window: tall_window)
   give(tab, "Lab skills", "At least", "4")
   expect totals(tab, subjects) == [47, 38, 30, 18, 11, 16]
   expect totals(tab, ["Reading data", "Safety"]) == [10, 6]
@@ -48,7 +42,7 @@ test "a subject's least is the reason for all that it puts off share" {
 }
 
 test "a subject's most is the reason for all that it puts off share, or leaves unasked" {
-  tab = open_example()
+  tab = open_example(window: tall_window)
   give(tab, "Physiology", "At most", "8")
   expect totals(tab, subjects) == [32, 43, 35, 23, 16, 11]
   expect totals(tab, physiology) == [15, 12, 5, 0]
@@ -66,7 +60,7 @@ test "a subject's most is the reason for all that it puts off share, or leaves u
 }
 
 test "a subject is raised by its topics' leasts" {
-  tab = open_example()
+  tab = open_example(window: tall_window)
   give(tab, "Natural selection", "At least", "4")
   give(tab, "Fossils", "At least", "1")
   expect totals(tab, subjects) == [47, 39, 30, 18, 20, 6]
@@ -76,8 +70,7 @@ test "a subject is raised by its topics' leasts" {
 }
 
 test "a most that can't be is refused with a reason in view, and changes nothing" {
-  tab = open_tab("/")
-  tab.resize(1280, 800)
+  tab = open_example()
   give(tab, "Ecology", "At least", "5")
   for text in ["4", "-1", "5.5", "301"] {
     give(tab, "Ecology", "At most", text)
@@ -93,8 +86,7 @@ test "a most that can't be is refused with a reason in view, and changes nothing
 }
 
 test "a least may equal its most but not pass it, and a blank takes either off" {
-  tab = open_tab("/")
-  tab.resize(1280, 800)
+  tab = open_example()
   give(tab, "Kidneys", "At most", "0")
   give(tab, "Kidneys", "At least", "1")
   expect notices_in_view(tab)[0].ends_with("It can't be above this branch's most, which is 0.")
@@ -108,7 +100,7 @@ test "a least may equal its most but not pass it, and a blank takes either off" 
 }
 
 test "a guarantee stays through combining, and ungrouping drops only the group's own" {
-  tab = open_example()
+  tab = open_example(window: tall_window)
   give(tab, "Ecology", "At least", "5")
   choose(tab, "Combine with…")
   tab.click(role(:checkbox, "Lab skills"))
@@ -128,7 +120,7 @@ test "a guarantee stays through combining, and ungrouping drops only the group's
 }
 
 test "ungrouping says nothing of a guarantee that wasn't there" {
-  tab = open_example()
+  tab = open_example(window: tall_window)
   give(tab, "Fossils", "At least", "1")
   select(tab, "Evolution")
   choose(tab, "Ungroup its topics")

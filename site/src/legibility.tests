@@ -1,12 +1,12 @@
 // Every count that's shown or printed can be read whole.
-import test_tabs { BoundingBox, BrowserTab, css, open_blank_tab, open_tab }
+import test_tabs { BoundingBox, BrowserTab, css, open_tab }
 import ./rules/drawn { ordinary_exam }
-import ./rules/exam { Exam, to_json }
+import ./rules/exam { Exam }
 import ./rules/mix { Mix }
 import ./rules/outline { max_name_length }
 import ./rules/paper { Paper }
 import ./rules/samples { group, guaranteed, outline_of, topic }
-import ./steps { enter, paper_width, row }
+import ./steps { enter, open_exam, paper_width, row }
 
 with test_tabs
 
@@ -96,9 +96,7 @@ fn expect_clear(tab: BrowserTab, view: Str) {
 test "in every view of any exam, every count is whole at any width and on paper" {
   set_time_limit(120s)
   exam = each(widest_exam(8), widest_exam(5), ordinary_exam(5), long_exam())
-  tab = open_blank_tab()
-  tab.store(:local, "exam", to_json(exam))
-  tab.visit("/")
+  tab = open_exam(exam)
   for view in ["Outline", "Question bank", "Scores", "Blueprint"] {
     tab.set_printing(false)
     tab.click(view)

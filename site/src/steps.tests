@@ -1,8 +1,49 @@
 // Steps and questions that several page tests share.
-import test_tabs { BrowserTab, css, open_tab }
+import test_tabs { BoundingBox, BrowserTab, css, open_blank_tab }
+import ./rules/exam { Exam, to_json }
 
 // This is what's left of upright A4 inside a browser's usual margins.
 pub const paper_width = 720
+
+// A test can't ask a tab for its window's size, so whatever needs that is told it.
+pub data WindowSize { width: Int, height: Int }
+
+pub const usual_window = WindowSize { width: 1280, height: 800 }
+
+// Only the rows that are in the window are drawn, and this one has room for all of the example's.
+pub const tall_window = WindowSize { width: 1280, height: 1600 }
+
+pub fn WindowSize.shows(self, box: BoundingBox) -> Bool {
+  0.0 <= box.x <= F64(@width) - box.width and 0.0 <= box.y <= F64(@height) - box.height
+}
+
+// Opens the page as a newcomer finds it, on the Biology exam.
+pub fn open_example(window: WindowSize = usual_window, browser: Str = "tab") -> BrowserTab {
+  tab = open_blank_tab(browser: browser)
+  tab.resize(window.width, window.height)
+  tab.visit("/")
+  tab
+}
+
+// Opens the page in a browser that has kept this exam.
+pub fn open_exam(exam: Exam, window: WindowSize = usual_window) -> BrowserTab {
+  tab = open_blank_tab()
+  store_exam(tab, exam)
+  tab.resize(window.width, window.height)
+  tab.visit("/")
+  tab
+}
+
+// An open page takes this for another tab's work, unless it doesn't hear of it.
+pub fn store_exam(tab: BrowserTab, exam: Exam, is_heard: Bool = true) {
+  tab.store(:local, "exam", to_json(exam), is_heard: is_heard)
+}
+
+// Picks a file with the Open button.
+pub fn open_file(tab: BrowserTab, body: [u8]) {
+  tab.add_file("exam.json", "application/json", body)
+  tab.type(css("input[type=file]"), "exam.json")
+}
 
 // Types in a field and presses Enter, as a person would.
 pub fn enter(tab: BrowserTab, field: Str, text: Str) {
@@ -10,10 +51,15 @@ pub fn enter(tab: BrowserTab, field: Str, text: Str) {
   tab.press("enter")
 }
 
+pub fn set_paper(tab: BrowserTab, length: Int, versions: Int) {
+  enter(tab, "Questions", "{length}")
+  enter(tab, "Versions", "{versions}")
+}
+
 // How many tiles are drawn in each version.
-pub fn tiles(tab: BrowserTab, within: Str = "") -> List<Int> {
+pub fn tiles(tab: BrowserTab) -> List<Int> {
   names = ["A", "B", "C", "D", "E", "F", "G", "H"][..tab.count(css(".version"))]
-  names.map(name => tab.count(css("[aria-label^='Version {name}'] {within} .tile")))
+  names.map(name => tab.count(css("[aria-label^='Version {name}'] .tile")))
 }
 
 // The selector of a branch's row in the outline.
@@ -41,8 +87,7 @@ pub fn row(tab: BrowserTab, index: Int) -> List<Text> {
 }
 
 pub fn open_bank() -> BrowserTab {
-  tab = open_tab("/")
-  tab.resize(1280, 800)
+  tab = open_example()
   tab.click("Question bank")
   tab
 }
@@ -67,15 +112,13 @@ pub fn paste_at(tab: BrowserTab, index: Int, heading: Str, rows: [Str]) {
   tab.paste(css("[role=grid]"), rows.map(cells => "{cells.replace(",", "\t")}\n").join(""))
 }
 
-// What the page says, in a toast or under the bank, that's wholly in a window of 1280 by 800.
-// A toast's buttons are left out.
-pub fn notices_in_view(tab: BrowserTab) -> List<Text> {
+// What the page says, in a toast or under the bank, that's wholly in the window. A toast's buttons
+// are left out.
+pub fn notices_in_view(tab: BrowserTab, window: WindowSize = usual_window) -> List<Text> {
   notices = css(".toast, .news:not(:empty)")
   var seen = List<Text>()
   for i, text in tab.texts(notices) {
-    box = tab.bounding_boxes(notices)[i]
-    is_across = 0.0 <= box.x <= 1280.0 - box.width
-    if is_across and 0.0 <= box.y <= 800.0 - box.height {
+    if window.shows(tab.bounding_boxes(notices)[i]) {
       seen.push(text.replace(" ×", "").cut_text(" OK").0)
     }
   }

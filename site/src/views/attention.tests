@@ -1,5 +1,5 @@
 import test_tabs { css, open_tab }
-import ../steps { branch, choose, enter, select }
+import ../steps { branch, choose, enter, open_file, select }
 
 with test_tabs
 
@@ -31,8 +31,7 @@ test "once everything is mended, the page says so" {
 test "an exam with no subjects opens, and doesn't get the all-clear" {
   tab = open_tab("/")
   file = `{"outline":{"id":0,"name":"X","stock":{"easy":48,"medium":80,"hard":32},"parts":[]},"paper":{}}`
-  tab.add_file("bare.json", "application/json", file.bytes)
-  tab.type(css("input[type=file]"), "bare.json")
+  open_file(tab, file.bytes)
   expect tab.value("Exam title") == "X" and tab.is_visible("Begin with a subject")
   expect not tab.is_visible("Every promise is kept") and tab.count(css(".attention")) == 0
 }

@@ -1,28 +1,27 @@
 import random
-import test_tabs { BrowserTab, css, open_blank_tab, open_tab, wait }
+import test_tabs { BrowserTab, css, wait }
 import ../examples
-import ../rules/exam { Exam, to_json }
+import ../rules/exam { Exam }
 import ../rules/mix { Mix }
 import ../rules/outline { Branch }
 import ../rules/paper { Paper }
 import ../rules/samples { group, outline_of, topic }
-import ../steps { bank_cell, bank_headings, notices_in_view, open_bank, paste_at, row, type_at }
+import ../steps {
+  bank_cell, bank_headings, notices_in_view, open_bank, open_exam, paste_at, row, store_exam,
+  type_at,
+}
 
 with test_tabs
 
 fn open_bank_of(topics: List<Branch>) -> BrowserTab {
   exam = Exam { outline: outline_of([group("Subject", 100, topics)]), paper: Paper {} }
-  tab = open_blank_tab()
-  tab.store(:local, "exam", to_json(exam))
-  tab.resize(1280, 800)
-  tab.visit("/")
+  tab = open_exam(exam)
   tab.click("Question bank")
   tab
 }
 
 test "a row has a topic's stock, and how much of it is left" {
-  tab = open_tab("/")
-  tab.click("Question bank")
+  tab = open_bank()
   expect row(tab, 4) == ["Cell structure", "Cells", "40%", "12", "11", "3", "10"]
   expect row(tab, 9) == ["DNA and proteins", "Genetics", "55%", "2", "6", "4", "0"]
   expect tab.attribute(css("tr:has([data-tip='4 of 4 used']) [data-tip='6 of 6 used'] i"), "style")
@@ -30,8 +29,7 @@ test "a row has a topic's stock, and how much of it is left" {
 }
 
 test "a cell is typed over, unless what's typed isn't a count" {
-  tab = open_tab("/")
-  tab.click("Question bank")
+  tab = open_bank()
   tab.click(css(".available", text: "11"))
   for key in ["2", "0", "enter"] { tab.press(key) }
   expect row(tab, 4)[3..] == ["12", "20", "3", "19"]
@@ -40,8 +38,7 @@ test "a cell is typed over, unless what's typed isn't a count" {
 }
 
 test "a pasted block is one change" {
-  tab = open_tab("/")
-  tab.click("Question bank")
+  tab = open_bank()
   tab.click(css(".available", text: "11"))
   tab.paste(css("[role=grid]"), "21\t22\n23\t24")
   expect row(tab, 4)[3..6] == ["12", "21", "22"] and row(tab, 5)[3..6] == ["6", "23", "24"]
@@ -50,8 +47,7 @@ test "a pasted block is one change" {
 }
 
 test "a topic's weight and name are edited in the grid" {
-  tab = open_tab("/")
-  tab.click("Question bank")
+  tab = open_bank()
   tab.click(css("td", text: "55%"))
   for key in ["4", "5", "enter", "up", "home", "x", "enter"] { tab.press(key) }
   expect row(tab, 9)[..3] == ["x", "Genetics", "45%"]
@@ -86,9 +82,7 @@ test "a blank count in a pasted block is 0" {
 
 test "a count that's cleared is 0" {
   tab = open_bank()
-  tab.click(bank_cell(3, "Medium"))
-  keys: List<Text> = each(["delete"], ["backspace"], ["enter", "ctrl+a", "backspace", "enter"])
-  for key in keys { tab.press(key) }
+  type_at(tab, 3, "Medium", each("delete", "backspace", "enter ctrl+a backspace enter"))
   expect row(tab, 3)[2..] == ["5%", "1", "0", "2", "1"]
 }
 
@@ -146,20 +140,15 @@ fn make(tab: BrowserTab, mistake: Mistake) {
   match mistake {
     :bad_paste => paste_at(tab, 0, "Weight", ["45%,10,14,6", "30%,8,12%,7"])
     :wide_paste => paste_at(tab, 1, "Hard", ["1,2,3"])
-    :cleared_name => press_at(tab, "Topic", ["delete"])
-    :cleared_weight => press_at(tab, "Weight", ["backspace"])
-    :entered => press_at(tab, "Hard", ["x", "enter", "escape"])
-    :tabbed => press_at(tab, "Hard", ["x", "tab", "escape"])
+    :cleared_name => type_at(tab, 1, "Topic", "delete")
+    :cleared_weight => type_at(tab, 1, "Weight", "backspace")
+    :entered => type_at(tab, 1, "Hard", "x enter escape")
+    :tabbed => type_at(tab, 1, "Hard", "x tab escape")
     :abandoned => {
-      press_at(tab, "Weight", ["x"])
+      type_at(tab, 1, "Weight", "x")
       tab.click(bank_cell(0, "Easy"))
     }
   }
-}
-
-fn press_at(tab: BrowserTab, heading: Str, keys: [Str]) {
-  tab.click(bank_cell(1, heading))
-  for key in keys { tab.press(key) }
 }
 
 fn reason_for(mistake: Mistake) -> Text {
@@ -230,8 +219,7 @@ test "a paste may pass over In and Unused if it loses nothing there" {
 
 test "one figure fills the selected block, unless that takes in Unused" {
   tab = open_bank()
-  tab.click(bank_cell(0, "Medium"))
-  for key in ["shift+down", "shift+right", "shift+right"] { tab.press(key) }
+  type_at(tab, 0, "Medium", "shift+down shift+right shift+right")
   tab.paste(css("[role=grid]"), "20\n")
   expect notices_in_view(tab).size == 1 and tab.is_disabled("Undo")
   tab.press("shift+left")
@@ -250,8 +238,7 @@ test "a paste that has no text says so" {
 test "rows that are copied from a sorted bank can be pasted back" {
   tab = open_bank()
   tab.click("Weight")
-  tab.click(bank_cell(1, "Topic"))
-  for key in ["shift+down", "shift+end", "ctrl+c"] { tab.press(key) }
+  type_at(tab, 1, "Topic", "shift+down shift+end ctrl+c")
   copied = tab.copied() else panic("the rows are on the clipboard")
   tab.paste(css("[role=grid]"), copied.replace("Microscopy", "Lenses"))
   expect row(tab, 1) == ["Lenses", "Cells", "5%", "3", "2", "0", "3"]
@@ -310,7 +297,7 @@ test "a paste counts only the cells that it changes" {
 
 test "a paste that's refused because another tab has saved claims no change" {
   tab = open_bank()
-  tab.store(:local, "exam", to_json(examples.driving()), is_heard: false)
+  store_exam(tab, examples.driving(), is_heard: false)
   paste_at(tab, 0, "Weight", ["45%,10,14,6"])
   expect news(tab) == ""
   expect notices_in_view(tab)

@@ -1,11 +1,10 @@
 import test_tabs { css, open_tab }
-import ../steps { enter, give, row }
+import ../steps { enter, give, open_example, row, tall_window }
 
 with test_tabs
 
 test "the blueprint splits each version by difficulty, and ends with the whole paper" {
-  tab = open_tab("/")
-  tab.resize(1280, 1600)
+  tab = open_example(window: tall_window)
   tab.click("Blueprint")
 
   // Its 2 easy, 6 medium and 4 hard questions are all used, and spread evenly.
@@ -27,8 +26,7 @@ test "the blueprint is downloaded, if there is one" {
 }
 
 test "the outline, the blueprint and the CSV show each guarantee on its own branch" {
-  tab = open_tab("/")
-  tab.resize(1280, 1600)
+  tab = open_example(window: tall_window)
   give(tab, "Physiology", "At least", "10")
   give(tab, "Physiology", "At most", "14")
   give(tab, "Fossils", "At most", "0")
@@ -60,8 +58,7 @@ test "a guarantee fits its row of the outline, even with eight versions in the l
 }
 
 test "the versions share the blueprint's width equally" {
-  tab = open_tab("/")
-  tab.resize(1280, 800)
+  tab = open_example()
   tab.click("Versions may share questions")
   enter(tab, "Versions", each("2", "4", "5"))
   tab.click("Blueprint")

@@ -1,9 +1,9 @@
-import test_tabs { BrowserTab, css, open_blank_tab, open_tab }
-import ../rules/exam { Exam, to_json }
+import test_tabs { BrowserTab, css, open_tab }
+import ../rules/exam { Exam }
 import ../rules/mix { Mix }
 import ../rules/paper { Paper }
 import ../rules/samples { outline_of, topic }
-import ../steps { enter, flagged, give, tiles, totals }
+import ../steps { enter, flagged, give, open_exam, tiles, totals }
 
 with test_tabs
 
@@ -61,9 +61,7 @@ test "a most above its ideal isn't blamed, but does count toward the paper's roo
     topic("Logic", 1, stock: Mix { easy: 10, medium: 10, hard: 10 }),
     topic("Geometry", 20, stock: Mix {}),
   ])
-  tab = open_blank_tab()
-  tab.store(:local, "exam", to_json(Exam { outline, paper: Paper { length: 100, versions: 1 } }))
-  tab.visit("/")
+  tab = open_exam(Exam { outline, paper: Paper { length: 100, versions: 1 } })
   expect totals(tab, ["Algebra", "Logic", "Geometry"]) == [89, 11, 0]
   give(tab, "Logic", "At most", "2")
   expect totals(tab, ["Algebra", "Logic", "Geometry"]) == [98, 2, 0]

@@ -1,8 +1,8 @@
-import test_tabs { css, open_blank_tab, open_tab, role }
-import ../rules/exam { Exam, to_json }
+import test_tabs { css, open_tab, role }
+import ../rules/exam { Exam }
 import ../rules/paper { Paper }
 import ../rules/samples { outline_of, topic }
-import ../steps { choose, counts, enter, names, select }
+import ../steps { choose, counts, enter, names, open_exam, select }
 
 with test_tabs
 
@@ -66,9 +66,7 @@ test "a combination that's still too thin says so" {
 
 test "the preview names the branches that would gain or lose a question" {
   outline = outline_of([topic("A", 74), topic("B", 13), topic("C", 13)])
-  tab = open_blank_tab()
-  tab.store(:local, "exam", to_json(Exam { outline, paper: Paper { length: 10, versions: 1 } }))
-  tab.visit("/")
+  tab = open_exam(Exam { outline, paper: Paper { length: 10, versions: 1 } })
   select(tab, "B")
   choose(tab, "Combine with…")
   tab.click(role(:checkbox, "A"))

@@ -1,5 +1,5 @@
 import test_tabs { BrowserTab, css, open_tab, role }
-import ../steps { counts, enter, give, names, select, totals }
+import ../steps { counts, enter, give, names, open_file, select, totals }
 
 with test_tabs
 
@@ -28,8 +28,7 @@ test "Guarantee is one change, which is saved with the exam" {
 
   tab.click("Save")
   other = open_tab("/", browser: "other")
-  other.add_file("exam.json", "application/json", tab.downloads()[0].body)
-  other.type(css("input[type=file]"), "exam.json")
+  open_file(other, tab.downloads()[0].body)
   expect names(tab).all(name => counts(other, name) == counts(tab, name))
   select(other, "Ecology")
   expect (other.value("At least"), other.value("At most")) == ("5", "")

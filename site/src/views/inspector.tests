@@ -1,5 +1,5 @@
 import test_tabs { css, open_tab, role }
-import ../steps { choose, counts, enter, names, notices_in_view, select, tiles }
+import ../steps { choose, counts, enter, names, notices_in_view, open_example, select, tiles }
 
 with test_tabs
 
@@ -53,8 +53,7 @@ test "a name, a weight or a stock that can't be is turned down" {
 }
 
 test "a refused weight says what's allowed" {
-  tab = open_tab("/")
-  tab.resize(1280, 800)
+  tab = open_example()
   select(tab, "Kidneys")
   enter(tab, "Weight, %", "101")
   expect notices_in_view(tab)

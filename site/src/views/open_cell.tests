@@ -4,9 +4,8 @@ import test_tabs { BrowserTab, css, wait }
 import ../examples
 import ../rules/editing
 import ../rules/exam { Exam, to_json }
-import ../rules/mix { Mix }
 import ../rules/outline { Id, Weight }
-import ../steps { bank_cell, notices_in_view, open_bank, row, type_at }
+import ../steps { bank_cell, notices_in_view, open_bank, row, store_exam, type_at }
 
 with test_tabs
 
@@ -59,7 +58,7 @@ test "a tab that was frozen drops its open cell as it comes back" {
   tab = open_bank()
   type_at(tab, 0, "Easy", "1 2 x")
   tab.hide()
-  tab.store(:local, "exam", to_json(examples.driving()), is_heard: false)
+  store_exam(tab, examples.driving(), is_heard: false)
   tab.show()
   expect not is_open(tab) and blames_another_tab(tab) and row(tab, 0)[0] == "Warning signs"
 }
@@ -67,7 +66,7 @@ test "a tab that was frozen drops its open cell as it comes back" {
 test "another tab's work brings no notice if no cell is open" {
   tab = open_bank()
   type_at(tab, 0, "Easy", each("5 enter", "5 escape"))
-  tab.store(:local, "exam", to_json(examples.driving()))
+  store_exam(tab, examples.driving())
   expect row(tab, 0)[0] == "Warning signs" and notices_in_view(tab).is_empty()
 }
 
@@ -114,7 +113,7 @@ test "whatever another tab saves while any cell is open is kept, and the window 
   for work in Work.all {
     for ending in ["enter", "tab", "a click"] {
       (index, heading) = (rng.below(4), editable[rng.below(5)])
-      tab.store(:local, "exam", to_json(examples.biology()))
+      store_exam(tab, examples.biology())
       type_at(tab, index, heading, "7 7")
       theirs = to_json(saved_after(work, first_topic + index))
       tab.store(:local, "exam", theirs, is_heard: is_heard)

@@ -1,5 +1,5 @@
 import test_tabs { css, open_tab }
-import ../steps { branch, counts, enter, give, names, select }
+import ../steps { branch, counts, enter, give, names, open_example, select, tall_window }
 
 with test_tabs
 
@@ -41,8 +41,7 @@ test "a topic is moved out of its subject by the keys" {
 }
 
 test "a topic is dragged into a new subject, and takes its questions along" {
-  tab = open_tab("/")
-  tab.resize(1280, 1600)
+  tab = open_example(window: tall_window)
   tab.click("Add a subject")
   tab.drag(css(branch("Kidneys")), css(branch("New subject")))
   expect names(tab)[21..] == ["New subject", "Kidneys"]
