@@ -1,5 +1,5 @@
 import ./findings { findings_in }
-import ./rules/drawn { ordinary_exam, with_guarantees }
+import ./rules/drawn { ordinary_exam }
 import ./rules/exam { Exam }
 import ./rules/lines { lines_of }
 import ./rules/mix { Mix }
@@ -26,7 +26,7 @@ test "the spreadsheet has each branch's counts and flags, and no formulas" {
 
 test "every cell is under its own heading, in its own branch's row" (seed: u32) {
   set_time_limit(120s)
-  exam = with_guarantees(ordinary_exam(seed), seed)
+  exam = ordinary_exam(seed, has_guarantees: true)
   lines = lines_of(exam)
   sheet = blueprint_csv(lines, findings_in(lines, exam.paper))
   var rows =

@@ -1,5 +1,5 @@
 import ./findings { Kind, findings_in }
-import ./rules/drawn { asking_every_topic, ordinary_exam, with_guarantees }
+import ./rules/drawn { ordinary_exam }
 import ./rules/exam { Exam }
 import ./rules/lines { lines_of }
 import ./rules/mix { Mix }
@@ -106,9 +106,7 @@ test "a topic whose least gives it its turn is blamed for the least alone" {
 
 test "a reason says truly where each cause is" (seed: u32) {
   set_time_limit(120s)
-  plain = ordinary_exam(seed)
-  exam = if each(false, true) { asking_every_topic(plain) } else { plain }
-  lines = lines_of(with_guarantees(exam, seed))
+  lines = lines_of(ordinary_exam(seed, has_guarantees: true, asks_every_topic: each(false, true)))
   for line in lines {
     verdict = line.verdict else panic("a drawn exam can be filled")
     for cause in verdict.causes {

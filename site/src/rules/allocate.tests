@@ -1,5 +1,5 @@
 import random
-import ./drawn { asking_every_topic, large_exam, ordinary_exam, with_guarantees }
+import ./drawn { large_exam, ordinary_exam }
 import ./exam { Exam }
 import ./guarantee { Guarantee }
 import ./mix { Difficulty, Mix, add_up }
@@ -197,7 +197,7 @@ test "an exam at the limits is balanced" (seed: u32) {
 
 test "an exam with guarantees is balanced, and every version keeps them" (seed: u32) {
   set_time_limit(120s)
-  exam = with_guarantees(ordinary_exam(seed), seed)
+  exam = ordinary_exam(seed, has_guarantees: true)
   expect_balanced(exam)
   for plan in plans_in(exam) {
     guarantee = plan.quota.branch.guarantee
@@ -207,15 +207,14 @@ test "an exam with guarantees is balanced, and every version keeps them" (seed: 
 
 test "an exam at the limits is balanced with guarantees" {
   set_time_limit(120s)
-  seed = each<u32>(1, 2, 3, 4)
-  expect_balanced(with_guarantees(large_exam(seed), seed))
+  expect_balanced(large_exam(each<u32>(1, 2, 3, 4), has_guarantees: true))
 }
 
 test "guarantees that are already met change no count" (seed: u32) {
   set_time_limit(120s)
-  plain = ordinary_exam(seed)
   var rng = random.stream(seed, 3)
-  for exam in [plain, with_guarantees(plain, seed)] {
+  for has_guarantees in [false, true] {
+    exam = ordinary_exam(seed, has_guarantees: has_guarantees)
     before = plans_in(exam)
     var outline = copy exam.outline
     for plan in before[1..] {
@@ -232,8 +231,8 @@ test "guarantees that are already met change no count" (seed: u32) {
 
 test "with the switch on, an exam is balanced and every topic is in some version" (seed: u32) {
   set_time_limit(120s)
-  asking = asking_every_topic(ordinary_exam(seed))
-  for exam in [asking, with_guarantees(asking, seed)] {
+  for has_guarantees in [false, true] {
+    exam = ordinary_exam(seed, has_guarantees: has_guarantees, asks_every_topic: true)
     expect_balanced(exam)
     expect plans_in(exam).all(plan => counts(plan).any(count => count > 0))
   }
@@ -241,14 +240,13 @@ test "with the switch on, an exam is balanced and every topic is in some version
 
 test "an exam at the limits is balanced with the switch on" {
   set_time_limit(120s)
-  expect_balanced(asking_every_topic(large_exam(each<u32>(1, 2, 3, 4))))
+  expect_balanced(large_exam(each<u32>(1, 2, 3, 4), asks_every_topic: true))
 }
 
 test "if every topic is asked already, the switch changes no count" (seed: u32) {
   set_time_limit(120s)
-  plain = ordinary_exam(seed)
-  for drawn in [plain, with_guarantees(plain, seed)] {
-    exam = without_unasked(drawn)
+  for has_guarantees in [false, true] {
+    exam = without_unasked(ordinary_exam(seed, has_guarantees: has_guarantees))
     asking = Exam { ..exam, paper: Paper { ..exam.paper, asks_every_topic: true } }
     expect plans_in(asking).map(it => it.versions) == plans_in(exam).map(it => it.versions)
   }

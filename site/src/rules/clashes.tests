@@ -1,4 +1,4 @@
-import ./drawn { with_any_guarantees }
+import ./drawn { small_exam }
 import ./outline { Id }
 import ./quota { plain_need, plain_room, possible_totals }
 import ./samples { Sketch }
@@ -7,8 +7,7 @@ test "the clashes are the innermost branches that no choice of counts suits" (
   sketch: Sketch,
   seed: u32,
 ) {
-  var exam = with_any_guarantees(Exam { outline: sketch.outline(), paper: sketch.paper() }, seed)
-  exam.paper.asks_every_topic = each(false, true)
+  exam = small_exam(sketch, seed, asks_every_topic: each(false, true))
   (outline, paper) = (exam.outline, exam.paper)
   clashes = clashes_in(exam)
   totals = possible_totals(outline, paper)

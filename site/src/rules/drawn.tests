@@ -1,5 +1,5 @@
-// Exams of a real size for generated tests, drawn from a seed. Each has enough questions to fill
-// its paper, but often only just, and many of its topics lack a difficulty or have nothing.
+// Exams for generated tests, drawn from a seed. An ordinary or a large one has enough questions to
+// fill its paper, but often only just, and many of its topics lack a difficulty or have nothing.
 import random { Rng }
 import ./exam { Exam, max_branches, max_depth }
 import ./guarantee { Guarantee }
@@ -8,20 +8,47 @@ import ./mix { Difficulty, Mix }
 import ./outline { Branch, Id, Weight }
 import ./paper { Paper, max_length, max_versions }
 import ./room { can_fill, supply_of }
-import ./samples { outline_of }
+import ./samples { Sketch, outline_of }
 
-// It has 10 to 60 branches, and 20 to 100 questions.
-pub fn ordinary_exam(seed: u32) -> Exam {
+// It has 10 to 60 branches, and 20 to 100 questions. Nothing in it clashes.
+pub fn ordinary_exam(
+  seed: u32,
+  has_guarantees: Bool = false,
+  asks_every_topic: Bool = false,
+) -> Exam {
   var rng = random.new(seed)
   (branches, length, versions) = (10 + rng.below(51), 20 + rng.below(81), 1 + rng.below(8))
-  drawn_exam(edit rng, branches, length, versions)
+  varied(drawn_exam(edit rng, branches, length, versions), seed, has_guarantees, asks_every_topic)
+}
+
+// One ordinary exam four times over, with and without guarantees and the switch.
+pub fn ordinary_variants(seed: u32) -> List<Exam> {
+  [false, true].flat_map(
+    asks => [false, true].map(
+      has_guarantees => ordinary_exam(seed, has_guarantees: has_guarantees, asks_every_topic: asks)
+    )
+  )
 }
 
 // It's at or near every limit.
-pub fn large_exam(seed: u32) -> Exam {
+pub fn large_exam(seed: u32, has_guarantees: Bool = false, asks_every_topic: Bool = false) -> Exam {
   var rng = random.new(seed)
   (length, versions) = (max_length - rng.below(4), max_versions - rng.below(2))
-  drawn_exam(edit rng, max_branches, length, versions)
+  plain = drawn_exam(edit rng, max_branches, length, versions)
+  varied(plain, seed, has_guarantees, asks_every_topic)
+}
+
+// It's small enough for every choice of counts to be tried, and it often can't be filled.
+pub fn small_exam(sketch: Sketch, seed: u32, asks_every_topic: Bool = false) -> Exam {
+  var exam = with_any_guarantees(Exam { outline: sketch.outline(), paper: sketch.paper() }, seed)
+  exam.paper.asks_every_topic = asks_every_topic
+  exam
+}
+
+// The switch goes on first, so that no guarantee is kept that would clash with a turn.
+fn varied(plain: Exam, seed: u32, has_guarantees: Bool, asks_every_topic: Bool) -> Exam {
+  exam = if asks_every_topic { asking_every_topic(plain) } else { plain }
+  if has_guarantees { with_guarantees(exam, seed) } else { exam }
 }
 
 fn drawn_exam(edit rng: Rng, branches: Int, length: Int, versions: Int) -> Exam {
@@ -81,7 +108,7 @@ fn drawn_stock(edit rng: Rng, most: Int) -> Mix {
 
 // Turns the switch on, with a question for each topic that has none, and a paper that's long
 // enough.
-pub fn asking_every_topic(exam: Exam) -> Exam {
+fn asking_every_topic(exam: Exam) -> Exam {
   var outline = copy exam.outline
   topics = lines_of(exam).filter(line => line.is_topic())
   for line in topics {
@@ -105,7 +132,7 @@ pub fn with_any_guarantees(exam: Exam, seed: u32) -> Exam {
 }
 
 // The same, but leaves out each guarantee that would make a clash.
-pub fn with_guarantees(exam: Exam, seed: u32) -> Exam {
+fn with_guarantees(exam: Exam, seed: u32) -> Exam {
   var outline = copy exam.outline
   for (id, guarantee) in drawn_guarantees(exam, seed) {
     outline.change(id, branch => branch.guarantee = guarantee)

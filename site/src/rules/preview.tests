@@ -1,5 +1,5 @@
 import ./allocate { allocate }
-import ./drawn { asking_every_topic, drawn_choice, ordinary_exam, with_guarantees }
+import ./drawn { drawn_choice, ordinary_exam }
 import ./paper { Paper }
 import ./plan { Plan }
 import ./samples { outline_of, topic }
@@ -17,9 +17,7 @@ test "a preview shows a question that combining would take from another branch" 
 
 test "a preview says what allocating the combined exam gives" (seed: u32, is_guaranteed: Bool) {
   set_time_limit(120s)
-  plain = ordinary_exam(seed)
-  drawn = if each(false, true) { asking_every_topic(plain) } else { plain }
-  exam = if is_guaranteed { with_guarantees(drawn, seed) } else { drawn }
+  exam = ordinary_exam(seed, has_guarantees: is_guaranteed, asks_every_topic: each(false, true))
   choice = drawn_choice(exam.outline, seed) else return
   combined = combine(exam, choice.parent, choice.chosen) catch refusal {
     expect preview(exam, choice.parent, choice.chosen) fails refusal

@@ -1,5 +1,4 @@
-import ./drawn { asking_every_topic, ordinary_exam, with_any_guarantees, with_guarantees }
-import ./exam { Exam }
+import ./drawn { ordinary_variants, small_exam }
 import ./mix { Mix }
 import ./samples { Sketch, group, guaranteed, outline_of, topic }
 
@@ -67,8 +66,7 @@ test "a turn isn't added to a least" {
 }
 
 test "there's a quota just when some choice of counts would do" (sketch: Sketch, seed: u32) {
-  var exam = with_any_guarantees(Exam { outline: sketch.outline(), paper: sketch.paper() }, seed)
-  exam.paper.asks_every_topic = each(false, true)
+  exam = small_exam(sketch, seed, asks_every_topic: each(false, true))
   expect (Quota.of(exam.outline, exam.paper) is not none)
     == possible_totals(exam.outline, exam.paper).has(exam.paper.places())
 }
@@ -100,9 +98,7 @@ fn plain_bank(topic: Branch, paper: Paper) -> Int {
 
 test "the totals are those that the rule gives, a question at a time" (seed: u32) {
   set_time_limit(120s)
-  plain = ordinary_exam(seed)
-  asking = asking_every_topic(plain)
-  for exam in [plain, with_guarantees(plain, seed), asking, with_guarantees(asking, seed)] {
+  for exam in ordinary_variants(seed) {
     quota = Quota.of(exam.outline, exam.paper) else panic("a drawn exam can be filled")
     places = exam.paper.length * exam.paper.versions
     expect all_totals(quota) == plain_totals(exam.outline, exam.paper, places, places, 1)

@@ -1,4 +1,4 @@
-import ./drawn { asking_every_topic, ordinary_exam, with_guarantees }
+import ./drawn { ordinary_exam, ordinary_variants }
 import ./outline { Id }
 import ./room { Limit }
 import ./samples { Sketch, group, outline_of, plenty, topic }
@@ -78,9 +78,7 @@ fn plain_ideals(branch: Branch, ideal: F64) -> List<F64> {
 
 test "a reason names the nearest branches that are responsible" (seed: u32) {
   set_time_limit(120s)
-  plain = ordinary_exam(seed)
-  asking = asking_every_topic(plain)
-  for exam in [plain, with_guarantees(plain, seed), asking, with_guarantees(asking, seed)] {
+  for exam in ordinary_variants(seed) {
     verdicts = review(exam.outline, exam.paper) else panic("a drawn exam can be filled")
     for verdict in verdicts {
       expect verdict.causes.map(it => (it.quota.branch.id, it.limit))

@@ -1,10 +1,9 @@
 import ./allocate { allocate }
-import ./drawn { asking_every_topic, ordinary_exam, with_guarantees }
+import ./drawn { ordinary_exam }
 
 test "a trial cures the thin score and changes only its least, or else nothing could" (seed: u32) {
   set_time_limit(120s)
-  plain = ordinary_exam(seed)
-  exam = with_guarantees(if each(false, true) { asking_every_topic(plain) } else { plain }, seed)
+  exam = ordinary_exam(seed, has_guarantees: true, asks_every_topic: each(false, true))
   (was, least) = (lines_of(exam), exam.paper.score_minimum)
   thin = was.filter(line => line.is_thin())
   line = thin.get(seed % max(thin.size, 1)) else return
