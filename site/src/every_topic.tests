@@ -1,14 +1,14 @@
-// The cases of the ticket that brought in Ask every topic.
+// What Ask every topic does to the counts and the flags, and how it's kept with the exam.
 import csv
-import test_tabs { BrowserTab, css, open_tab, role }
+import test_tabs { BrowserTab, css, open_tab }
 import ./rules/exam { Exam }
 import ./rules/mix { Mix }
 import ./rules/outline { Branch }
 import ./rules/paper { Paper }
 import ./rules/samples { outline_of, topic }
 import ./steps {
-  blueprint, counts, enter, flagged, give, names, open_exam, open_example, open_file, set_paper,
-  subjects, tall_window, tiles, totals,
+  blueprint, counts, flagged, names, open_exam, open_example, open_file, set_paper, subjects,
+  tall_window, totals,
 }
 
 with test_tabs
@@ -118,87 +118,4 @@ test "a subject with no topics gets a turn, even if that makes another's score t
   expect flagged(tab, "Thin score").keys() == ["Logic"]
   expect turn_on(tab) == ["Geometry 10 to 9", "Logic 0 to 1"]
   expect flagged(tab, "Thin score").keys() == ["Geometry", "Logic"]
-}
-
-test "the preview of a guarantee follows the switch" {
-  tab = open_example(window: tall_window)
-  set_paper(tab, 20, 2)
-  enter(tab, "Least per score", "3")
-  tab.click(the_switch)
-  tab.click("Preview a guarantee for Ecology")
-  expect tab.texts(css(".trial .totals li")) == [
-    "Genetics would go from 8 to 7.",
-    "Inheritance would go from 4 to 3.",
-    "Ecology would go from 5 to 6.",
-    "Carbon cycle would go from 2 to 3.",
-  ]
-
-  tab.click("Cancel")
-  tab.click(the_switch)
-  tab.click("Preview a guarantee for Ecology")
-  expect tab.texts(css(".trial .totals li")) == [
-    "Ecology would go from 5 to 6.",
-    "Carbon cycle would go from 2 to 3.",
-    "Lab skills would go from 2 to 1.",
-    "Reading data would go from 2 to 1.",
-  ]
-}
-
-test "the preview of combining follows the switch" {
-  // Together their ideal is 2.6, and they have four topics.
-  tab = open_example(window: tall_window)
-  set_paper(tab, 20, 1)
-  for expected in ["3 questions", "4 questions"] {
-    tab.click("Preview combining Lab skills")
-    for name in subjects[..5] {
-      box = role(:checkbox, name)
-      if tab.is_checked(box) != (name == "Evolution") { tab.click(box) }
-    }
-
-    expect tab.texts(css(".combine .after .score :is(b, small)"))
-      == ["Evolution + Lab skills", "{expected} Too thin"]
-    tab.click("Cancel")
-    tab.click(the_switch)
-  }
-}
-
-test "a paper with too few places for every topic says so, and blames no guarantee" {
-  tab = open_example(window: tall_window)
-  set_paper(tab, 7, 2)
-  tab.click(the_switch)
-  expect tiles(tab).is_empty() and tab.texts(css(".clashes h2")) == ["Not every topic can be asked"]
-  expect tab.has_text(
-    css(".clashes p"),
-    "Its subjects need 16 in all the versions together, where 2 versions of 7 have 14.",
-  )
-  tab.click("Scores")
-  expect tab.has_text(css("[role=tabpanel]"), "until every topic can be asked.")
-
-  tab.click("Outline")
-  enter(tab, "Questions", "8")
-  expect tiles(tab) == [8, 8] and tab.count(css(".clashes")) == 0
-  give(tab, "Safety", "At least", "4")
-  expect tab.texts(css(".clashes h2")) == ["The guarantees can't all be kept"]
-}
-
-test "a blank exam doesn't clash, and a new subject does until it has a question" {
-  tab = open_tab("/")
-  tab.click("New")
-  tab.click("Blank exam")
-  tab.click(the_switch)
-  expect tab.is_visible("Begin with a subject") and tab.count(css(".clashes")) == 0
-  tab.click("Add a subject")
-  expect tab.texts(css(".clashes :is(h3, p)"))
-    == ["New subject", "“Ask every topic” takes 1 question, where it has 0 in the bank."]
-  enter(tab, "Medium", "1")
-  expect tab.count(css(".clashes")) == 0 and tab.count(css(".shortage")) == 1
-}
-
-test "a remedy for a small bank isn't offered if it would leave a topic without its turn" {
-  parts = List.filled(12, topic("T", 1, stock: Mix { easy: 1 }))
-  tab = open_exam(Exam { outline: outline_of(parts), paper: Paper { length: 10, versions: 2 } })
-  expect tab.texts(css(".shortage button")).has("Make 1 version")
-  tab.click(the_switch)
-  expect tab.texts(css(".shortage button"))
-    == ["Let versions share questions", "Shorten to 6 questions"]
 }

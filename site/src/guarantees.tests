@@ -1,8 +1,8 @@
-// The cases of the ticket that brought in guarantees.
-import test_tabs { css, role, wait }
+// What a least or a most does to the counts and their reasons, and how it stays with its branch.
+import test_tabs { css, role }
 import ./steps {
-  blueprint, choose, counts, flagged, give, names, notices_in_view, open_example, physiology,
-  select, subjects, tall_window, totals,
+  blueprint, choose, counts, flagged, give, names, open_example, physiology, select, subjects,
+  tall_window, totals,
 }
 
 with test_tabs
@@ -67,36 +67,6 @@ test "a subject is raised by its topics' leasts" {
   expect not flagged(tab, "Thin score").has("Evolution")
   expect flagged(tab, "Off share")["Evolution"]
     .ends_with("It includes Natural selection and Fossils, which were each raised by their least.")
-}
-
-test "a most that can't be is refused with a reason in view, and changes nothing" {
-  tab = open_example()
-  give(tab, "Ecology", "At least", "5")
-  for text in ["4", "-1", "5.5", "301"] {
-    give(tab, "Ecology", "At most", text)
-    expect notices_in_view(tab) == [
-      "At most: Enter a whole number from 0 to 300, or leave it blank. It can't be below this branch's least, which is 5.",
-    ]
-    expect tab.value("At most") == "" and counts(tab, "Ecology") == [5, 5, 5, 5]
-    wait(1m)
-  }
-
-  tab.click("Undo")
-  expect tab.value("At least") == "" and tab.is_disabled("Undo")
-}
-
-test "a least may equal its most but not pass it, and a blank takes either off" {
-  tab = open_example()
-  give(tab, "Kidneys", "At most", "0")
-  give(tab, "Kidneys", "At least", "1")
-  expect notices_in_view(tab)[0].ends_with("It can't be above this branch's most, which is 0.")
-  give(tab, "Kidneys", "At least", "0")
-  expect notices_in_view(tab).is_empty() and counts(tab, "Kidneys") == [0, 0, 0, 0]
-  tab.reload()
-  select(tab, "Kidneys")
-  expect (tab.value("At least"), tab.value("At most")) == ("0", "0")
-  give(tab, "Kidneys", "At most", " ")
-  expect totals(tab, ["Kidneys"]) == [2] and tab.value("At least") == "0"
 }
 
 test "a guarantee stays through combining, and ungrouping drops only the group's own" {

@@ -3,7 +3,9 @@ import ../rules/exam { Exam }
 import ../rules/mix { Mix }
 import ../rules/paper { Paper }
 import ../rules/samples { outline_of, topic }
-import ../steps { enter, flagged, give, open_exam, tiles, totals }
+import ../steps {
+  enter, flagged, give, open_exam, open_example, set_paper, tall_window, tiles, totals,
+}
 
 with test_tabs
 
@@ -86,4 +88,36 @@ test "a small bank is reported as ever, and only with remedies that the guarante
   give(tab, "Lab skills", "At least", "5")
   expect tab.is_visible("The bank is 21 questions short") and clashes(tab)[0] == "Lab skills"
   expect tab.texts(css(".shortage button")) == ["Let versions share questions", "Make 3 versions"]
+}
+
+test "a paper with too few places for every topic says so, and blames no guarantee" {
+  tab = open_example(window: tall_window)
+  set_paper(tab, 7, 2)
+  tab.click("Ask every topic")
+  expect tiles(tab).is_empty() and tab.texts(css(".clashes h2")) == ["Not every topic can be asked"]
+  expect tab.has_text(
+    css(".clashes p"),
+    "Its subjects need 16 in all the versions together, where 2 versions of 7 have 14.",
+  )
+  tab.click("Scores")
+  expect tab.has_text(css("[role=tabpanel]"), "until every topic can be asked.")
+
+  tab.click("Outline")
+  enter(tab, "Questions", "8")
+  expect tiles(tab) == [8, 8] and tab.count(css(".clashes")) == 0
+  give(tab, "Safety", "At least", "4")
+  expect tab.texts(css(".clashes h2")) == ["The guarantees can't all be kept"]
+}
+
+test "a blank exam doesn't clash, and a new subject does until it has a question" {
+  tab = open_tab("/")
+  tab.click("New")
+  tab.click("Blank exam")
+  tab.click("Ask every topic")
+  expect tab.is_visible("Begin with a subject") and tab.count(css(".clashes")) == 0
+  tab.click("Add a subject")
+  expect tab.texts(css(".clashes :is(h3, p)"))
+    == ["New subject", "“Ask every topic” takes 1 question, where it has 0 in the bank."]
+  enter(tab, "Medium", "1")
+  expect tab.count(css(".clashes")) == 0 and tab.count(css(".shortage")) == 1
 }

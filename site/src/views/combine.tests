@@ -2,7 +2,9 @@ import test_tabs { css, open_tab, role }
 import ../rules/exam { Exam }
 import ../rules/paper { Paper }
 import ../rules/samples { outline_of, topic }
-import ../steps { choose, counts, enter, names, open_exam, select }
+import ../steps {
+  choose, counts, enter, names, open_exam, open_example, select, set_paper, subjects, tall_window,
+}
 
 with test_tabs
 
@@ -75,4 +77,22 @@ test "the preview names the branches that would gain or lose a question" {
     "A would go from 8 to 7 in all the versions together.",
     "B would go from 1 to 2 in all the versions together.",
   ]
+}
+
+test "the preview of combining follows the switch" {
+  // Together their ideal is 2.6, and they have four topics.
+  tab = open_example(window: tall_window)
+  set_paper(tab, 20, 1)
+  for expected in ["3 questions", "4 questions"] {
+    tab.click("Preview combining Lab skills")
+    for name in subjects[..5] {
+      box = role(:checkbox, name)
+      if tab.is_checked(box) != (name == "Evolution") { tab.click(box) }
+    }
+
+    expect tab.texts(css(".combine .after .score :is(b, small)"))
+      == ["Evolution + Lab skills", "{expected} Too thin"]
+    tab.click("Cancel")
+    tab.click("Ask every topic")
+  }
 }

@@ -1,5 +1,7 @@
 import test_tabs { BrowserTab, css, open_tab, role }
-import ../steps { counts, enter, give, names, open_file, select, totals }
+import ../steps {
+  counts, enter, give, names, open_example, open_file, select, set_paper, tall_window, totals,
+}
 
 with test_tabs
 
@@ -87,4 +89,28 @@ test "the preview closes if another tab changes the exam" {
   preview(tab, "Evolution")
   give(open_tab("/"), "Evolution", "At least", "4")
   expect tab.count(role(:dialog)) == 0 and counts(tab, "Evolution") == [4, 4, 4, 4]
+}
+
+test "the preview of a guarantee follows the switch" {
+  tab = open_example(window: tall_window)
+  set_paper(tab, 20, 2)
+  enter(tab, "Least per score", "3")
+  tab.click("Ask every topic")
+  preview(tab, "Ecology")
+  expect tab.texts(css(".trial .totals li")) == [
+    "Genetics would go from 8 to 7.",
+    "Inheritance would go from 4 to 3.",
+    "Ecology would go from 5 to 6.",
+    "Carbon cycle would go from 2 to 3.",
+  ]
+
+  tab.click("Cancel")
+  tab.click("Ask every topic")
+  preview(tab, "Ecology")
+  expect tab.texts(css(".trial .totals li")) == [
+    "Ecology would go from 5 to 6.",
+    "Carbon cycle would go from 2 to 3.",
+    "Lab skills would go from 2 to 1.",
+    "Reading data would go from 2 to 1.",
+  ]
 }

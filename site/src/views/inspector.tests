@@ -1,5 +1,7 @@
-import test_tabs { css, open_tab, role }
-import ../steps { choose, counts, enter, names, notices_in_view, open_example, select, tiles }
+import test_tabs { css, open_tab, role, wait }
+import ../steps {
+  choose, counts, enter, give, names, notices_in_view, open_example, select, tiles, totals,
+}
 
 with test_tabs
 
@@ -100,4 +102,34 @@ test "nesting stops at five levels, and says so" {
   expect names(tab).count(name => name == "New topic") == 3
   expect tab.is_visible("An outline can be 5 levels deep at most.")
   expect tab.value("Medium") == "3"
+}
+
+test "a most that can't be is refused with a reason in view, and changes nothing" {
+  tab = open_example()
+  give(tab, "Ecology", "At least", "5")
+  for text in ["4", "-1", "5.5", "301"] {
+    give(tab, "Ecology", "At most", text)
+    expect notices_in_view(tab) == [
+      "At most: Enter a whole number from 0 to 300, or leave it blank. It can't be below this branch's least, which is 5.",
+    ]
+    expect tab.value("At most") == "" and counts(tab, "Ecology") == [5, 5, 5, 5]
+    wait(1m)
+  }
+
+  tab.click("Undo")
+  expect tab.value("At least") == "" and tab.is_disabled("Undo")
+}
+
+test "a least may equal its most but not pass it, and a blank takes either off" {
+  tab = open_example()
+  give(tab, "Kidneys", "At most", "0")
+  give(tab, "Kidneys", "At least", "1")
+  expect notices_in_view(tab)[0].ends_with("It can't be above this branch's most, which is 0.")
+  give(tab, "Kidneys", "At least", "0")
+  expect notices_in_view(tab).is_empty() and counts(tab, "Kidneys") == [0, 0, 0, 0]
+  tab.reload()
+  select(tab, "Kidneys")
+  expect (tab.value("At least"), tab.value("At most")) == ("0", "0")
+  give(tab, "Kidneys", "At most", " ")
+  expect totals(tab, ["Kidneys"]) == [2] and tab.value("At least") == "0"
 }

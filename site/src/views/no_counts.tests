@@ -51,7 +51,7 @@ test "a clash that's made low in the outline can be read without scrolling back"
   expect tab.count(css(".no-counts")) == 0
 }
 
-test "so can a shortage, even from the foot of the form" {
+test "a shortage that's made at the foot of the form can be read without scrolling back" {
   window = short_window(each(1280, 1024))
   tab = open_example(window: window)
   enter(tab, "Questions", "64")
@@ -64,7 +64,7 @@ test "so can a shortage, even from the foot of the form" {
   ]
 }
 
-test "it's beside the question bank too, and leads to the branch that clashes" {
+test "the reason is beside the question bank too, and leads to the branch that clashes" {
   window = short_window(1280)
   tab = open_example(window: window)
   tab.click("Ask every topic")
@@ -99,7 +99,7 @@ test "with one column, a shortage that's made by deleting a branch is in the win
   expect in_view(tab, window).first() == "The bank is 4 questions short"
 }
 
-test "so is a clash that's made in the bank, until it's undone" {
+test "with one column, a clash that's made in the bank is in the window until it's undone" {
   window = short_window(1024)
   tab = open_example(window: window)
   tab.click("Ask every topic")

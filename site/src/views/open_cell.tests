@@ -155,7 +155,7 @@ test "Down finishes a cell and moves, and each cell is a change of its own" {
   expect List.filled_by(3, index => row(tab, index)[3]) == ["5", "6", "6"]
 }
 
-test "so does Right, in a cell that was typed over" {
+test "Right finishes a cell that was typed over, and moves" {
   tab = open_bank()
   type_at(tab, 0, "Easy", "5 right 6 right 7 enter")
   expect row(tab, 0)[2..6] == ["40%", "5", "6", "7"]
