@@ -1,5 +1,5 @@
 import test_tabs { css, open_blank_tab, open_tab }
-import ./steps { choose, enter, names, store_exam, tiles }
+import ./steps { choose, enter, names, open_exam, store_exam, tiles }
 
 with test_tabs
 
@@ -16,6 +16,15 @@ test "changes are undone and redone one at a time" {
   tab.click("Redo")
   tab.press("ctrl+shift+z")
   expect not names(tab).has("Microscopy") and tab.is_disabled("Redo")
+}
+
+// A blank exam has no outline to lay out, which keeps these 400 steps in the simulated browser.
+test "the last 200 changes can be undone" {
+  set_time_limit(120s)
+  tab = open_exam(examples.blank())
+  for number in 1..=201 { enter(tab, "Exam title", "T{number}") }
+  for _ in 0..200 { tab.click("Undo") }
+  expect tab.is_disabled("Undo") and tab.value("Exam title") == "T1"
 }
 
 test "Undo puts the slider back" {

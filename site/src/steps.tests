@@ -126,7 +126,7 @@ pub fn notices_in_view(tab: BrowserTab, window: WindowSize = usual_window) -> Li
   seen
 }
 
-// Selects a branch, and enters its "At least" or its "At most".
+// Selects a branch, and enters a field of its form, such as "At least".
 pub fn give(tab: BrowserTab, name: Str, field: Str, text: Str) {
   select(tab, name)
   enter(tab, field, text)

@@ -358,3 +358,18 @@ test "a cleared block still says which of its cells can't be edited" {
   type_at(tab, 7, "Medium", "shift+end delete")
   expect news(tab) == "Changed 1 cell. 1 cell can't be edited."
 }
+
+test "a count may be 9999, and one more is refused whether it's pasted or typed" {
+  tab = open_bank()
+  paste_at(tab, 0, "Easy", ["9999"])
+  expect news(tab) == "Changed 1 cell" and row(tab, 0)[6] == "10000"
+
+  reason = "In Heart and lungs, Easy: Enter a whole number from 0 to 9999."
+  paste_at(tab, 0, "Easy", ["10000"])
+  expect notices_in_view(tab) == ["Nothing was changed. {reason}"]
+  type_at(tab, 0, "Easy", "1 0 0 0 0 enter")
+  expect notices_in_view(tab) == [reason]
+  tab.press("escape")
+  tab.click("Undo")
+  expect row(tab, 0)[3] == "9" and tab.is_disabled("Undo")
+}

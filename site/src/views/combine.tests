@@ -3,7 +3,8 @@ import ../rules/exam { Exam }
 import ../rules/paper { Paper }
 import ../rules/samples { outline_of, topic }
 import ../steps {
-  choose, counts, enter, names, open_exam, open_example, select, set_paper, subjects, tall_window,
+  blueprint, choose, counts, enter, give, names, open_exam, open_example, select, set_paper,
+  subjects, tall_window,
 }
 
 with test_tabs
@@ -95,4 +96,37 @@ test "the preview of combining follows the switch" {
     tab.click("Cancel")
     tab.click("Ask every topic")
   }
+}
+
+test "combining every subject reports only the total, and changes no count" {
+  tab = open_example(window: tall_window)
+  cells = blueprint(tab)
+  tab.click("Preview combining Evolution")
+  for name in subjects.filter(it => it != "Evolution") {
+    if not tab.is_checked(role(:checkbox, name)) { tab.click(role(:checkbox, name)) }
+  }
+
+  expect tab.texts(css(".after li"))[..2] == [
+    "That's every subject, so only the total would be reported.",
+    "Thin scores on the paper: 3 now, and 0 after.",
+  ]
+  tab.click("Combine")
+  expect names(tab).size == 22 and cells.size == 23 * 4 and blueprint(tab) == cells
+  expect tab.texts(css(".attention .link")) == ["Inheritance", "DNA and proteins"]
+  tab.click("Scores")
+  expect tab.texts(css("tbody b")) == ["Total"]
+}
+
+test "the preview says why a choice can't be combined, until it can" {
+  tab = open_example()
+  give(tab, "Physiology", "Weight, %", "90")
+  choose(tab, "Combine with…")
+  tab.click(role(:checkbox, "Lab skills"))
+  expect tab.texts(css(".after p")) == ["Tick at least one branch to combine it with."]
+  tab.click(role(:checkbox, "Cells"))
+  expect tab.texts(css(".after p"))
+    == ["Those weights add up to more than 100%. Scale them to 100% first."]
+  expect tab.is_disabled("Combine")
+  for name in ["Cells", "Lab skills"] { tab.click(role(:checkbox, name)) }
+  expect tab.texts(css(".after b")) == ["Physiology + Lab skills"] and tab.is_enabled("Combine")
 }

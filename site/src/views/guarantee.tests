@@ -1,6 +1,7 @@
 import test_tabs { BrowserTab, css, open_tab, role }
 import ../steps {
-  counts, enter, give, names, open_example, open_file, select, set_paper, tall_window, totals,
+  counts, enter, flagged, give, names, open_example, open_file, select, set_paper, tall_window,
+  totals,
 }
 
 with test_tabs
@@ -113,4 +114,16 @@ test "the preview of a guarantee follows the switch" {
     "Lab skills would go from 2 to 1.",
     "Reading data would go from 2 to 1.",
   ]
+}
+
+test "a topic with too few questions for any score can't be guaranteed one" {
+  tab = open_example()
+  select(tab, "Kidneys")
+  tab.click("Report a score for it")
+  expect flagged(tab, "Thin score")["Kidneys"]
+    == "Its score rests on 0–1 questions, and needs 5. With none, there's nothing to score."
+  preview(tab, "Kidneys")
+  expect tab.texts(css(".trial p"))
+    == ["Kidneys. Its least of 5 in each version takes 20 questions, where it has 6 in the bank."]
+  expect tab.is_disabled("Guarantee")
 }

@@ -1,6 +1,7 @@
 import test_tabs { css, open_tab, role, wait }
 import ../steps {
-  choose, counts, enter, give, names, notices_in_view, open_example, select, tiles, totals,
+  choose, counts, enter, give, names, notices_in_view, open_example, select, subjects, tall_window,
+  tiles, totals,
 }
 
 with test_tabs
@@ -93,6 +94,21 @@ test "a branch is moved from its menu" {
   choose(tab, "Move to")
   tab.click(role(:menuitem, "Lab skills"))
   expect names(tab).last() == "Kidneys" and tab.is_visible("In Lab skills")
+}
+
+test "a topic that's moved to the top level is a subject, and keeps its weight" {
+  tab = open_example(window: tall_window)
+  select(tab, "Kidneys")
+  choose(tab, "Move to")
+  tab.click(role(:menuitem, "The top level"))
+  expect names(tab).last() == "Kidneys" and tab.texts(css(".inspector h2")) == ["Subject"]
+  expect totals(tab, subjects + ["Kidneys"]) == [46, 38, 31, 19, 12, 8, 6]
+  expect tab.texts(css(".attention li:has(.hue-1) :is(h3, p)")) == [
+    "The whole paper Weights",
+    "Its subjects' weights add up to 105%, so they're taken in proportion.",
+    "Physiology Weights",
+    "Its topics' weights add up to 95%, so they're taken in proportion.",
+  ]
 }
 
 test "nesting stops at five levels, and says so" {

@@ -167,3 +167,16 @@ test "the reason doesn't cover the cell that's being filled in" {
     expect 0.0 <= cell.y and cell.y + cell.height <= tab.bounding_box(css(".no-counts")).y + 1.0
   }
 }
+
+test "a shortage comes before a clash, and one remedy at the top can end both" {
+  tab = open_example()
+  give(tab, "Lab skills", "At least", "5")
+  enter(tab, "Questions", "70")
+  expect tab.texts(css(".no-counts h2"))
+    == ["The bank is 21 questions short", "The guarantees can't all be kept"]
+  expect tab.texts(css(".no-counts button")) == ["Lab skills"]
+  tab.click("Blueprint")
+  expect tab.is_visible("There's no blueprint until the guarantees stop clashing.")
+  tab.click("Make 3 versions")
+  expect tiles(tab) == [70, 70, 70] and tab.count(css(".no-counts, .shortage, .clashes")) == 0
+}

@@ -1,5 +1,5 @@
 import test_tabs { css, open_tab }
-import ../steps { branch, counts, enter, give, names, open_example, select, tall_window }
+import ../steps { branch, counts, enter, give, names, open_example, select, subjects, tall_window }
 
 with test_tabs
 
@@ -77,4 +77,21 @@ test "with eight versions in a narrow window, every name is whole and no badge c
   // Each row is as tall as what it holds, so none runs into the next.
   boxes = tab.bounding_boxes(css(".branches .name"))
   for i in 1..boxes.size { expect boxes[i - 1].y + boxes[i - 1].height <= boxes[i].y }
+}
+
+test "eight subjects each have a hue of their own, and the ninth has the first's" {
+  tab = open_example(window: tall_window)
+  added: List<Str> = ["Seventh", "Eighth", "Ninth"]
+  for name in added {
+    tab.click("Add a subject")
+    enter(tab, "Name", name)
+    enter(tab, "Medium", "40")
+  }
+
+  // A test can't see a color, so this goes by the classes that style.css gives the hues to.
+  hues = [0, 1, 2, 3, 4, 5, 6, 7, 0]
+  for i, name in subjects + added {
+    select(tab, name)
+    expect tab.count(css(":is({branch(name)}, .inspector).subject-{hues[i]}")) == 2
+  }
 }
