@@ -1,59 +1,18 @@
 // Every topic's weight and stock in one grid, for entering many at once.
 import browser
-import fields
 import extra/data_table
-import extra/data_table/cells
-import extra/data_table/clipboard_text
 import extra/data_table/grid
 import ../desk
 import ../entering
-import ../rules/lines { Line, names_above }
 import ../rules/mix { Difficulty }
-import ../rules/outline { Branch, Id, Name, StockCount, Weight, weight_text }
-import ../rules/reading { read_weight, weight_rule }
-
-data Entry {
-  id: Id,
-  topic: Name,
-  within: Text,
-  // It's text, so that the grid leaves it to `read_weight`. Both its decimals are written, which
-  // makes it sort as a number.
-  weight: Text?,
-  // A blank count is none, and is saved as 0.
-  easy: StockCount?,
-  medium: StockCount?,
-  hard: StockCount?,
-  spare: Int,
-  has_decimal_comma: Bool,
-}
-  where read_weight(weight else "", has_decimal_comma) is not none,
-    "Weight: Enter a percentage from 0.01 to 100, with two decimal places at most."
-
-Entry is fields.Fields
-
-fn weight_of(entry: Entry) -> Weight {
-  read_weight(entry.weight else "", entry.has_decimal_comma) else panic("an entry's weight reads")
-}
-
-// These are the least widths. style.css keeps room for them beside the side column.
-const columns = [
-  data_table.column("topic", "Topic", width: 160),
-  data_table.column("within", "In", width: 90),
-  data_table.column("weight", "Weight", width: 78, numeric: true),
-  data_table.column("easy", "Easy", width: 76),
-  data_table.column("medium", "Medium", width: 86),
-  data_table.column("hard", "Hard", width: 76),
-  data_table.column("spare", "Unused", width: 84),
-]
+import ../rules/outline { Id, weight_text }
+import ../rules/reading { weight_rule }
+import ./bank_rows { Entry, can_edit, column_of, entry_for, grid_columns, loss_in, save, weight_of }
 
 pub view Bank() {
   live entries = desk.topics.map(entry_for)
-  live table = data_table.table(@entries, entry => "{entry.id}", columns, is_paged: false)
-  live cursor = grid.cursor(
-    @table,
-    can_edit: (entry, field) => fixed_text(entry, field) is none,
-    on.edit: @changed = save(value),
-  )
+  live table = data_table.table(@entries, entry => "{entry.id}", grid_columns, is_paged: false)
+  live cursor = grid.cursor(@table, can_edit: can_edit, on.edit: @changed = save(value))
 
   var changed: Size? = none
   var last_edit: grid.Editing<Entry>? = none
@@ -152,99 +111,16 @@ pub view Bank() {
     on.keyup={if event.key is "Enter" | "Delete" | "Backspace" { @attempts += 1 }}
   >
     view cell(entry, field) {
-      if Difficulty.from_name(field) is some(difficulty) {
-        if desk.line_for(entry.id) is some(line) { <Usage line={line} difficulty={difficulty}/> }
-      } else if field == "weight" {
-        "{weight_text(weight_of(entry).units)}%"
-      } else {
-        "{@table.cell_text(entry, field)}"
+      match column_of(field) {
+        :easy => <Usage topic={entry.id} difficulty={:easy}/>
+        :medium => <Usage topic={entry.id} difficulty={:medium}/>
+        :hard => <Usage topic={entry.id} difficulty={:hard}/>
+        :weight => "{weight_text(weight_of(entry).units)}%"
+        :topic | :within | :spare => "{@table.cell_text(entry, field)}"
       }
     }
   </grid.Grid>
   <p class="news" role="status">{corrected(@cursor.news, @changed)}</p>
-}
-
-fn entry_for(line: Line) -> Entry {
-  stock = line.branch.stock
-  Entry {
-    id: line.id,
-    topic: line.branch.name,
-    within: names_above(desk.lines, line).join(" › "),
-    weight: line.branch.weight.text(),
-    easy: stock.easy,
-    medium: stock.medium,
-    hard: stock.hard,
-    spare: stock.total() - line.used().total(),
-    has_decimal_comma: entering.has_decimal_comma,
-  }
-}
-
-// A paste is one change, however many rows it covers. Returns how many cells got a new value, or
-// none if the change was refused.
-fn save(edits: [grid.Edit<Entry>]) -> Size? {
-  entering.withdraw_refusal()
-  var changed = 0
-  is_saved = desk.change_outline(
-    outline => for change in edits {
-      for field in change.fields {
-        outline.change(change.after.id, topic => {
-          was = copy topic
-          set_cell(edit topic, change.after, field)
-          if topic != was { changed += 1 }
-        })
-      }
-    }
-  )
-
-  if is_saved { changed } else { none }
-}
-
-fn set_cell(edit topic: Branch, entry: Entry, field: Str) {
-  match field {
-    "topic" => topic.name = entry.topic
-    "weight" => topic.weight = weight_of(entry)
-    "easy" => topic.stock.easy = entry.easy else 0
-    "medium" => topic.stock.medium = entry.medium else 0
-    "hard" => topic.stock.hard = entry.hard else 0
-    else => panic("no other column can be edited")
-  }
-}
-
-// Says why a paste wouldn't be taken whole. It may pass over a column that can't be edited if it's
-// blank there or agrees with it, as rows that were copied from the bank do.
-fn loss_in(text: Str, block: cells.Block, entries: [Entry]) -> Text? {
-  if text.is_empty() {
-    return "Nothing was pasted, since the clipboard has no text."
-  }
-
-  rows = try cells.paste(
-    clipboard_text.read(text),
-    List.filled_by(entries.size - block.top, it => block.top + it),
-    columns.size - block.left,
-    block.bottom - block.top + 1,
-    block.right - block.left + 1,
-  )
-
-  for pasted in rows {
-    entry = entries[pasted.row]
-    for i, cell in pasted.texts {
-      column = columns[block.left + i]
-      fixed = fixed_text(entry, column.field) else continue
-      if cell.is_blank() or cell.trim() == fixed.trim() { continue }
-      return "Nothing was changed. In {entry.topic}, {column.label}: This column can't be edited."
-    }
-  }
-
-  none
-}
-
-// What's in a cell that can't be edited, or none for any other.
-fn fixed_text(entry: Entry, field: Str) -> Text? {
-  match field {
-    "within" => entry.within
-    "spare" => "{entry.spare}"
-    else => none
-  }
 }
 
 // The grid counts each cell that's spelled differently, such as a blank for a 0, and doesn't know
@@ -263,7 +139,7 @@ fn refusal_in(news: Str, editing: grid.Editing<Entry>?, last_edit: grid.Editing<
   if not news.ends_with("wasn't kept.") { return none }
   dropped = try last_edit
   reason = "In {dropped.record.topic}, {dropped.column.label}: {news}"
-  if dropped.column.field == "weight" { "{reason} {weight_rule}" } else { reason }
+  if column_of(dropped.column.field) == :weight { "{reason} {weight_rule}" } else { reason }
 }
 
 fn overtaken(dropped: grid.Editing<Entry>) -> Text {
@@ -271,7 +147,8 @@ fn overtaken(dropped: grid.Editing<Entry>) -> Text {
   "Another tab has changed the exam, so “{dropped.text}” wasn't kept in {place}."
 }
 
-view Usage(line: Line, difficulty: Difficulty) {
+view Usage(topic: Id, difficulty: Difficulty) {
+  line = desk.line_for(topic) else return
   (available, used) = (line.branch.stock.at(difficulty), line.used().at(difficulty))
 
   <span class="usage subject-{line.subject % 8}" data-tip="{used} of {available} used">
