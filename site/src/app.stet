@@ -5,15 +5,13 @@ import widgets/tooltips
 import ./desk
 import ./documents
 import ./views/attention { Attention }
-import ./views/clashes { Clashes }
 import ./views/combine { CombineDialog }
 import ./views/guarantee { GuaranteeDialog }
 import ./views/inspector { Inspector }
 import ./views/masthead { Masthead }
-import ./views/no_counts { NoCounts }
+import ./views/no_counts { NoCounts, NoCountsAgain }
 import ./views/papers { Papers }
 import ./views/settings { Settings }
-import ./views/shortage { Shortage }
 import ./views/workbench { Workbench }
 
 type Shortcut = undo | redo | deselect
@@ -26,6 +24,9 @@ const commands = [
 
 view Page() {
   var listener = shortcuts.Listener()
+
+  // In a narrow window, the reason for no counts is at the foot unless a form is under it.
+  live is_reason_at_the_foot = not desk.obstacles.is_empty() and desk.selected is none
 
   fn press(key: KeyEvent) {
     shortcut = @listener.press(key, commands) else return
@@ -43,14 +44,13 @@ view Page() {
       <section class="sheet" aria-label="The paper">
         <Settings/>
         <Papers/>
-        <Shortage/>
-        <Clashes/>
+        <NoCounts/>
       </section>
       <div class="workbench">
         <Workbench/>
         <aside>
           <div class="in-view">
-            <NoCounts/>
+            <NoCountsAgain/>
             if desk.selected is some(line) { <Inspector key={line.id} line={line}/> }
           </div>
           <Attention/>
@@ -60,7 +60,7 @@ view Page() {
     if desk.combining is some(line) { <CombineDialog key={line.id} line={line}/> }
     if desk.guaranteeing is some(line) { <GuaranteeDialog key={line.id} line={line}/> }
     <dialog.ConfirmDialog/>
-    <toasts.ToastList class.above-the-reason={desk.is_blocked and desk.selected is none}/>
+    <toasts.ToastList class.above-the-reason={@is_reason_at_the_foot}/>
     <tooltips.Tooltips/>
   </div>
 }

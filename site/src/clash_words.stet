@@ -2,10 +2,6 @@
 import ./rules/clashes { Clash, Source }
 import ./words { listed, questions, switch_name }
 
-pub fn clashes_heading(is_only_turns: Bool) -> Text {
-  if is_only_turns { "Not every topic can be asked" } else { "The guarantees can't all be kept" }
-}
-
 pub fn clash_title(clash: Clash) -> Text {
   if clash.is_of_the_paper() { "The whole paper" } else { clash.branch.name }
 }

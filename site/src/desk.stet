@@ -4,12 +4,11 @@ import extra/undo
 import widgets/toasts
 import ./examples
 import ./findings { findings_in }
-import ./rules/clashes { clashes_in }
 import ./rules/exam { Exam, to_json }
 import ./rules/lines { Line, lines_of }
+import ./rules/obstacles { obstacles_in }
 import ./rules/outline { Branch, Id }
 import ./rules/paper { Paper }
-import ./shortage_words { shortfall_in }
 
 const storage_key = "exam"
 
@@ -33,27 +32,10 @@ pub live lines = lines_of(@exam)
 pub live whole = @lines[0]
 pub live topics = @lines.filter(line => line.is_topic())
 pub live findings = findings_in(@lines, @exam.paper)
-pub live shortfall = shortfall_in(@exam)
-pub live clashes = clashes_in(@exam)
-pub live is_blocked = @shortfall is not none or not @clashes.is_empty()
-
-// Whether there would be no clash if every topic didn't have to be asked.
-pub live is_only_turns = not @clashes.is_empty()
-  and clashes_in(Exam { ..@exam, paper: Paper { ..@exam.paper, asks_every_topic: false } })
-    .is_empty()
-
+pub live obstacles = obstacles_in(@exam)
 pub live selected = line_for(@selected_id)
 pub live combining = line_for(@combining_id)
 pub live guaranteeing = line_for(@guaranteeing_id)
-
-// What has to be so before there's an allocation, for a table that's empty without one.
-pub live awaited: Text = if @clashes.is_empty() {
-  "the bank can fill the paper"
-} else if @is_only_turns {
-  "every topic can be asked"
-} else {
-  "the guarantees stop clashing"
-}
 
 pub fn kept_text() -> Text? { Storage.get(:local, storage_key) }
 

@@ -18,7 +18,8 @@ pub type Line {
   pub readonly paper: Paper,
   // Its ideal number of questions in all the versions together.
   pub readonly ideal_in_all: Fraction,
-  // There's none while the bank is too small to fill the paper, or the guarantees clash.
+  // There's none while the bank is too small to fill the paper, or the guarantees or the topics'
+  // turns clash.
   pub readonly verdict: Verdict? = none,
 }
   claim @id == @branch.id

@@ -5,6 +5,7 @@ import icons { Icon }
 import extra/data_table
 import ../desk
 import ../documents
+import ../obstacle_words { awaited }
 import ../rules/lines { Line }
 import ../rules/mix { Mix }
 import ../rules/outline { Id }
@@ -28,7 +29,7 @@ pub view Blueprint() {
   <data_table.Table
     table={@table}
     label="Questions by version"
-    empty="There's no blueprint until {desk.awaited}."
+    empty="There's no blueprint until {awaited(desk.obstacles)}."
     cards={false}
     class="blueprint pin-first"
   >

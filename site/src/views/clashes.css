@@ -1,5 +1,3 @@
-.clashes { margin-top: 8px; padding: 26px 16px; border-radius: 8px; background: var(--warning-soft); text-align: center; overflow-wrap: anywhere; }
-
 ul { display: grid; gap: 12px; max-width: 46rem; margin: 12px auto 0; padding: 0; list-style: none; }
 li, p { margin: 0; }
 h3 { font: 650 1rem var(--font-sans); }

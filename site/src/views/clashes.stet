@@ -1,16 +1,11 @@
-// Stands in for the versions while the guarantees and the topics' turns can't all be kept.
-import ../clash_words { clash_detail, clash_title, clashes_heading }
+// Names each clash, with a link to its branch.
+import ../clash_words { clash_detail, clash_title }
 import ../desk
+import ../rules/clashes { Clash }
 
-pub view Clashes() {
-  if desk.clashes.is_empty() { return }
-  <div class="clashes" role="status"><ClashList/></div>
-}
-
-pub view ClashList() {
-  <h2>{clashes_heading(desk.is_only_turns)}</h2>
+pub view ClashList(clashes: [Clash]) {
   <ul>
-    for clash in desk.clashes key clash.branch.id {
+    for clash in clashes key clash.branch.id {
       <li>
         <h3>
           if clash.is_of_the_paper() {

@@ -1,3 +1,8 @@
+.shortage, .clashes { margin-top: 8px; padding: 26px 16px; border-radius: 8px; background: var(--warning-soft); text-align: center; }
+.shortage { display: grid; gap: 8px; justify-items: center; }
+.shortage p { margin: 0; }
+.clashes { overflow-wrap: anywhere; }
+
 /* It stays in sight while the form under it is scrolled, and a long one leaves room for that. */
 .no-counts {
   position: sticky;
@@ -17,8 +22,8 @@
   overflow-wrap: anywhere;
 }
 
-.no-counts :global(h2) { font-size: 1.05rem; }
-.no-counts :global(ul), p { margin: 4px 0 0; }
+.no-counts h2 { font-size: 1.05rem; }
+.no-counts :global(ul), .no-counts p { margin: 4px 0 0; }
 
 @media (width < 1060px) {
   .no-counts { max-height: 20dvh; }

@@ -2,6 +2,7 @@
 import fields
 import extra/data_table
 import ../desk
+import ../obstacle_words { awaited }
 import ../rules/outline { Id }
 import ../words { questions, range_of }
 import ./luck_chart { LuckChart, LuckNote }
@@ -23,7 +24,11 @@ pub view Scores() {
   <p class="hint">
     "A score needs {questions(desk.exam.paper.score_minimum)} in every version. Select a branch in the outline to report it."
   </p>
-  <data_table.Table table={@table} label="Scores" empty="There are no scores until {desk.awaited}.">
+  <data_table.Table
+    table={@table}
+    label="Scores"
+    empty="There are no scores until {awaited(desk.obstacles)}."
+  >
     view cell(score, field) {
       match field {
         "name" => <b>{score.name}</b>

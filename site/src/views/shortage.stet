@@ -1,24 +1,18 @@
-// Says if the bank is too small for the paper, and offers the changes that would allow an
-// allocation.
+// Offers the changes to the paper that would make a small bank enough.
 import ../desk
+import ../rules/obstacles { Shortage }
 import ../rules/paper { Paper }
 import ../rules/room { can_fill }
 import ../words { questions }
 
 data Remedy { key label: Text, paper: Paper }
 
-pub view Shortage() {
-  shortfall = desk.shortfall else return
-
-  <div class="shortage" role="status">
-    <h2>{shortfall.heading}</h2>
-    <p>{shortfall.detail}</p>
-    <div class="row">
-      for remedy in remedies(desk.exam.paper, desk.exam.outline.total_stock().total()) {
-        if not can_fill(desk.exam.outline, remedy.paper) { continue }
-        <button on.click={desk.change_paper(it => it = remedy.paper)}>{remedy.label}</button>
-      }
-    </div>
+pub view Remedies(shortage: Shortage) {
+  <div class="row">
+    for remedy in remedies(shortage.paper, shortage.stock) {
+      if not can_fill(desk.exam.outline, remedy.paper) { continue }
+      <button on.click={desk.change_paper(it => it = remedy.paper)}>{remedy.label}</button>
+    }
   </div>
 }
 
