@@ -1,5 +1,6 @@
 // Puts a clash into words: the two figures at odds, and where they come from.
 import ./rules/clashes { Clash, Source }
+import ./rules/outline { Branch }
 import ./words { listed, questions, switch_name }
 
 pub fn clash_title(clash: Clash) -> Text {
@@ -7,24 +8,13 @@ pub fn clash_title(clash: Clash) -> Text {
 }
 
 pub fn clash_detail(clash: Clash) -> Text {
-  (paper, sources) = (clash.paper, clash.sources())
-
-  // Turns, or a bank that the versions divide between them, needn't come to a whole number for
-  // each.
-  is_pooled = (paper.versions > paper.reach(1) and sources.any(source => source.limit == :bank))
-    or (paper.versions > 1 and sources.any(source => source.limit == :turn))
-  (divisor, span) = if is_pooled {
-    (1, "in all the versions together")
-  } else {
-    (paper.versions, "in each version")
-  }
-
-  (need, room) = (clash.need / divisor, clash.room / divisor)
-  origin = "That comes from {listed(sources.filter_map(it => source_text(it, is_pooled)) + turns_text(sources))}."
+  sources = clash.sources()
+  Figures { need, room, span, most_allows, paper_has, bound_span } = figures_of(clash, sources)
+  origin = "That comes from {listed(sources_text(sources, bound_span))}."
 
   match clash.conflict {
     :least_over_room => {
-      least = clash.need / paper.versions
+      least = clash.need / clash.paper.versions
       takes = "Its least of {least} in each version takes {questions(need)}"
       if sources[0].branch.id == clash.branch.id {
         "{takes}, where it has {room} in the bank."
@@ -32,43 +22,86 @@ pub fn clash_detail(clash: Clash) -> Text {
         "{takes}, where its topics have room for {room}. {origin}"
       }
     }
-    :turn_over_room => {
-      is_bare = clash.branch.stock.total() == 0
-      lack = match (is_bare, clash.branch.guarantee.most == 0) {
-        (true, true) => "it has 0 in the bank and its most is 0"
-        (true, false) => "it has 0 in the bank"
-        (false, _) => "its most is 0"
-      }
-
-      "{switch_name} takes 1 question, where {lack}."
-    }
-    :need_over_most if is_pooled => "Its topics need {need} {span}, where its most of {room / paper.versions} in each version allows {room}. {origin}"
-    :need_over_length if is_pooled => "Its subjects need {need} {span}, where {paper.versions} versions of {paper.length} have {room}. {origin}"
-    :need_over_most => "Its topics need {need} {span}, where its most is {room}. {origin}"
-    :need_over_length => "Its subjects need {need} {span}, where the paper has {room}. {origin}"
+    :turn_over_room => "{switch_name} takes 1 question, where {lack_of(clash.branch)}."
+    :need_over_most => "Its topics need {need} {span}, where {most_allows}. {origin}"
+    :need_over_length => "Its subjects need {need} {span}, where {paper_has}. {origin}"
     :length_over_room =>
       "Its subjects have room for {room} of its {questions(need)} {span}. {origin}"
   }
 }
 
-// There's none for a turn, since they're listed together.
-fn source_text(source: Source, is_pooled: Bool) -> Text? {
-  each_version = source.places / source.paper.versions
-  limit = match source.limit {
-    :bank => "{source.branch.total_stock().total()} in the bank"
-    :most if is_pooled => "at most {each_version} in each version"
-    :most => "at most {each_version}"
-    :least if is_pooled => "at least {each_version} in each version"
-    :least => "at least {each_version}"
-    :turn => return none
-  }
-
-  "{source.branch.name} ({limit})"
+// A clash's figures are for each version, or else for all of them together, and these are the parts
+// of its sentence that differ.
+data Figures {
+  need: Size,
+  room: Size,
+  span: Text,
+  // The room, as a branch's most gives it, and as the paper's length does.
+  most_allows: Text,
+  paper_has: Text,
+  // A least or a most is always for each version, and says so if the other figures aren't.
+  bound_span: Text,
 }
 
-fn turns_text(sources: [Source]) -> List<Text> {
-  names = sources.filter(source => source.limit == :turn).map(source => source.branch.name)
-  if names.is_empty() { return [] }
-  each_or_one = if names.size == 1 { "1" } else { "1 each" }
-  ["{switch_name} ({each_or_one} for {listed(names)})"]
+// Turns needn't come to a whole number for each version, and nor need a bank that the versions
+// divide between them.
+fn figures_of(clash: Clash, sources: [Source]) -> Figures {
+  divides_evenly = clash.paper.versions == 1 or sources.all(source => match source.limit {
+    :least | :most => true
+    :bank => clash.paper.reuses_questions
+    :turn => false
+  })
+
+  if divides_evenly { for_each_version(clash) } else { for_all_versions(clash) }
+}
+
+fn for_each_version(clash: Clash) -> Figures {
+  (need, room) = (clash.need / clash.paper.versions, clash.room / clash.paper.versions)
+  Figures {
+    need,
+    room,
+    span: "in each version",
+    most_allows: "its most is {room}",
+    paper_has: "the paper has {room}",
+    bound_span: "",
+  }
+}
+
+fn for_all_versions(clash: Clash) -> Figures {
+  (paper, room) = (clash.paper, clash.room)
+  Figures {
+    need: clash.need,
+    room,
+    span: "in all the versions together",
+    most_allows: "its most of {room / paper.versions} in each version allows {room}",
+    paper_has: "{paper.versions} versions of {paper.length} have {room}",
+    bound_span: " in each version",
+  }
+}
+
+// Why a topic has no room for its turn.
+fn lack_of(topic: Branch) -> Text {
+  match (topic.stock.total() == 0, topic.guarantee.most == 0) {
+    (true, true) => "it has 0 in the bank and its most is 0"
+    (true, false) => "it has 0 in the bank"
+    (false, _) => "its most is 0"
+  }
+}
+
+// The turns come last, and are listed as one.
+fn sources_text(sources: [Source], bound_span: Str) -> List<Text> {
+  var texts = List<Text>(), owed_turns = List<Text>()
+  for source in sources {
+    (name, bound) = (source.branch.name, source.places / source.paper.versions)
+    match source.limit {
+      :bank => texts.push("{name} ({source.branch.total_stock().total()} in the bank)")
+      :most => texts.push("{name} (at most {bound}{bound_span})")
+      :least => texts.push("{name} (at least {bound}{bound_span})")
+      :turn => owed_turns.push(name)
+    }
+  }
+
+  if owed_turns.is_empty() { return texts }
+  each_or_one = if owed_turns.size == 1 { "1" } else { "1 each" }
+  texts + ["{switch_name} ({each_or_one} for {listed(owed_turns)})"]
 }
