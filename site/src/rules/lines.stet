@@ -147,6 +147,9 @@ pub fn Line.counts(self) -> List<Size> {
   @versions().map(mix => mix.total())
 }
 
+// Its questions in all the versions together.
+pub fn Line.total(self) -> Size { @counts().sum() }
+
 // How many different questions a topic has to supply. Versions that share them need only as many as
 // the version that asks the most.
 pub fn Line.used(self) -> Mix {
@@ -192,12 +195,12 @@ pub fn Line.is_off_share(self) -> Bool {
 }
 
 // Whether it's in some versions and not in others.
-pub fn Line.takes_turns(self) -> Bool { @counts().has(0) and @counts().sum() > 0 }
+pub fn Line.takes_turns(self) -> Bool { @counts().has(0) and @total() > 0 }
 
 pub fn Line.is_never_asked(self) -> Bool {
   claim if @paper.asks_every_topic and @branch.parts.is_empty() { not result }
 
-  @verdict is not none and @counts().sum() == 0
+  @verdict is not none and @total() == 0
 }
 
 // The names of the branches that hold a line, from its subject down.

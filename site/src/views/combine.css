@@ -1,7 +1,5 @@
 /* It hangs from the top, so that the checkboxes stay put as it grows. */
-.combine { width: 40rem; max-width: calc(100vw - 20px); max-height: 90dvh; margin-block: 6dvh auto; }
-h2 { overflow-wrap: anywhere; }
-h3 { margin: 14px 0 4px; color: var(--muted-foreground); font: 600 0.75rem var(--font-sans); letter-spacing: 0.06em; text-transform: uppercase; }
+.combine { width: 40rem; margin-block: 6dvh auto; }
 
 .choices { display: grid; grid-template-columns: repeat(auto-fill, minmax(15rem, 1fr)); gap: 6px 16px; }
 .choices small { display: inline; color: var(--muted-foreground); }
@@ -17,5 +15,3 @@ h3 { margin: 14px 0 4px; color: var(--muted-foreground); font: 600 0.75rem var(-
 .score small { color: var(--muted-foreground); }
 
 ul { margin: 0; padding: 8px 0 8px 18px; border-top: 1px solid var(--border); font-size: 0.88rem; }
-
-footer { position: sticky; bottom: -24px; margin-bottom: -12px; padding-block: 12px; background: var(--popover); }

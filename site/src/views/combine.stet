@@ -1,15 +1,15 @@
-// The dialog that previews combining a branch with its siblings. Nothing changes until it's
-// accepted.
-import widgets/dialog
+// The preview of combining a branch with its siblings.
 import ../desk
+import ../preview_words { total_change }
 import ../rules/combining { suggest_partners }
 import ../rules/lines { Line }
 import ../rules/outline { Id }
-import ../rules/preview { Preview, preview }
+import ../rules/preview { Combination, try_combining }
 import ../words { spread }
 import ./luck_chart { LuckChart, LuckNote }
+import ./preview_dialog { PreviewDialog }
 
-type Outcome = too_few | refused(Text) | ready(Preview)
+type Outcome = too_few | refused(Text) | ready(Combination)
 
 pub view CombineDialog(line: Line) {
   live siblings = desk.siblings_of(line)
@@ -24,16 +24,19 @@ pub view CombineDialog(line: Line) {
   fn accept() {
     :ready(found) = @outcome else return
     desk.preview_combining(none)
-    desk.replace_exam(found.exam)
+    desk.replace_exam(found.preview.exam)
     desk.select(none)
   }
 
-  <dialog.Dialog
+  <PreviewDialog
     class="combine"
     aria-label="Combine scores"
+    heading="Combine {line.branch.name} with…"
+    accept_label="Combine"
+    can_accept={@outcome is :ready(_)}
+    on.accept={accept()}
     on.close={desk.preview_combining(none)}
   >
-    <h2>"Combine {line.branch.name} with…"</h2>
     <div class="choices">
       for sibling in @siblings {
         if sibling.id == line.id { continue }
@@ -59,17 +62,11 @@ pub view CombineDialog(line: Line) {
       match @outcome {
         :too_few => <p class="muted">"Tick at least one branch to combine it with."</p>
         :refused(why) => <p class="danger">{why}</p>
-        :ready(found) => <Effects found={found}/>
+        :ready(found) => <CombinedScore found={found}/>
       }
     </div>
     <LuckNote/>
-    <footer>
-      <button on.click={desk.preview_combining(none)}>"Cancel"</button>
-      <button class="primary" disabled={@outcome is not :ready(_)} on.click={accept()}>
-        "Combine"
-      </button>
-    </footer>
-  </dialog.Dialog>
+  </PreviewDialog>
 }
 
 fn suggestion(line: Line) -> List<Id> {
@@ -79,23 +76,26 @@ fn suggestion(line: Line) -> List<Id> {
 
 fn outcome_of(line: Line, chosen: [Id]) -> Outcome {
   parent = line.above.last() else return :too_few
-  found = preview(desk.exam, parent, chosen) catch refusal { return :refused(refusal.message()) }
+  found = try_combining(desk.exam, parent, chosen) catch refusal {
+    return :refused(refusal.message())
+  }
+
   :ready(found else return :too_few)
 }
 
-view Effects(found: Preview) {
+view CombinedScore(found: Combination) {
+  shifts = found.preview.new_totals()
+
   <Score line={found.score}/>
   <ul>
     if found.score.is_whole() {
       <li>"That's every subject, so only the total would be reported."</li>
     }
     <li>"Thin scores on the paper: {found.thin_before} now, and {found.thin_after} after."</li>
-    for shift in found.shifts key shift.after.id {
-      <li>
-        "{shift.after.branch.name} would go from {shift.before.counts().sum()} to {shift.after.counts().sum()} in all the versions together."
-      </li>
+    for shift in shifts key shift.after.id {
+      <li>"{total_change(shift)} in all the versions together."</li>
     }
-    if found.shifts.is_empty() {
+    if shifts.is_empty() {
       <li>"Every topic keeps its weight and its total. Questions may change version."</li>
     }
   </ul>

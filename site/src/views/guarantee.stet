@@ -1,11 +1,11 @@
-// The dialog that previews curing a thin score with a least. Nothing changes until it's accepted.
-import widgets/dialog
+// The preview of curing a thin score with a least.
 import ../clash_words { clash_detail, clash_title }
 import ../desk
+import ../preview_words { flag_changes, total_change }
 import ../rules/lines { Line }
-import ../rules/preview { Shift }
-import ../rules/trial { try_guarantee }
-import ../words { listed, questions }
+import ../rules/preview { Preview, try_guarantee }
+import ../words { questions }
+import ./preview_dialog { PreviewDialog }
 
 pub view GuaranteeDialog(line: Line) {
   live outcome = try_guarantee(desk.exam, line.id)
@@ -17,12 +17,15 @@ pub view GuaranteeDialog(line: Line) {
     desk.replace_exam(found.exam)
   }
 
-  <dialog.Dialog
-    class="trial"
+  <PreviewDialog
+    class="guarantee-preview"
     aria-label="Preview a guarantee"
+    heading="Give {line.branch.name} at least {questions(@least)} in each version"
+    accept_label="Guarantee"
+    can_accept={@outcome is :ready(_)}
+    on.accept={accept()}
     on.close={desk.preview_guarantee(none)}
   >
-    <h2>"Give {line.branch.name} at least {questions(@least)} in each version"</h2>
     match @outcome {
       :over_its_most(most) => {
         <h3>"It would clash"</h3>
@@ -34,56 +37,18 @@ pub view GuaranteeDialog(line: Line) {
           <p><b>"{clash_title(clash)}. "</b>{clash_detail(clash)}</p>
         }
       }
-      :ready(found) => <Effects shifts={found.shifts}/>
+      :ready(found) => <TotalsAndFlags found={found}/>
     }
-    <footer>
-      <button on.click={desk.preview_guarantee(none)}>"Cancel"</button>
-      <button class="primary" disabled={@outcome is not :ready(_)} on.click={accept()}>
-        "Guarantee"
-      </button>
-    </footer>
-  </dialog.Dialog>
+  </PreviewDialog>
 }
 
-view Effects(shifts: List<Shift>) {
+view TotalsAndFlags(found: Preview) {
   <h3>"Totals in all the versions together"</h3>
   <ul class="totals">
-    for shift in shifts key shift.after.id {
-      (before, after) = (shift.before.counts().sum(), shift.after.counts().sum())
-      if before != after {
-        <li>"{shift.after.branch.name} would go from {before} to {after}."</li>
-      }
-    }
+    for shift in found.new_totals() key shift.after.id { <li>"{total_change(shift)}."</li> }
   </ul>
   <h3>"Flags"</h3>
   <ul class="flags">
-    for sentence in flag_changes(shifts) { <li>{sentence}</li> }
+    for sentence in flag_changes(found) { <li>{sentence}</li> }
   </ul>
-}
-
-fn flag_changes(shifts: [Shift]) -> List<Text> {
-  mended = [
-    said_of(shifts, it => it.before.is_thin() and not it.after.is_thin(), "stop being thin"),
-    said_of(
-      shifts,
-      it => it.before.is_off_share() and not it.after.is_off_share(),
-      "stop being off share",
-    ),
-  ].filter_map(it => it)
-
-  harmed = [
-    said_of(shifts, it => it.after.is_thin() and not it.before.is_thin(), "become thin"),
-    said_of(
-      shifts,
-      it => it.after.is_off_share() and not it.before.is_off_share(),
-      "become off share",
-    ),
-  ].filter_map(it => it)
-
-  mended + if harmed.is_empty() { ["Nothing would become thin or off share."] } else { harmed }
-}
-
-fn said_of(shifts: [Shift], is_so: fn(Shift) -> Bool, change: Str) -> Text? {
-  names = shifts.filter(is_so).map(shift => shift.after.branch.name)
-  if names.is_empty() { none } else { "{listed(names)} would {change}." }
 }

@@ -11,13 +11,13 @@ fn preview(tab: BrowserTab, name: Str) { tab.click("Preview a guarantee for {nam
 test "the preview lists what would change, and Cancel leaves nothing to undo" {
   tab = open_tab("/")
   preview(tab, "Ecology")
-  expect tab.texts(css(".trial .totals li")) == [
+  expect tab.texts(css(".guarantee-preview .totals li")) == [
     "Ecology would go from 19 to 20.",
     "Food webs would go from 11 to 12.",
     "Evolution would go from 13 to 12.",
     "Fossils would go from 3 to 2.",
   ]
-  expect tab.texts(css(".trial .flags li"))
+  expect tab.texts(css(".guarantee-preview .flags li"))
     == ["Ecology would stop being thin.", "Nothing would become thin or off share."]
   tab.click("Cancel")
   expect tab.count(role(:dialog)) == 0 and tab.is_disabled("Undo")
@@ -49,7 +49,7 @@ test "the preview names the flags that would come, and those that would go" {
   // Ecology's 32 takes about 2.6 from each of the others, which leaves Genetics 29 and
   // Evolution 10.
   preview(tab, "Ecology")
-  expect tab.texts(css(".trial .flags li")) == [
+  expect tab.texts(css(".guarantee-preview .flags li")) == [
     "Ecology would stop being thin.",
     "Genetics would become thin.",
     "Ecology, Food webs, Carbon cycle and Evolution would become off share.",
@@ -59,7 +59,8 @@ test "the preview names the flags that would come, and those that would go" {
   // Genetics would be left with 27, so Inheritance would have less to make up.
   give(tab, "Physiology", "At least", "14")
   preview(tab, "Ecology")
-  expect tab.texts(css(".trial .flags li"))[1] == "Inheritance would stop being off share."
+  expect tab.texts(css(".guarantee-preview .flags li"))[1]
+    == "Inheritance would stop being off share."
 }
 
 test "a guarantee that would clash says why, and can't be applied" {
@@ -80,7 +81,7 @@ test "a guarantee that would clash says why, and can't be applied" {
     ),
   ] {
     preview(tab, name)
-    expect tab.texts(css(".trial :is(p, li)")) == [why] and tab.is_disabled("Guarantee")
+    expect tab.texts(css(".guarantee-preview :is(p, li)")) == [why] and tab.is_disabled("Guarantee")
     tab.press("escape")
   }
 }
@@ -98,7 +99,7 @@ test "the preview of a guarantee follows the switch" {
   enter(tab, "Least per score", "3")
   tab.click("Ask every topic")
   preview(tab, "Ecology")
-  expect tab.texts(css(".trial .totals li")) == [
+  expect tab.texts(css(".guarantee-preview .totals li")) == [
     "Genetics would go from 8 to 7.",
     "Inheritance would go from 4 to 3.",
     "Ecology would go from 5 to 6.",
@@ -108,7 +109,7 @@ test "the preview of a guarantee follows the switch" {
   tab.click("Cancel")
   tab.click("Ask every topic")
   preview(tab, "Ecology")
-  expect tab.texts(css(".trial .totals li")) == [
+  expect tab.texts(css(".guarantee-preview .totals li")) == [
     "Ecology would go from 5 to 6.",
     "Carbon cycle would go from 2 to 3.",
     "Lab skills would go from 2 to 1.",
@@ -123,7 +124,7 @@ test "a topic with too few questions for any score can't be guaranteed one" {
   expect flagged(tab, "Thin score")["Kidneys"]
     == "Its score rests on 0–1 questions, and needs 5. With none, there's nothing to score."
   preview(tab, "Kidneys")
-  expect tab.texts(css(".trial p"))
+  expect tab.texts(css(".guarantee-preview p"))
     == ["Kidneys. Its least of 5 in each version takes 20 questions, where it has 6 in the bank."]
   expect tab.is_disabled("Guarantee")
 }
