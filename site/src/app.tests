@@ -108,7 +108,7 @@ test "every row and column shows its own branch's counts in its own version" {
   exam = ordinary_exam(each<u32>(5, 18))
   lines = lines_of(exam)
   expect lines.any(line => line.is_thin()) and lines.any(line => line.is_off_share())
-  expect lines.any(line => line.takes_turns())
+  expect lines.any(line => line.rotates())
 
   tab = open_exam(exam, window: WindowSize { width: 1600, height: 4000 })
   expect_picture(tab, lines)

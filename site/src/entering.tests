@@ -1,8 +1,8 @@
 // What holds of a weight in each of the places where it can be entered.
 import random
 import test_tabs { BrowserTab, css, open_blank_tab, wait }
-import ./rules/outline { weight_text }
 import ./steps { bank_cell, branch, enter, notices_in_view, row, select, usual_window }
+import ./words { hundredths_text }
 
 with test_tabs
 
@@ -43,7 +43,7 @@ test "a weight means the same in every place, with or without its percent sign" 
   var rng = random.new(1)
   for sign in ["", "%", " %", "\u{a0}%", "\u{202f}%", "% "] {
     for hundredths in [1, 10_000, 2 + rng.below(98), 100 + rng.below(9900)] {
-      number = weight_text(hundredths)
+      number = hundredths_text(hundredths)
       expect weight_after(tab, place, "{number}{sign}") == "{number}%"
     }
   }

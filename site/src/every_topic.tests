@@ -46,7 +46,7 @@ test "each topic that was never asked gets one turn, and one Undo takes them bac
     == ["Transport 4 to 3", "Microscopy 0 to 1", "Reading data 2 to 1", "Safety 0 to 1"]
   for name in ["Microscopy", "Safety"] {
     expect counts(tab, name).sorted() == [0, 1]
-    expect tab.texts(css(".turn-chip")).any(chip => chip.starts_with("{name} in "))
+    expect tab.texts(css(".rotation-chip")).any(chip => chip.starts_with("{name} in "))
   }
 
   expect flagged(tab, "Never asked").is_empty() and flagged(tab, "Off share").is_empty()

@@ -4,10 +4,12 @@ import ./rules/editing { weights_add_up }
 import ./rules/fraction { Fraction }
 import ./rules/lines { Line, strays }
 import ./rules/mix { Difficulty, add_up }
-import ./rules/outline { Id, weight_text }
+import ./rules/outline { Id }
 import ./rules/paper { Paper }
 import ./rules/review { Verdict }
-import ./words { careful_figure, figure, listed, mix_text, range_of, spread, switch_name }
+import ./words {
+  careful_figure, figure, hundredths_text, listed, mix_text, range_of, spread, switch_name,
+}
 
 pub table Kind | label: Str    | tone: Literal {
   thin         | "Thin score"  | "warning"
@@ -97,14 +99,14 @@ fn off_mix(line: Line, paper: Paper) -> Text? {
     ideal_hundredths = paper.length * paper.mix.at(difficulty)
     counts = line.versions().map(mix => mix.at(difficulty))
     if counts.all(count => (count * 100 - ideal_hundredths).abs() <= 100) { return none }
-    "{range_of(counts)} {difficulty.name} in place of {weight_text(ideal_hundredths)}"
+    "{range_of(counts)} {difficulty.name} in place of {hundredths_text(ideal_hundredths)}"
   })
 
   if gaps.is_empty() { return none }
   total = mix_text(add_up(line.versions()))
   first = if line.branch.has_guarantees() { "guarantees and weights" } else { "weights" }
-  turns: Text = if paper.asks_every_topic { "{switch_name} and the" } else { "The" }
-  "A version has {listed(gaps)}. {turns} topics' {first} come first, and in all the versions together, the closest that their questions allow is {total}."
+  opening: Text = if paper.asks_every_topic { "{switch_name} and the" } else { "The" }
+  "A version has {listed(gaps)}. {opening} topics' {first} come first, and in all the versions together, the closest that their questions allow is {total}."
 }
 
 // A topic that's off its share has been explained already.
@@ -127,5 +129,5 @@ fn never_asked(line: Line) -> Text? {
 fn odd_weights(line: Line) -> Text? {
   if weights_add_up(line.branch) { return none }
   parts = if line.is_whole() { "subjects" } else { "topics" }
-  "Its {parts}' weights add up to {weight_text(line.branch.weight_inside())}%, so they're taken in proportion."
+  "Its {parts}' weights add up to {hundredths_text(line.branch.weight_inside())}%, so they're taken in proportion."
 }

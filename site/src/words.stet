@@ -2,13 +2,19 @@
 import ./rules/fraction { Fraction }
 import ./rules/guarantee { Bound, Guarantee }
 import ./rules/mix { Mix }
-import ./rules/outline { weight_text }
 import ./rules/paper { version_name }
 
 pub const switch_name = "“Ask every topic”"
 
+// A number of hundredths with no zeros at the end of its fraction, such as "12.5" or "40".
+pub fn hundredths_text(hundredths: Int) -> Text {
+  (whole, fraction) = (hundredths / 100, hundredths % 100)
+  if fraction == 0 { return "{whole}" }
+  if fraction % 10 == 0 { "{whole}.{fraction / 10}" } else { "{whole}.{fraction.zero_pad(2)}" }
+}
+
 // A number to two places at most, such as "4.8" or "2.67".
-pub fn figure(number: Fraction) -> Text { weight_text(number.hundredths()) }
+pub fn figure(number: Fraction) -> Text { hundredths_text(number.hundredths()) }
 
 // The same, but a number that only rounds to a whole one is given as, say, "just under 4".
 pub fn careful_figure(number: Fraction) -> Text {

@@ -11,7 +11,7 @@ fn plan_for(parts: List<Branch>, paper: Paper) -> Plan {
 
 fn counts(plan: Plan) -> List<Size> { plan.versions.map(mix => mix.total()) }
 
-test "topics that are worth half a question take turns" {
+test "topics that are worth half a question rotate" {
   plan =
     plan_for([topic("Big", 90), topic("X", 5), topic("Y", 5)], Paper { length: 10, versions: 4 })
   expect counts(plan) == [10, 10, 10, 10] and counts(plan.parts[0]) == [9, 9, 9, 9]
@@ -22,23 +22,23 @@ test "topics that are worth half a question take turns" {
 test "the small topics of different subjects aren't all in one version" {
   subject = group("S", 25, [topic("Big", 95), topic("Small", 5)])
   plan = plan_for(List.filled(4, subject), Paper { length: 40, versions: 2 })
-  expect turns_in(plan) == [2, 2]
+  expect rotating_in(plan) == [2, 2]
 }
 
 // How many of the topics that are too small for every version each version asks.
-fn turns_in(plan: Plan) -> List<Int> {
+fn rotating_in(plan: Plan) -> List<Int> {
   own = counts(plan)
   if plan.parts.is_empty() {
     return own.map(count => if own.has(0) { Int(count) } else { 0 })
   }
 
-  inside = plan.parts.map(part => turns_in(part))
-  List.filled_by(own.size, version => inside.sum(turns => turns[version]))
+  inside = plan.parts.map(part => rotating_in(part))
+  List.filled_by(own.size, version => inside.sum(part => part[version]))
 }
 
-fn gap_in_turns(outline: Branch, paper: Paper) -> Int {
-  turns = turns_in(allocate(outline, paper) else panic("there are enough questions")).sorted()
-  turns[turns.size - 1] - turns[0]
+fn gap_in_rotation(outline: Branch, paper: Paper) -> Int {
+  asked = rotating_in(allocate(outline, paper) else panic("there are enough questions")).sorted()
+  asked[asked.size - 1] - asked[0]
 }
 
 test "with one difficulty, no version asks two more small topics than another" (seed: u32) {
@@ -48,14 +48,14 @@ test "with one difficulty, no version asks two more small topics than another" (
     outline.change(id, branch => branch.stock = Mix { medium: branch.stock.total() })
   }
 
-  expect gap_in_turns(outline, exam.paper) <= 1
+  expect gap_in_rotation(outline, exam.paper) <= 1
 }
 
 // Versions have to be equally hard too, which can keep two small topics together.
 test "with three difficulties, a version seldom asks two more small topics than another" {
   gaps = List.filled_by(500, seed => {
     exam = ordinary_exam(u32(seed))
-    gap_in_turns(exam.outline, exam.paper)
+    gap_in_rotation(exam.outline, exam.paper)
   })
 
   expect gaps.count(gap => gap > 1) <= 15 and gaps.all(gap => gap <= 2)

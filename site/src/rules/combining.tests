@@ -1,4 +1,4 @@
-import ./drawn { drawn_choice, ordinary_exam, with_any_guarantees }
+import ./drawn { drawn_siblings, ordinary_exam, with_any_guarantees }
 import ./exam { max_depth }
 import ./fraction { Fraction }
 import ./lines { lines_of }
@@ -68,23 +68,23 @@ test "combining changes no branch's ideal" (sketch: Sketch, first: u8, second: u
 test "combining changes which scores are reported, and nothing else about a branch" (seed: u32) {
   set_time_limit(120s)
   exam = with_any_guarantees(ordinary_exam(seed), seed)
-  choice = drawn_choice(exam.outline, seed) else return
-  parent = exam.outline.find(choice.parent) else panic("it's in the outline")
-  members = parent.parts.filter(part => choice.chosen.has(part.id))
+  siblings = drawn_siblings(exam.outline, seed) else return
+  parent = exam.outline.find(siblings.parent) else panic("it's in the outline")
+  members = parent.parts.filter(part => siblings.chosen.has(part.id))
   needs_group = members.size < parent.parts.size
   (was, level) = (lines_of(exam), level_of(parent.id, exam))
   weight = members.sum(member => member.weight.units)
   if needs_group and weight > 10_000 {
-    expect combine(exam, parent.id, choice.chosen) fails Refusal.too_heavy
+    expect combine(exam, parent.id, siblings.chosen) fails Refusal.too_heavy
     return
   }
 
   if needs_group and members.any(member => level + 2 + member.depth() > max_depth) {
-    expect combine(exam, parent.id, choice.chosen) fails Refusal.too_deep
+    expect combine(exam, parent.id, siblings.chosen) fails Refusal.too_deep
     return
   }
 
-  combined = combine(exam, parent.id, choice.chosen) else panic("two are chosen")
+  combined = combine(exam, parent.id, siblings.chosen) else panic("two are chosen")
   now = lines_of(combined.exam)
   expect combined.exam.paper == exam.paper
   expect now.size == was.size + if needs_group { 1 } else { 0 }
@@ -96,7 +96,7 @@ test "combining changes which scores are reported, and nothing else about a bran
     expect new_branch.total_stock() == old_branch.total_stock()
     expect in_lowest_terms(after.ideal()) == in_lowest_terms(before.ideal())
 
-    is_member = choice.chosen.has(before.id)
+    is_member = siblings.chosen.has(before.id)
     expect after.above.last() == if is_member { some(combined.score) } else { before.above.last() }
 
     // The whole paper's score is the total, which is always given.

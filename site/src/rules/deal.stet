@@ -1,6 +1,6 @@
 // Deals questions to the versions like cards: the first to A, the next to B, and round again.
 // A branch's questions are next to each other in the pack, so every version gets the same number
-// of them, give or take one, and the small topics take turns.
+// of them, give or take one, and the small topics rotate.
 import ./mix { Mix }
 import ./paper { VersionCount }
 

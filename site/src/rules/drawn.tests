@@ -168,13 +168,13 @@ fn drawn_guarantees(exam: Exam, seed: u32) -> List<(Id, Guarantee)> {
 }
 
 // Some of one branch's parts, to be combined. There are at least two.
-pub data Choice { parent: Id, chosen: List<Id> }
+pub data Siblings { parent: Id, chosen: List<Id> }
 
-pub fn drawn_choice(outline: Branch, seed: u32) -> Choice? {
+pub fn drawn_siblings(outline: Branch, seed: u32) -> Siblings? {
   var rng = random.stream(seed, 1)
   parents = outline.ids().filter(id => (outline.find(id)?.parts.size else 0) >= 2)
   parent = try outline.find(try rng.choice(parents))
   ids = parent.parts.map(part => part.id)
   count = if rng.chance(0.2) { ids.size } else { min(2 + rng.below(3), ids.size) }
-  Choice { parent: parent.id, chosen: rng.sample(ids, count) }
+  Siblings { parent: parent.id, chosen: rng.sample(ids, count) }
 }

@@ -3,9 +3,10 @@
 // within one question of each other in every branch, and at every difficulty in every branch.
 //
 // A split gives each question two partners: the nearest in the outline, and the nearest that's as
-// hard. Following partners by turns always leads round a loop of even length, so the questions can
-// go to one version and the other alternately, which parts every pair. Each split lowers the sum of
-// the counts' squares, so this comes to an end. The method is de Werra's, for coloring edges.
+// hard. Following one kind of partner and then the other always leads round a loop of even length,
+// so the questions can go to one version and the other alternately, which parts every pair. Each
+// split lowers the sum of the counts' squares, so this comes to an end. The method is de Werra's,
+// for coloring edges.
 //
 // Either half of a loop can go to either version. That choice is used to share out the small
 // topics, which would otherwise often be in the same version. Two versions that are alike already
@@ -18,7 +19,7 @@ data Question {
   topic: Size,
   difficulty: Difficulty,
   // Whether its topic is too small to be in every version.
-  takes_turns: Bool,
+  rotates: Bool,
   by_topic: List<Size>,
   by_difficulty: List<Size>,
 }
@@ -60,12 +61,12 @@ pub fn even_out(take draft: Draft, versions: Size) -> Draft {
 fn questions_in(draft: Draft, version: Size) -> List<Question> {
   var questions = List<Question>()
   for at, topic in draft.topics {
-    takes_turns = add_up(topic.versions).total() < topic.versions.size
+    rotates = add_up(topic.versions).total() < topic.versions.size
     for difficulty in Difficulty.all {
       for _ in 0..topic.versions[version].at(difficulty) {
         by_topic = topic.path.map(branch => Size(branch * 4))
         by_difficulty = by_topic[..1] + by_topic.map(group => Size(group + 1 + Int(difficulty)))
-        questions.push(Question { topic: at, difficulty, takes_turns, by_topic, by_difficulty })
+        questions.push(Question { topic: at, difficulty, rotates, by_topic, by_difficulty })
       }
     }
   }
@@ -83,7 +84,7 @@ fn better_split(first: [Question], second: [Question], group_count: Size) -> Spl
 
 // How many more of the small topics the first has than the second.
 fn lean(first: [Question], second: [Question]) -> Int {
-  first.count(question => question.takes_turns) - second.count(question => question.takes_turns)
+  first.count(question => question.rotates) - second.count(question => question.rotates)
 }
 
 fn are_alike(first: [Question], second: [Question], group_count: Size) -> Bool {
@@ -105,15 +106,15 @@ fn group_sizes(questions: [Question], group_count: Size) -> List<Int> {
   sizes
 }
 
-// Takes the loops that lean most first, and turns each to lean against those before it.
+// Takes the loops that lean most first, and flips each to lean against those before it.
 fn joined(loops: [Split]) -> Split {
   var whole = Split {}, so_far = 0
   for next in loops.sorted_by(it => -lean(it.first, it.second).abs()) {
     own = lean(next.first, next.second)
-    is_turned = own * so_far > 0
-    whole.first.extend(if is_turned { next.second } else { next.first })
-    whole.second.extend(if is_turned { next.first } else { next.second })
-    so_far += if is_turned { -own } else { own }
+    is_flipped = own * so_far > 0
+    whole.first.extend(if is_flipped { next.second } else { next.first })
+    whole.second.extend(if is_flipped { next.first } else { next.second })
+    so_far += if is_flipped { -own } else { own }
   }
 
   whole

@@ -194,8 +194,9 @@ pub fn Line.is_off_share(self) -> Bool {
   @verdict?.is_off_share else false
 }
 
-// Whether it's in some versions and not in others.
-pub fn Line.takes_turns(self) -> Bool { @counts().has(0) and @total() > 0 }
+// Whether it's in some versions and not in others. The page says that such topics "take turns", but
+// in the code a turn is only the question that Ask every topic owes a topic.
+pub fn Line.rotates(self) -> Bool { @counts().has(0) and @total() > 0 }
 
 pub fn Line.is_never_asked(self) -> Bool {
   claim if @paper.asks_every_topic and @branch.parts.is_empty() { not result }

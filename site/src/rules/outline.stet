@@ -96,10 +96,3 @@ pub fn Branch.change(edit self, id: Id, make_change: fn(edit Branch)) {
   if @id == id { return make_change(edit self) }
   for edit part in @parts { part.change(id, make_change) }
 }
-
-// A weight with no zeros at the end of its fraction, such as "12.5" or "40".
-pub fn weight_text(hundredths: Int) -> Text {
-  (whole, fraction) = (hundredths / 100, hundredths % 100)
-  if fraction == 0 { return "{whole}" }
-  if fraction % 10 == 0 { "{whole}.{fraction / 10}" } else { "{whole}.{fraction.zero_pad(2)}" }
-}

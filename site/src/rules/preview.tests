@@ -1,5 +1,5 @@
 import ./allocate { allocate }
-import ./drawn { drawn_choice, ordinary_exam }
+import ./drawn { drawn_siblings, ordinary_exam }
 import ./paper { Paper }
 import ./plan { Plan }
 import ./samples { outline_of, topic }
@@ -21,18 +21,18 @@ test "the preview of combining says what allocating the combined exam gives" (
 ) {
   set_time_limit(120s)
   exam = ordinary_exam(seed, has_guarantees: is_guaranteed, asks_every_topic: each(false, true))
-  choice = drawn_choice(exam.outline, seed) else return
-  combined = combine(exam, choice.parent, choice.chosen) catch refusal {
-    expect try_combining(exam, choice.parent, choice.chosen) fails refusal
+  siblings = drawn_siblings(exam.outline, seed) else return
+  combined = combine(exam, siblings.parent, siblings.chosen) catch refusal {
+    expect try_combining(exam, siblings.parent, siblings.chosen) fails refusal
     return
   }
 
-  found = try_combining(exam, choice.parent, choice.chosen) else panic("two are chosen")
+  found = try_combining(exam, siblings.parent, siblings.chosen) else panic("two are chosen")
   expect found.preview.exam == combined?.exam and found.score.id == combined?.score
   (was, now) = (plain_counts(exam), plain_counts(found.preview.exam))
   expect found.score.counts() == now[found.score.id]
   for version, count in found.score.counts() {
-    expect count == choice.chosen.sum(id => now[id][version])
+    expect count == siblings.chosen.sum(id => now[id][version])
   }
 
   expect found.thin_before == plain_thin_count(exam, was)

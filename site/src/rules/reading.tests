@@ -1,10 +1,10 @@
-import ./outline { weight_text }
+import ../words { hundredths_text }
 
 test "every weight reads as itself, however it's spelled, and none past the limits does" {
   sign = each("", "%", " %")
   for hundredths in 0..=10_100 {
     expected: Int? = if 1 <= hundredths <= 10_000 { hundredths } else { none }
-    expect read_weight("{weight_text(hundredths)}{sign}", false)?.units == expected
+    expect read_weight("{hundredths_text(hundredths)}{sign}", false)?.units == expected
   }
 }
 

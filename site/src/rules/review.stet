@@ -152,7 +152,7 @@ pub fn review(outline: Branch, paper: Paper) -> List<Verdict>? {
       any entry in branches_of(plan) { identical(entry.0, cause.quota) }
     }
   } by {
-    is_listed(cause.quota, plan)
+    has_an_entry(cause.quota, plan)
   }
 
   proof rounded_if_blameless(verdicts)

@@ -1,7 +1,8 @@
 // Helpers that build outlines for the tests of the rules.
+import ../words { hundredths_text }
 import ./guarantee { Bound, Guarantee }
 import ./mix { Mix }
-import ./outline { Branch, Weight, weight_text }
+import ./outline { Branch, Weight }
 import ./paper { Paper, VersionCount }
 
 pub const plenty = Mix { easy: 999, medium: 999, hard: 999 }
@@ -36,7 +37,7 @@ pub fn shape(branch: Branch) -> Text {
   described = branch.parts.map(part => {
     star = if part.is_reported { "*" } else { "" }
     inside = if part.is_topic() { "" } else { " ({shape(part)})" }
-    "{part.name}{star} {weight_text(part.weight.units)}{inside}"
+    "{part.name}{star} {hundredths_text(part.weight.units)}{inside}"
   })
 
   described.join(", ")

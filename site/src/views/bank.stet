@@ -5,7 +5,8 @@ import extra/data_table/grid
 import ../desk
 import ../entering
 import ../rules/mix { Difficulty }
-import ../rules/outline { Id, weight_text }
+import ../rules/outline { Id }
+import ../words { hundredths_text }
 import ./bank_news { news_line, refusal_notices }
 import ./bank_rows { can_edit, column_of, entry_for, grid_columns, loss_in, save, weight_of }
 import ./open_cell { arrow_keys, cell_watch }
@@ -55,7 +56,7 @@ pub view Bank() {
         :easy => <Usage topic={entry.id} difficulty={:easy}/>
         :medium => <Usage topic={entry.id} difficulty={:medium}/>
         :hard => <Usage topic={entry.id} difficulty={:hard}/>
-        :weight => "{weight_text(weight_of(entry).units)}%"
+        :weight => "{hundredths_text(weight_of(entry).units)}%"
         :topic | :within | :spare => "{@table.cell_text(entry, field)}"
       }
     }

@@ -7,9 +7,9 @@ import ../desk
 import ../reshaping
 import ../rules/editing { can_hold_parts }
 import ../rules/lines { Line }
-import ../rules/outline { Branch, Id, weight_text }
+import ../rules/outline { Branch, Id }
 import ../rules/paper { version_name }
-import ../words { column_figure, guarantee_text }
+import ../words { column_figure, guarantee_text, hundredths_text }
 
 pub view OutlineTree() {
   live content = trees.from_items(desk.exam.outline.parts.map(subject_item))
@@ -114,7 +114,7 @@ view Figures(line: Line) {
       }
     </span>
     <span class="weight">
-      <span class="sr-only">"weight "</span>"{weight_text(line.branch.weight.units)}%"
+      <span class="sr-only">"weight "</span>"{hundredths_text(line.branch.weight.units)}%"
     </span>
     <span class="ideal"><span class="sr-only">"ideal "</span>{column_figure(line.ideal())}</span>
     <Counts line={line}/>

@@ -43,7 +43,7 @@
 .tile.medium { background: var(--medium); }
 .tile.hard { background: var(--hard); }
 
-.run.turn::after, .turn-chip i {
+.run.rotating::after, .rotation-chip i {
   content: "";
   width: 9px;
   max-width: 60%;
@@ -53,17 +53,17 @@
   box-shadow: 0 0 0 1.5px oklch(0.35 0.08 var(--hue));
 }
 
-.dense .run.turn::after { display: none; }
-.run.turn::after { position: absolute; inset: 0; margin: auto; }
+.dense .run.rotating::after { display: none; }
+.run.rotating::after { position: absolute; inset: 0; margin: auto; }
 
 .legend, .tally { grid-column: 3; display: grid; grid-template-columns: repeat(3, 2.9rem); text-align: center; }
 .legend { align-self: end; color: var(--muted-foreground); font-size: 0.72rem; }
 .legend .tile { display: block; width: 16px; height: 12px; margin: 0 auto 2px; border-radius: 3px; }
 .tally { font-size: 0.85rem; font-variant-numeric: tabular-nums; }
 
-.turns { display: flex; flex-wrap: wrap; gap: 6px 8px; align-items: center; margin-top: 16px; font-size: 0.85rem; }
+.rotation { display: flex; flex-wrap: wrap; gap: 6px 8px; align-items: center; margin-top: 16px; font-size: 0.85rem; }
 
-.turn-chip {
+.rotation-chip {
   display: inline-flex;
   gap: 6px;
   align-items: center;
@@ -74,12 +74,12 @@
   color: var(--ink);
 }
 
-.turn-chip small { color: inherit; white-space: nowrap; }
+.rotation-chip small { color: inherit; white-space: nowrap; }
 
 /* What's selected doesn't show on paper. */
 @media screen {
   .dimmed { opacity: 0.22; }
-  .turn-chip[aria-pressed="true"] { box-shadow: 0 0 0 2px var(--solid); }
+  .rotation-chip[aria-pressed="true"] { box-shadow: 0 0 0 2px var(--solid); }
 }
 
 @media (width < 720px) {

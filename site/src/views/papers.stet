@@ -21,7 +21,7 @@ pub view Papers() {
     if desk.whole.verdict is not none { <Legend/> }
     for version, mix in desk.whole.versions() key version { <Version version={version} mix={mix}/> }
   </div>
-  <Turns/>
+  <Rotation/>
 }
 
 fn is_dimmed(line: Line) -> Bool {
@@ -77,7 +77,7 @@ view Run(line: Line, mix: Mix, length: Size) {
     role="presentation"
     class="run subject-{line.subject % 8}"
     class.dimmed={is_dimmed(line)}
-    class.turn={line.takes_turns()}
+    class.rotating={line.rotates()}
     style.width="{F64(mix.total()) * 100.0 / F64(length)}%"
     data-tip="{line.branch.name}: {questions(mix.total())} ({mix_text(mix)})"
     on.click={desk.toggle_selected(line.id)}
@@ -88,26 +88,27 @@ view Run(line: Line, mix: Mix, length: Size) {
   </div>
 }
 
-const few_turns = 8
+// How many of the rotating topics are named until the rest are asked for.
+const few_chips = 8
 
-view Turns() {
+view Rotation() {
   var shows_all = false
-  live rotating = desk.topics.filter(line => line.takes_turns())
-  live shown = if @shows_all { @rotating.size } else { min(@rotating.size, few_turns) }
+  live rotating = desk.topics.filter(line => line.rotates())
+  live shown = if @shows_all { @rotating.size } else { min(@rotating.size, few_chips) }
 
   if not @rotating.is_empty() {
-    <div class="turns">
+    <div class="rotation">
       <span class="muted">"Small topics take turns:"</span>
       for line in @rotating[..@shown] {
         <button
-          class="plain turn-chip subject-{line.subject % 8}"
+          class="plain rotation-chip subject-{line.subject % 8}"
           aria-pressed={desk.selected?.id == line.id}
           on.click={desk.toggle_selected(line.id)}
         >
           <i></i>"{line.branch.name} " <small>"in {versions_with(line.counts())}"</small>
         </button>
       }
-      if @rotating.size > few_turns {
+      if @rotating.size > few_chips {
         <button class="link" on.click={@shows_all = not @shows_all}>
           if @shows_all { "Show fewer" } else { "Show all {@rotating.size}" }
         </button>

@@ -26,15 +26,15 @@ test "each version has a tile for each of its forty questions, in the paper's mi
   expect tab.texts(css(".tally span"))[..3] == ["12", "20", "8"]
 }
 
-test "a topic that takes turns is drawn in just the versions that it names" {
+test "a topic that rotates is drawn in just the versions that it names" {
   tab = open_tab("/")
-  chips = tab.texts(css(".turn-chip"))
+  chips = tab.texts(css(".rotation-chip"))
   expect chips.map(chip => chip.cut(' ').0) == ["Kidneys", "Microscopy", "Fossils", "Safety"]
   for chip in chips {
     (topic, versions) = chip.cut(' ')
     for name in ["A", "B", "C", "D"] {
       runs =
-        tab.count(css("[aria-label^='Version {name}'] .turn[data-tip^='{topic}: 1 question ']"))
+        tab.count(css("[aria-label^='Version {name}'] .rotating[data-tip^='{topic}: 1 question ']"))
       expect runs == if versions?.contains(name) == true { 1 } else { 0 }
     }
   }
@@ -56,14 +56,14 @@ test "a click in the picture doesn't scroll it away" {
   expect tab.value("Name") == "Lab skills" and tab.bounding_box(css(".subjects")).y == top
 }
 
-test "a long list of turns is shortened until it's asked for" {
+test "a long list of rotating topics is shortened until it's asked for" {
   tab = open_tab("/")
 
-  // Five questions leave every topic under one, so each takes turns unless it's never asked.
+  // Five questions leave every topic under one, so each rotates unless it's never asked.
   enter(tab, "Questions", "5")
   enter(tab, "Versions", "8")
-  expect tab.count(css(".turn-chip")) == 8
-  tab.click(css(".turns .link"))
-  expect tab.count(css(".turn-chip"))
+  expect tab.count(css(".rotation-chip")) == 8
+  tab.click(css(".rotation .link"))
+  expect tab.count(css(".rotation-chip"))
     == 16 - tab.count(css(".attention .badge", text: "Never asked"))
 }

@@ -1,11 +1,12 @@
 part of review
 
-proof fn is_listed(quota: Quota, plan: Plan) {
+// Each quota inside a plan is among its branches.
+proof fn has_an_entry(quota: Quota, plan: Plan) {
   require is_inside(quota, plan.quota)
   claim any entry in branches_of(plan) { identical(entry.0, quota) }
 
   if plan.quota.parts.find_where(part => is_inside(quota, part)) is some(at) {
-    is_listed(quota, plan.parts[at])
+    has_an_entry(quota, plan.parts[at])
   }
 }
 
