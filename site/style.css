@@ -9,7 +9,8 @@
 
 :root, body { background: light-dark(#efebe2, #0b0a09); }
 
-/* Each subject has a hue, and its questions get stronger as they get harder. */
+/* Each subject has a hue, and its questions get stronger as they get harder.
+   src/views/hues.stet has to know how many hues there are. */
 .page { --hue: 80; --chroma: 0.08; }
 [class*="subject-"] { --chroma: 1; }
 .subject-0 { --hue: 252; }

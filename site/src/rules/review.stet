@@ -10,8 +10,8 @@ import ./mix { Mix }
 import ./outline { Branch, guarantees_in, questions_under }
 import ./paper { Paper }
 import ./plan { Plan, fits, is_asked, keeps }
-import ./quota { Quota, has_run_out, ideals_from, is_short, parts_add_up, supply_follows_the_stock }
-import ./room { exact_supply, only_the_bank_limits }
+import ./quota { Quota, ideals_from, is_short, parts_add_up, supply_follows_the_stock }
+import ./room { only_the_bank_limits }
 
 part proofs/review
 
@@ -215,8 +215,6 @@ pub fn Verdict.branch(self) -> read Branch { @quota.branch }
 pub fn Verdict.counts(self) -> List<Size> { @versions.map(mix => mix.total()) }
 
 pub fn Verdict.fewest(self) -> Size { @counts().min() else panic("there's a version") }
-
-pub fn Verdict.most(self) -> Size { @counts().max() else panic("there's a version") }
 
 // The branch's ideal number of questions in one version.
 pub fn Verdict.ideal(self) -> Fraction {

@@ -9,6 +9,7 @@ import ../rules/outline { Id }
 import ../words { hundredths_text }
 import ./bank_news { news_line, refusal_notices }
 import ./bank_rows { can_edit, column_of, entry_for, grid_columns, loss_in, save, weight_of }
+import ./hues { hue_class }
 import ./open_cell { arrow_keys, cell_watch }
 
 pub view Bank() {
@@ -68,7 +69,7 @@ view Usage(topic: Id, difficulty: Difficulty) {
   line = desk.line_for(topic) else return
   (available, used) = (line.branch.stock.at(difficulty), line.used().at(difficulty))
 
-  <span class="usage subject-{line.subject % 8}" data-tip="{used} of {available} used">
+  <span class="usage {hue_class(line.subject)}" data-tip="{used} of {available} used">
     <span class="meter"><i style.width="{used * 100 / max(available, 1)}%"></i></span>
     <span class="available">"{available}"</span>
   </span>

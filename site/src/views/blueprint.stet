@@ -60,10 +60,18 @@ fn entries_in(lines: [Line]) -> List<Entry> {
   branches + [Entry { id: lines[0].id, name: "Whole paper" }]
 }
 
+// A version's column has room for its widest cell, such as "200 60 · 100 · 40", on one line. That's
+// 8 pixels for each digit, and 48 for the padding, the gap after the total and the two dots.
+const digit_width = 8
+const width_without_digits = 48
+
+// A short paper's columns are as wide as the example's, whose "40 12 · 20 · 8" has this many.
+const fewest_digits = 7
+
 // A version's column has its number as its field. No branch has more digits than the whole paper.
 fn columns_for(versions: [Mix]) -> List<data_table.Column> {
   digits = versions.map(mix => "{mix.total()}{mix.easy}{mix.medium}{mix.hard}".size).max() else 0
-  width = max(104, 48 + 8 * digits)
+  width = width_without_digits + digit_width * max(digits, fewest_digits)
   [data_table.column("name", "Subject or topic", sortable: false, width: 200)] + List.filled_by(
     versions.size,
     it => data_table.column("{it}", "Version {version_name(it)}", width: width, has_data: false),

@@ -6,6 +6,7 @@ import ../rules/lines { Line }
 import ../rules/outline { Id }
 import ../rules/preview { Combination, try_combining }
 import ../words { spread }
+import ./hues { hue_class }
 import ./luck_chart { LuckChart, LuckNote }
 import ./preview_dialog { PreviewDialog }
 
@@ -102,7 +103,7 @@ view CombinedScore(found: Combination) {
 }
 
 view Score(line: Line) {
-  <div class="score subject-{line.subject % 8}">
+  <div class="score {hue_class(line.subject)}">
     <div>
       <b>{line.branch.name}</b>
       <small>

@@ -7,18 +7,19 @@ import ../desk
 import ../entering
 import ../reshaping
 import ../rules/editing { can_hold_parts }
-import ../rules/guarantee { Guarantee }
+import ../rules/guarantee { Bound, Guarantee }
 import ../rules/lines { Line }
 import ../rules/mix { Difficulty }
 import ../rules/outline { Id, StockCount, max_stock }
 import ../rules/paper { max_length }
 import ../rules/reading { read_bound, read_weight, weight_rule }
 import ../words { bound_text, figure }
+import ./hues { hue_class }
 
 pub view Inspector(line: Line) {
   parent = desk.line_for(line.above.last()) else return
 
-  <section class="sheet inspector subject-{line.subject % 8}" aria-label="Selected branch">
+  <section class="sheet inspector {hue_class(line.subject)}" aria-label="Selected branch">
     <header>
       <h2>
         if line.is_subject() { "Subject" } else { "In {parent.branch.name}" }
@@ -108,16 +109,22 @@ view Guarantees(line: Line) {
 
 fn set_bound(id: Id, end: End, text: Str) {
   was = copy (desk.line_for(id)?.branch.guarantee else return)
-  bound = read_bound(text)
-  (least, most) = if end == :least { (bound, was.most) } else { (was.least, bound) }
-  is_misread = bound is none and not unicode.trim(text).is_empty()
-  if is_misread or (least else 0) > (most else max_length) {
+  guarantee = with_bound(was, end, text) else {
     entering.refuse("{end.label}: {bound_rule(end, was)}")
     return
   }
 
   entering.withdraw_refusal()
-  desk.change_branch(id, it => it.guarantee = Guarantee { least, most })
+  desk.change_branch(id, it => it.guarantee = guarantee)
+}
+
+// A blank takes the bound off. Returns none for other text that isn't a bound that it can have.
+fn with_bound(was: Guarantee, end: End, text: Str) -> Guarantee? {
+  bound: Bound? = if unicode.trim(text).is_empty() { none } else { try read_bound(text) }
+  match end {
+    :least => Guarantee.between(bound, was.most)
+    :most => Guarantee.between(was.least, bound)
+  }
 }
 
 fn bound_rule(end: End, guarantee: Guarantee) -> Text {

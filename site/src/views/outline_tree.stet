@@ -10,6 +10,7 @@ import ../rules/lines { Line }
 import ../rules/outline { Branch, Id }
 import ../rules/paper { version_name }
 import ../words { column_figure, guarantee_text, hundredths_text }
+import ./hues { hue_class }
 
 pub view OutlineTree() {
   live content = trees.from_items(desk.exam.outline.parts.map(subject_item))
@@ -97,7 +98,7 @@ fn move(to: movable.Move) {
 
 view Figures(line: Line) {
   <span
-    class="figures subject-{line.subject % 8}"
+    class="figures {hue_class(line.subject)}"
     data-branch={line.branch.name}
     class.group={line.is_subject() or not line.is_topic()}
   >

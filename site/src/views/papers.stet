@@ -5,6 +5,7 @@ import ../rules/lines { Line }
 import ../rules/mix { Difficulty, Mix }
 import ../rules/paper { version_name }
 import ../words { figure, mix_text, questions, versions_with }
+import ./hues { hue_class }
 
 pub view Papers() {
   if desk.topics.is_empty() { return }
@@ -36,7 +37,7 @@ view Promise(line: Line) {
 
   <div
     role="presentation"
-    class="promise subject-{line.subject % 8}"
+    class="promise {hue_class(line.subject)}"
     class.dimmed={is_dimmed(line)}
     style.width="{line.percent().to_float()}%"
     data-tip="{line.branch.name}: {percent}% of the paper, or {figure(line.ideal())} questions"
@@ -75,7 +76,7 @@ view Version(version: Size, mix: Mix) {
 view Run(line: Line, mix: Mix, length: Size) {
   <div
     role="presentation"
-    class="run subject-{line.subject % 8}"
+    class="run {hue_class(line.subject)}"
     class.dimmed={is_dimmed(line)}
     class.rotating={line.rotates()}
     style.width="{F64(mix.total()) * 100.0 / F64(length)}%"
@@ -101,7 +102,7 @@ view Rotation() {
       <span class="muted">"Small topics take turns:"</span>
       for line in @rotating[..@shown] {
         <button
-          class="plain rotation-chip subject-{line.subject % 8}"
+          class="plain rotation-chip {hue_class(line.subject)}"
           aria-pressed={desk.selected?.id == line.id}
           on.click={desk.toggle_selected(line.id)}
         >

@@ -5,6 +5,7 @@ import ../desk
 import ../obstacle_words { awaited }
 import ../rules/outline { Id }
 import ../words { questions, range_of }
+import ./hues { hue_class }
 import ./luck_chart { LuckChart, LuckNote }
 
 data Score { id: Id, name: Text, subject: Size, fewest: Size, range: Text, is_thin: Bool }
@@ -36,7 +37,7 @@ pub view Scores() {
         "luck" => if score.id == desk.whole.id {
           <LuckChart questions={score.fewest}/>
         } else {
-          <span class="subject-{score.subject % 8}"><LuckChart questions={score.fewest}/></span>
+          <span class={hue_class(score.subject)}><LuckChart questions={score.fewest}/></span>
         }
         else => if score.is_thin {
           <span class="badge warning">"Too thin"</span>
