@@ -6,10 +6,37 @@ import ./rules/mix { Mix }
 import ./rules/outline { Branch }
 import ./rules/paper { Paper, version_name }
 import ./rules/samples { group, guaranteed, outline_of, topic }
-import ./steps { WindowSize, counts, enter, open_exam, select, tiles }
+import ./steps {
+  WindowSize, counts, enter, flagged, open_exam, open_example, row, select, tall_window, tiles,
+}
 import ./words { column_figure }
 
 with test_tabs
+
+test "the example in README.md runs as it's shown" {
+  tab = open_example(window: tall_window)
+  expect flagged(tab, "Thin score").keys() == ["Ecology", "Evolution", "Lab skills"]
+  expect tab.count(css(".attention li")) == 5
+  expect flagged(tab, "Thin score")["Evolution"]
+    .starts_with("Its score rests on 3–4 questions, and needs 5.")
+
+  tab.click("Preview combining Evolution")
+  expect tab.texts(css(".now .score :is(b, small)"))[2..] == ["Lab skills", "2 questions Too thin"]
+  expect tab.texts(css(".after small")) == ["5–6 questions Enough"]
+  expect tab.is_visible("Thin scores on the paper: 3 now, and 1 after.")
+
+  tab.click("Combine")
+  expect counts(tab, "Evolution + Lab skills") == [5, 6, 5, 5]
+  expect flagged(tab, "Thin score").keys() == ["Ecology"]
+
+  tab.click("Blueprint")
+  expect row(tab, 23)[0] == "Whole paper" and row(tab, 23)[1..] == List.filled(4, "40 12 · 20 · 8")
+  tab.click("Download CSV")
+  [file] = tab.downloads() else panic("there's one download")
+  expect file.name == "Biology, Paper 1.csv"
+  expect file.text().lines()[1]
+    == "Whole paper,100,40,,,40,12,20,8,40,12,20,8,40,12,20,8,40,12,20,8,"
+}
 
 test "every tab fits a phone, even with eight versions" {
   tab = open_tab("/")
